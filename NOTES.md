@@ -1,0 +1,14 @@
+# Notes
+
+## Open questions
+- SPEC.md names no size to get under. The well-known puzzle asks for a million eight-digit numbers
+  in 1 MiB. That takes arithmetic coding, where a gap has no code of its own, and SPEC.md asks for a
+  variable-length code for each gap. So this package uses Rice codes, and needs a few percent more
+  than 1 MiB for that list. Does the club need the puzzle's exact limit?
+
+## Rules that must always hold
+1. Every number that I put in comes back, in order, as many times as I put it in.
+2. Any list within the count and range that I declared fits, whatever its values and their order.
+3. The sorter takes the bytes that it promised at the start, and never any more.
+4. A merge never overwrites a bit that it has yet to read.
+5. A number outside my range, or past my count, is refused, and spoils nothing that I put in.

@@ -1,0 +1,94 @@
+// Chooses the code for a list, and works out how much memory the list can need.
+//
+// A number is held as its offset from the lowest one allowed, and the sorted offsets are held as
+// the gaps between them. A gap's Rice code has `gap >> low_bits` zeros, a one, and the gap's low
+// bits. The gaps add up to at most the span, so however they fall, there are at most
+// `span >> low_bits` zeros in the whole list.
+
+pub type LowBits = Int where 0 <= it <= 63
+
+// The bits that a number takes while it waits to be merged. None of these straddles two words.
+pub type ArrivalBits = Int where 1 <= it <= 64 and it.is_power_of_two()
+
+// The codes and the arrivals may each end in a part of a word, and the writer stores whole words.
+const padding_words = 3
+
+// A plan from `Plan.new` has room to take in the longest list in this many batches or fewer.
+const default_batches = 256
+
+pub type PlanError = empty_range | too_few_bytes(least: Int)
+
+PlanError is Shown {
+  fn text(self) -> Text {
+    match self {
+      :empty_range => "the lowest number is above the highest"
+      :too_few_bytes(least) => "that count and range need at least {least} bytes"
+    }
+  }
+}
+
+pub type Plan {
+  pub readonly count: Size,
+  pub readonly lowest: Int,
+  pub readonly highest: Int,
+  pub readonly low_bits: LowBits,
+  pub readonly words: Int,
+} where lowest <= highest
+
+// Plans for up to `count` numbers, each from `lowest` to `highest` inclusive.
+pub fn Plan.new(count: Size, lowest: Int, highest: Int) -> Plan fails PlanError {
+  claim fails == (lowest > highest)
+
+  if lowest > highest { fail :empty_range }
+  span = distance(lowest, highest)
+  low_bits = best_low_bits(count, span)
+  words = words_needed(count, span, low_bits, count.ceil_div(default_batches))
+  Plan { count, lowest, highest, low_bits, words }
+}
+
+// The size of the sorter's one buffer.
+pub fn Plan.bytes(self) -> Int { @words * 8 }
+
+// The smallest budget that `with_bytes` accepts. It leaves room for one arrival at a time.
+pub fn Plan.least_bytes(self) -> Int {
+  words_needed(@count, @span(), @low_bits, min(@count, 1)) * 8
+}
+
+// Returns the same plan with a buffer of `budget` bytes, rounded down to a multiple of 8. A larger
+// buffer takes larger batches, and so needs fewer merges.
+pub fn Plan.with_bytes(self, budget: Int) -> Plan fails PlanError {
+  least = @least_bytes()
+  if budget < least { fail :too_few_bytes(least) }
+  Plan { ..self, words: budget / 8 }
+}
+
+internal fn Plan.span(self) -> u64 { distance(@lowest, @highest) }
+
+// The difference may be too large for an Int.
+fn distance(low: Int, high: Int) -> u64 {
+  require low <= high
+
+  u64(i128(high) - i128(low))
+}
+
+// One more low bit costs a bit for each number, and saves half of the zeros.
+fn best_low_bits(count: Size, span: u64) -> LowBits {
+  for low_bits in 0..63 {
+    zeros = span >> low_bits
+    if zeros - zeros / 2 <= u64(count) { return low_bits }
+  }
+
+  63
+}
+
+fn arrival_bits(span: u64) -> ArrivalBits {
+  var bits: ArrivalBits = 1
+  while bits < span.bit_width() { bits *= 2 }
+  bits
+}
+
+// Returns the words for the longest that the codes can be, with a batch waiting beside them.
+fn words_needed(count: Size, span: u64, low_bits: LowBits, batch: Size) -> Int {
+  bits = count * (low_bits + 1) + Int(span >> low_bits) + batch * arrival_bits(span)
+  bits.ceil_div(64) + padding_words
+}

@@ -1,0 +1,49 @@
+test "a million eight-digit numbers, worked by hand" {
+  plan = Plan.new(1_000_000, 0, 99_999_999)
+  expect plan.low_bits == 6
+
+  // There are 7 bits for each number and 1,562,499 zeros. Then come 3 words of padding, and 32 bits
+  // for each arrival, of which there are 3,907 or just one.
+  expect plan.bytes() == 1_085_968
+  expect plan.least_bytes() == 1_070_344
+}
+
+test "a million 32-bit numbers fit in 2 MB, and 64-bit ones in 6 MB" {
+  expect Plan.new(1_000_000, 0, 0xffff_ffff).bytes() < 2_000_000
+  expect Plan.new(1_000_000, Int.min_value(), Int.max_value()).bytes() < 6_000_000
+}
+
+test "the largest count can be planned for" {
+  plan = Plan.new(1 << 56, Int.min_value(), Int.max_value())
+  expect plan.low_bits == 7
+  expect plan.least_bytes() == 10 * (1 << 53) + 32
+}
+
+test "a range has to hold a number" {
+  expect Plan.new(5, 1, 0) fails :empty_range
+  expect Plan.new(5, 1, 1).low_bits == 0
+}
+
+test "a budget is kept to, or refused with what it would take" {
+  plan = Plan.new(1_000_000, 0, 99_999_999)
+  expect plan.with_bytes(2_000_007).bytes() == 2_000_000
+  expect plan.with_bytes(1_070_344).bytes() == 1_070_344
+  expect plan.with_bytes(1_070_343) fails :too_few_bytes(1_070_344)
+  expect plan.with_bytes(-1) fails :too_few_bytes(1_070_344)
+}
+
+test "no other Rice code has a shorter worst case" (count: Size, span: u64, other: LowBits) {
+  chosen = best_low_bits(count, span)
+  expect i128(count) * chosen + i128(span >> chosen) <= i128(count) * other + i128(span >> other)
+}
+
+test arrival_bits {
+  0                     => 1
+  1                     => 1
+  2                     => 2
+  255                   => 8
+  256                   => 16
+  0xffff_ffff           => 32
+  0x1_0000_0000         => 64
+  0xffff_ffff_ffff_ffff => 64
+}

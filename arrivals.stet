@@ -1,0 +1,122 @@
+// The numbers that are waiting to be merged. They're packed at the start of the ring as plain
+// offsets, and sorted where they lie.
+
+import hint
+import sorted
+import ./plan { ArrivalBits }
+import ./ring { Ring, low_mask }
+
+const digit_bits = 8
+const buckets = 1 << digit_bits
+
+// A part this short is copied to the stack to be sorted.
+const short_part = 256
+
+pub type Arrivals { bits: ArrivalBits, mask: u64, pub readonly size: Size = 0 }
+
+pub fn Arrivals.new(bits: ArrivalBits) -> Arrivals { Arrivals { bits, mask: low_mask(bits) } }
+
+// How many of the ring's words they take.
+pub fn Arrivals.words(self) -> Int { (@size * @bits).ceil_div(64) }
+
+pub inline fn Arrivals.push(edit self, edit ring: Ring, offset: u64) {
+  require offset <= @mask
+
+  @set(edit ring, @size, offset)
+  @size += 1
+}
+
+pub fn Arrivals.clear(edit self) { @size = 0 }
+
+pub inline fn Arrivals.get(self, ring: Ring, index: Int) -> u64 {
+  position = index * @bits
+  (ring.word(position >> 6) >> (position & 63)) & @mask
+}
+
+inline fn Arrivals.set(self, edit ring: Ring, index: Int, offset: u64) {
+  position = index * @bits
+  others = ring.word(position >> 6) & ~(@mask <<% (position & 63))
+  ring.set_word(position >> 6, others | (offset <<% (position & 63)))
+}
+
+// This is a radix sort from the highest digit down, so no order of arrival can make it slow.
+pub fn Arrivals.sort(self, edit ring: Ring) {
+  var scratch = [u64(0); short_part]
+  @sort_part(edit ring, 0, @size, edit scratch)
+}
+
+// Each level of recursion takes a digit off the spread of the part, so there are at most eight.
+fn Arrivals.sort_part(
+  self,
+  edit ring: Ring,
+  start: Int,
+  end: Int,
+  edit scratch: [u64; short_part],
+) {
+  if end - start <= short_part {
+    for index in start..end { scratch[index - start] = @get(ring, index) }
+    sorted.sort_unstable(edit scratch[..end - start], (a, b) => a < b)
+    for index in start..end { @set(edit ring, index, scratch[index - start]) }
+    return
+  }
+
+  digit = @top_digit(ring, start, end)
+  @distribute(edit ring, start, end, digit)
+  if digit.shift == 0 { return }
+
+  var bucket_start = start
+  while bucket_start < end {
+    bucket = digit.of(@get(ring, bucket_start))
+    var bucket_end = bucket_start + 1
+    while bucket_end < end and digit.of(@get(ring, bucket_end)) == bucket { bucket_end += 1 }
+    @sort_part(edit ring, bucket_start, bucket_end, edit scratch)
+    bucket_start = bucket_end
+  }
+}
+
+// The highest bits of an offset's distance from the least one in its part.
+type Digit { least: u64, shift: Int }
+
+inline fn Digit.of(self, offset: u64) -> u8 { u8((offset - @least) >> @shift) }
+
+fn Arrivals.top_digit(self, ring: Ring, start: Int, end: Int) -> Digit {
+  var least = u64.max_value(), greatest = u64(0)
+  for index in start..end {
+    offset = @get(ring, index)
+    least = min(least, offset)
+    greatest = max(greatest, offset)
+  }
+
+  Digit { least, shift: max((greatest - least).bit_width() - digit_bits, 0) }
+}
+
+// Puts a part in order of one digit.
+fn Arrivals.distribute(self, edit ring: Ring, start: Int, end: Int, digit: Digit) {
+  hint.no_inline()  // This keeps the tables out of each level of the recursion.
+
+  // A bucket's places from `next` up to `ends` don't hold their final offsets yet.
+  var next = [0; buckets], ends = [0; buckets], total = start
+  for index in start..end { ends[digit.of(@get(ring, index))] += 1 }
+  for bucket in 0..buckets {
+    next[bucket] = total
+    total += ends[bucket]
+    ends[bucket] = total
+  }
+
+  // Each swap settles one offset. The one that it displaces is left for a later sweep, since
+  // following it at once would make every swap wait for the last.
+  var unsettled = end - start
+  while unsettled > 0 {
+    for bucket in 0..buckets {
+      first = next[bucket]
+      unsettled -= ends[bucket] - first
+      for index in first..ends[bucket] {
+        offset = @get(ring, index)
+        home = digit.of(offset)
+        @set(edit ring, index, @get(ring, next[home]))
+        @set(edit ring, next[home], offset)
+        next[home] += 1
+      }
+    }
+  }
+}

@@ -64,6 +64,21 @@ pub fn Plan.with_bytes(self, budget: Int) -> Plan fails PlanError {
 
 internal fn Plan.span(self) -> u64 { distance(@lowest, @highest) }
 
+internal fn Plan.arrival_bits(self) -> ArrivalBits { arrival_bits(@span()) }
+
+// Returns how many arrivals can wait beside codes that take `code_bits` and end at the offset
+// `greatest`, and still leave the merge's writer far enough behind its reader.
+//
+// An arrival splits a gap in two, which adds a one and some low bits but never a zero. Only
+// arrivals above `greatest` add zeros, and those can't reach past the span.
+internal fn Plan.batch_room(self, code_bits: Int, greatest: u64) -> Int {
+  new_zeros = Int((@span() - greatest) >> @low_bits)
+
+  // One word is for the end of the arrivals, and one keeps the writer out of the reader's word.
+  free_bits = (@words - code_bits.ceil_div(64) - 2) * 64 - new_zeros
+  free_bits / (@arrival_bits() + @low_bits + 1)
+}
+
 // The difference may be too large for an Int.
 fn distance(low: Int, high: Int) -> u64 {
   require low <= high

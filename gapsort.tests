@@ -1,0 +1,152 @@
+import random
+
+// The plain version is a List and its `sorted`. The least budget leaves no bit to spare.
+fn expect_sorts(numbers: [Int], lowest: Int, highest: Int) {
+  plan = Plan.new(numbers.size, lowest, highest)
+  expected = numbers.sorted()
+  for budget in [plan.least_bytes(), plan.bytes(), 3 * plan.bytes()] {
+    var sorter = Sorter.new(plan.with_bytes(budget))
+    for number in numbers { sorter.add(number) }
+    numbers_out = sorter.into_sorted()
+    expect numbers_out.ring.size() * 8 == budget
+    expect numbers_out.list() == expected
+  }
+}
+
+fn numbers_so_far(edit sorter: Sorter) -> List<Int> {
+  var numbers = List<Int>()
+  sorter.each_sorted(number => numbers.push(number))
+  numbers
+}
+
+test "numbers come back in order, with their duplicates" {
+  var sorter = Sorter.new(Plan.new(6, -10, 100))
+  for number in [42, -10, 100, 7, 42, 0] { sorter.add(number) }
+  expect sorter.into_sorted().list() == [-10, 0, 7, 42, 42, 100]
+}
+
+test "a sorter may be empty" {
+  expect_sorts([], 0, 0)
+  expect_sorts([], Int.min_value(), Int.max_value())
+}
+
+test "a refusal says why, and spoils nothing" {
+  var sorter = Sorter.new(Plan.new(2, 1, 9))
+  sorter.add(9)
+  expect sorter.add(0) fails :out_of_range(0)
+  expect sorter.add(10) fails :out_of_range(10)
+  sorter.add(1)
+  expect sorter.add(5) fails :full(2)
+  expect sorter.size == 2 and sorter.into_sorted().list() == [1, 9]
+}
+
+type Found { number: Int }
+
+test "a visit can stop early, and loses nothing" {
+  var sorter = Sorter.new(Plan.new(3, 0, 9))
+  for number in [8, 2, 5] { sorter.add(number) }
+  expect sorter.each_sorted(number => if number > 2 { fail Found { number } }) fails Found {
+    number: 5,
+  }
+
+  expect numbers_so_far(edit sorter) == [2, 5, 8]
+}
+
+test "any list is sorted, in its own range and in the widest" (numbers: List<Int>) {
+  expect_sorts(numbers, numbers.min() else 0, numbers.max() else 0)
+  expect_sorts(numbers, Int.min_value(), Int.max_value())
+}
+
+type Step = add(i8) | read_all
+
+test "a sorter agrees with a plain list, step by step" (
+  count: u8,
+  a: i8,
+  b: i8,
+  steps: List<Step>,
+) {
+  (lowest, highest) = (min(a, b), max(a, b))
+  plan = Plan.new(count, lowest, highest)
+  var sorter = Sorter.new(plan.with_bytes(plan.least_bytes())), model = List<Int>()
+  for step in steps {
+    match step {
+      :add(number) => if number < lowest or number > highest {
+        expect sorter.add(number) fails :out_of_range(_)
+      } else if model.size == count {
+        expect sorter.add(number) fails :full(_)
+      } else {
+        sorter.add(number)
+        model.push(number)
+      }
+      :read_all => expect numbers_so_far(edit sorter) == model.sorted()
+    }
+
+    expect sorter.size == model.size
+  }
+
+  expect sorter.into_sorted().list() == model.sorted()
+}
+
+type Shape = scattered | all_lowest | all_highest | both_ends | longest_codes | late_outlier
+type Order = rising | falling | as_made
+
+// `longest_codes` has only gaps whose low bits are zero, and reaches the top of the range, so it
+// takes every bit that the plan allows. `late_outlier` adds all of its zeros in the last merge.
+fn offsets_in(shape: Shape, plan: Plan, seed: Int) -> List<u64> {
+  var rng = random.new(seed)
+  span = plan.span()
+  List.filled_by(plan.count, index => {
+    anywhere = u64(i128(rng.next()) % (i128(span) + 1))
+    match shape {
+      :scattered => anywhere
+      :all_lowest => 0
+      :all_highest => span
+      :both_ends => if anywhere > span / 2 { span } else { 0 }
+      :longest_codes => if index == 0 { span } else { anywhere >> plan.low_bits << plan.low_bits }
+      :late_outlier => if index == plan.count - 1 { span } else { 0 }
+    }
+  })
+}
+
+fn numbers_in(shape: Shape, order: Order, plan: Plan, seed: Int) -> List<Int> {
+  numbers = offsets_in(shape, plan, seed).map(offset => Int(i128(offset) + plan.lowest))
+  match order {
+    :rising => numbers.sorted()
+    :falling => numbers.sorted().reversed()
+    :as_made => numbers
+  }
+}
+
+test "awkward lists fit, in every order and with every width of range" {
+  shape = each(Shape.all)
+  order = each(Order.all)
+  for width in 0..=64 {
+    lowest = Int.min_value()
+    highest = Int(i128(lowest) + (i128(1) << width) - 1)
+    plan = Plan.new(100 + width, lowest, highest)
+    expect_sorts(numbers_in(shape, order, plan, width), lowest, highest)
+  }
+}
+
+type Count = Int where 0 <= it <= 2000
+
+test "any count and range holds any shape" (
+  count: Count,
+  a: Int,
+  b: Int,
+  shape: Shape,
+  order: Order,
+  seed: Int,
+) {
+  plan = Plan.new(count, min(a, b), max(a, b))
+  expect_sorts(numbers_in(shape, order, plan, seed), plan.lowest, plan.highest)
+}
+
+test "the list with the longest codes fills the least budget, but for its padding" {
+  plan = Plan.new(5000, 0, 499_999)
+  var sorter = Sorter.new(plan.with_bytes(plan.least_bytes()))
+  for number in numbers_in(:longest_codes, :as_made, plan, 1) { sorter.add(number) }
+  expect numbers_so_far(edit sorter).size == 5000
+  expect sorter.coded.bits == 5000 * 7 + 499_999 / 64
+  expect plan.least_bytes() - sorter.coded.bits / 8 <= 40
+}

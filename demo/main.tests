@@ -1,0 +1,30 @@
+import server/scenarios { CommandResult, run_command }
+
+fn expect_run(arguments: Str, input: Str, expected: CommandResult) {
+  scenarios.run(
+    main,
+    autostart: false,
+    () => expect run_command(arguments, input: input) == expected,
+  )
+}
+
+fn refusal(message: Str) -> CommandResult {
+  CommandResult { exit_code: 1, stderr: "error: {message}\n" }
+}
+
+test "it sorts its input, and reports the memory" with scenarios {
+  sorted = CommandResult { stdout: "-7\n5\n42\n42\n", stderr: "sorted 4 numbers in 32 bytes\n" }
+  expect_run("4 -10 100", "42\n-7\n42\n5\n", sorted)
+}
+
+test "it prints no numbers if one is refused" with scenarios {
+  (arguments, input, message) = each(
+    ("2 0 9", "1\nten\n", "line 2 isn't an integer"),
+    ("2 0 9", "1\n10\n", "10 is outside the declared range"),
+    ("2 0 9", "1\n2\n3\n", "there are more numbers than the declared count of 2"),
+    ("2 9 0", "", "the lowest number is above the highest"),
+    ("2 0 9 --bytes 8", "", "that count and range need at least 32 bytes"),
+  )
+
+  expect_run(arguments, input, refusal(message))
+}

@@ -40,6 +40,48 @@ pub inline fn Reader.advance(edit self, ring: Ring) -> Bool {
   true
 }
 
+// Some whole codes as they lie in the ring, and whether more may follow before a limit.
+data Run { bits: u64, size: Int, may_continue: Bool }
+
+// Reads the codes that lie within the next 63 bits, as long as their offsets don't exceed `limit`.
+inline fn Reader.read_run(edit self, ring: Ring, limit: u64) -> Run {
+  available = min(@end - @position, 63)
+  window = ring.bits_at(@position) & low_mask(available)
+
+  // Dense lists have no low bits and up to 63 codes in a window, which can be added up at once.
+  if @low_bits == 0 {
+    size = window.bit_width()
+    distance = u64(size - window.count_ones())
+    if distance <= limit - @offset {
+      @position += size
+      @offset += distance
+      return Run { bits: window, size, may_continue: size > 0 }
+    }
+  }
+
+  mask = low_mask(@low_bits)
+  var rest = window, bits_left = available, distance_left = limit - @offset, is_at_limit = false
+  loop {
+    zeros = rest.trailing_zeros()
+    code_size = zeros + 1 + @low_bits
+    if code_size > bits_left { break }
+    gap = (u64(zeros) <<% @low_bits) | ((rest >> zeros >> 1) & mask)
+    if gap > distance_left {
+      is_at_limit = true
+      break
+    }
+
+    rest >>= code_size
+    bits_left -= code_size
+    distance_left -= gap
+  }
+
+  size = available - bits_left
+  @position += size
+  @offset = limit - distance_left
+  Run { bits: window & low_mask(size), size, may_continue: size > 0 and not is_at_limit }
+}
+
 // Each method is given `unread`, the first bit ahead of the writer that's still needed, and panics
 // rather than touch the word that holds it.
 pub type Writer {
@@ -67,6 +109,21 @@ pub inline fn Writer.write(edit self, edit ring: Ring, offset: u64, unread: Int)
 
   code = (((gap & low_mask(@low_bits)) <<% 1) | 1) <<% zeros
   @put(edit ring, code, zeros + 1 + @low_bits, unread)
+}
+
+// Copies codes from the reader unchanged, which is quicker than writing them anew. It stops before
+// an offset above `limit`, or a code of 64 bits or more.
+pub inline fn Writer.copy_up_to(edit self, edit ring: Ring, edit reader: Reader, limit: u64) {
+  // A code only means the same to both if they measure its gap from the same offset.
+  require @offset == reader.offset, reader.offset <= limit
+
+  loop {
+    run = reader.read_run(ring, limit)
+    @put(edit ring, run.bits, run.size, reader.position)
+    if not run.may_continue { break }
+  }
+
+  @offset = reader.offset
 }
 
 // Stores the last few bits, if they spilled over into a new word.

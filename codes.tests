@@ -55,6 +55,46 @@ test "every run of zeros up to two words, with every number of low bits" {
   }
 }
 
+// Copies a list from the second half of a ring to the first, as far as `limit`.
+fn expect_copies(offsets: [u64], low_bits: LowBits, limit: u64) {
+  half = plain_bits(offsets, low_bits).size / 64 + 2
+  var ring = Ring.new(2 * half), original = Writer.new(low_bits, half)
+  for offset in offsets { original.write(edit ring, offset, 2 * half * 64) }
+  original.finish(edit ring, 2 * half * 64)
+
+  var reader = Reader.new(low_bits, half * 64, original.position), writer = Writer.new(low_bits, 0)
+  writer.copy_up_to(edit ring, edit reader, limit)
+  writer.finish(edit ring, reader.position)
+
+  var copied = List<u64>()
+  for offset in offsets {
+    gap = offset - (copied.last() else 0)
+    if offset > limit or Int(gap >> low_bits) + 1 + low_bits >= 64 { break }
+    copied.push(offset)
+  }
+
+  expected = plain_bits(copied, low_bits)
+  expect List.filled_by(writer.position, at => (ring.word(at / 64) >> (at % 64)) & 1) == expected
+  expect reader.position == half * 64 + expected.size
+  expect writer.offset == (copied.last() else 0) and reader.offset == writer.offset
+}
+
+test "a copy stops just before the limit, or a long code" (numbers: List<u64>, limit: u64) {
+  for low_bits in [0, 1, 6, 30, 56, 62, 63] {
+    mask = low_mask(min(low_bits + 8, 64))
+    offsets = numbers.map(number => number & mask).sorted()
+    expect_copies(offsets, low_bits, limit & mask)
+    expect_copies(offsets, low_bits, mask)
+  }
+}
+
+test "a copy can stop at each code of several windows" {
+  offsets = List.filled_by(150, index => u64(index * index / 100))
+  for low_bits in [0, 1, 3] {
+    for limit in u64(0)..230 { expect_copies(offsets, low_bits, limit) }
+  }
+}
+
 // Writes one-bit codes up to a reader that's at the last bit of the second word.
 fn chase_reader(codes: Int) {
   var ring = Ring.new(2), writer = Writer.new(0, 0)

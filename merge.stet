@@ -22,7 +22,7 @@ pub fn Coded.reader(self, ring: Ring) -> Reader {
 }
 
 // Returns the new list. The arrivals' words are then free.
-pub fn merge(edit ring: Ring, coded: Coded, arrivals: Arrivals) -> Coded {
+pub simd fn merge(edit ring: Ring, coded: Coded, arrivals: Arrivals) -> Coded {
   var reader = coded.reader(ring)
   var writer = Writer.new(coded.low_bits, arrivals.words())
   start = writer.position
@@ -33,6 +33,7 @@ pub fn merge(edit ring: Ring, coded: Coded, arrivals: Arrivals) -> Coded {
     arrival = arrivals.get(ring, index)
     while has_old and reader.offset <= arrival {
       writer.write(edit ring, reader.offset, reader.position)
+      writer.copy_up_to(edit ring, edit reader, arrival)
       has_old = reader.advance(ring)
     }
 
@@ -41,6 +42,7 @@ pub fn merge(edit ring: Ring, coded: Coded, arrivals: Arrivals) -> Coded {
 
   while has_old {
     writer.write(edit ring, reader.offset, reader.position)
+    writer.copy_up_to(edit ring, edit reader, coded.greatest)
     has_old = reader.advance(ring)
   }
 

@@ -45,7 +45,6 @@ pub fn Arrivals.sort(self, edit ring: Ring) {
   @sort_part(edit ring, 0, @size, edit scratch)
 }
 
-// Each level of recursion takes a digit off the spread of the part, so there are at most eight.
 fn Arrivals.sort_part(
   self,
   edit ring: Ring,
@@ -69,6 +68,8 @@ fn Arrivals.sort_part(
     bucket = digit.of(@get(ring, bucket_start))
     var bucket_end = bucket_start + 1
     while bucket_end < end and digit.of(@get(ring, bucket_end)) == bucket { bucket_end += 1 }
+
+    // allow(may-not-terminate): a bucket's offsets differ in a digit fewer, so it's at most 8 deep.
     @sort_part(edit ring, bucket_start, bucket_end, edit scratch)
     bucket_start = bucket_end
   }

@@ -37,6 +37,8 @@ pub unique type Sorter {
   arrivals: Arrivals,
   batch_room: Int,
 }
+  // The buffer has exactly the promised bytes, and keeps them.
+  claim @ring.size() * 8 == @plan.bytes()
 
 // Allocates `plan.bytes()`, which is all that the sorter will ever allocate.
 pub fn Sorter.new(plan: Plan) -> Sorter {
@@ -52,6 +54,10 @@ pub fn Sorter.new(plan: Plan) -> Sorter {
 // Adds a number, or refuses it and changes nothing. Most calls only store it, but one that finds
 // the free space used up first merges the batch, in a pass over all the numbers.
 pub fn Sorter.add(edit self, number: Int) fails Refusal {
+  claim succeeds == (@plan.lowest <= number <= @plan.highest and old @size < @plan.count)
+  claim if fails { identical(self, old self) } else { @size == old @size + 1 }
+  claim never allocates
+
   if number < @plan.lowest or number > @plan.highest { fail :out_of_range(number) }
   if @size >= @plan.count { fail :full(@plan.count) }
 
@@ -70,6 +76,8 @@ pub fn Sorter.each_sorted<E>(edit self, visit: fn(Int) fails E) fails E {
 
 // Turns the sorter into an iterator over its numbers, lowest first.
 pub fn Sorter.into_sorted(take self) -> Numbers {
+  claim never allocates
+
   if @arrivals.size > 0 { @merge_arrivals() }
   reader = @coded.reader(@ring)
   Numbers { reader, lowest: @plan.lowest, ring: take @ring }
@@ -88,6 +96,8 @@ pub unique type Numbers { ring: Ring, reader: Reader, lowest: Int }
 
 pub Numbers is Iterator {
   fn next(edit self) -> Int? {
+    claim never allocates
+
     if @reader.advance(@ring) { number_at(@lowest, @reader.offset) } else { none }
   }
 }

@@ -34,10 +34,31 @@ pub type Plan {
   pub readonly low_bits: LowBits,
   pub readonly words: Int,
 } where lowest <= highest
+  // Whatever the budget, there's room for the longest codes and one arrival.
+  claim @words * 64
+    >= longest_codes(@count, @highest - @lowest, @low_bits)
+      + min(@count, 1) * @arrival_bits()
+      + padding_words * 64
+
+// The most bits that the codes of `count` offsets up to `greatest` can take.
+internal spec fn longest_codes(count: Int, greatest: Int, low_bits: LowBits) -> Int {
+  count * (low_bits + 1) + (greatest >> low_bits)
+}
 
 // Plans for up to `count` numbers, each from `lowest` to `highest` inclusive.
 pub fn Plan.new(count: Size, lowest: Int, highest: Int) -> Plan fails PlanError {
   claim fails == (lowest > highest)
+  claim if succeeds {
+    result.count == count and result.lowest == lowest and result.highest == highest
+  }
+
+  // No other Rice code has a shorter worst case.
+  claim if succeeds {
+    every other: LowBits {
+      longest_codes(count, highest - lowest, result.low_bits)
+        <= longest_codes(count, highest - lowest, other)
+    }
+  }
 
   if lowest > highest { fail :empty_range }
   span = distance(lowest, highest)
@@ -57,6 +78,10 @@ pub fn Plan.least_bytes(self) -> Int {
 // Returns the same plan with a buffer of `budget` bytes, rounded down to a multiple of 8. A larger
 // buffer takes larger batches, and so needs fewer merges.
 pub fn Plan.with_bytes(self, budget: Int) -> Plan fails PlanError {
+  claim fails == (budget < @least_bytes())
+  claim if succeeds { budget - 8 < result.bytes() <= budget }
+  claim if succeeds { identical(result, Plan { ..self, words: result.words }) }
+
   least = @least_bytes()
   if budget < least { fail :too_few_bytes(least) }
   Plan { ..self, words: budget / 8 }
@@ -86,14 +111,24 @@ fn distance(low: Int, high: Int) -> u64 {
   u64(i128(high) - i128(low))
 }
 
-// One more low bit costs a bit for each number, and saves half of the zeros.
+// Each low bit costs a bit for each number, and saves half of the zeros.
 fn best_low_bits(count: Size, span: u64) -> LowBits {
-  for low_bits in 0..63 {
-    zeros = span >> low_bits
-    if zeros - zeros / 2 <= u64(count) { return low_bits }
+  claim every other in 0..64 {
+    longest_codes(count, span, result) <= longest_codes(count, span, other)
   }
 
-  63
+  var best: LowBits = 0, fewest_bits = i128(span)
+  for low_bits in 1..64 {
+    invariant fewest_bits + count == longest_codes(count, span, best)
+    invariant every other in 0..low_bits {
+      fewest_bits + count <= longest_codes(count, span, other)
+    }
+
+    bits = i128(count) * low_bits + i128(span >> low_bits)
+    if bits < fewest_bits { (best, fewest_bits) = (low_bits, bits) }
+  }
+
+  best
 }
 
 fn arrival_bits(span: u64) -> ArrivalBits {

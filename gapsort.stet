@@ -47,7 +47,7 @@ pub fn Sorter.new(plan: Plan) -> Sorter {
     ring: Ring.new(plan.words),
     coded: Coded { low_bits: plan.low_bits },
     arrivals: Arrivals.new(plan.arrival_bits()),
-    batch_room: plan.batch_room(0, 0),
+    batch_room: plan.batch_room(0, 0, 0),
   }
 }
 
@@ -87,7 +87,7 @@ fn Sorter.merge_arrivals(edit self) {
   @arrivals.sort(edit @ring)
   @coded = merge(edit @ring, @coded, @arrivals)
   @arrivals.clear()
-  @batch_room = @plan.batch_room(@coded.bits, @coded.greatest)
+  @batch_room = @plan.batch_room(@size, @coded.bits, @coded.greatest)
   @merges += 1
 }
 

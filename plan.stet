@@ -13,6 +13,9 @@ pub type ArrivalBits = Int where 1 <= it <= 64 and it.is_power_of_two()
 // The codes and the arrivals may each end in a part of a word, and the writer stores whole words.
 const padding_words = 3
 
+// A plan can state more memory than this, but no sorter can be made from it.
+internal const max_words = 1 << 56
+
 // A plan from `Plan.new` has room to take in the longest list in this many batches or fewer.
 const default_batches = 256
 
@@ -91,17 +94,34 @@ internal fn Plan.span(self) -> u64 { distance(@lowest, @highest) }
 
 internal fn Plan.arrival_bits(self) -> ArrivalBits { arrival_bits(@span()) }
 
-// Returns how many arrivals can wait beside codes that take `code_bits` and end at the offset
-// `greatest`, and still leave the merge's writer far enough behind its reader.
-//
-// An arrival splits a gap in two, which adds a one and some low bits but never a zero. Only
-// arrivals above `greatest` add zeros, and those can't reach past the span.
-internal fn Plan.batch_room(self, code_bits: Int, greatest: u64) -> Int {
+// Returns how many arrivals can wait beside the codes of `stored` offsets, which take `code_bits`
+// and end at `greatest`, and still leave the merge's writer far enough behind its reader.
+internal fn Plan.batch_room(self, stored: Size, code_bits: Int, greatest: u64) -> Int {
+  require @words <= max_words, stored <= @count, greatest <= @span()
+  require 0 <= code_bits <= stored * (@low_bits + 1) + Int(greatest >> @low_bits)
+
+  claim never panics
+
+  // There's always room for one more, up to the declared count.
+  claim result >= min(@count - stored, 1)
+
+  // An arrival splits a gap in two, which adds a one and some low bits but never a zero. Only
+  // arrivals above `greatest` add zeros, and those can't reach past the span.
+  claim every batch in 0..=result {
+    @headroom(batch, code_bits)
+      >= 64 + longest_codes(batch, @highest - @lowest - greatest, @low_bits)
+  }
+
   new_zeros = Int((@span() - greatest) >> @low_bits)
 
   // One word is for the end of the arrivals, and one keeps the writer out of the reader's word.
   free_bits = (@words - code_bits.ceil_div(64) - 2) * 64 - new_zeros
   free_bits / (@arrival_bits() + @low_bits + 1)
+}
+
+// The bits between a batch of arrivals and the codes, each of which takes whole words.
+internal spec fn Plan.headroom(self, batch: Int, code_bits: Int) -> Int {
+  (@words - (batch * @arrival_bits() + 63) / 64 - (code_bits + 63) / 64) * 64
 }
 
 // The difference may be too large for an Int.

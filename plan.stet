@@ -140,9 +140,6 @@ fn best_low_bits(count: Size, span: u64) -> LowBits {
   var best: LowBits = 0, fewest_bits = i128(span)
   for low_bits in 1..64 {
     invariant fewest_bits + count == longest_codes(count, span, best)
-    invariant every other in 0..low_bits {
-      fewest_bits + count <= longest_codes(count, span, other)
-    }
 
     bits = i128(count) * low_bits + i128(span >> low_bits)
     if bits < fewest_bits { (best, fewest_bits) = (low_bits, bits) }

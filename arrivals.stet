@@ -1,7 +1,6 @@
 // The numbers that are waiting to be merged. They're packed at the start of the ring as plain
 // offsets, and sorted where they lie.
 
-import hint
 import sorted
 import ./plan { ArrivalBits }
 import ./ring { Ring, low_mask }
@@ -39,28 +38,31 @@ inline fn Arrivals.set(self, edit ring: Ring, index: Int, offset: u64) {
   ring.set_word(position >> 6, others | (offset <<% (position & 63)))
 }
 
+// All the working space of a sort, which is 6 KB of stack however deep the recursion goes.
+type Scratch {
+  part: [u64; short_part] = [0; short_part],
+
+  // A bucket's places from `next` up to `ends` don't hold their final offsets yet.
+  next: [Int; buckets] = [0; buckets],
+  ends: [Int; buckets] = [0; buckets],
+}
+
 // This is a radix sort from the highest digit down, so no order of arrival can make it slow.
 pub fn Arrivals.sort(self, edit ring: Ring) {
-  var scratch = [u64(0); short_part]
+  var scratch = Scratch {}
   @sort_part(edit ring, 0, @size, edit scratch)
 }
 
-fn Arrivals.sort_part(
-  self,
-  edit ring: Ring,
-  start: Int,
-  end: Int,
-  edit scratch: [u64; short_part],
-) {
+fn Arrivals.sort_part(self, edit ring: Ring, start: Int, end: Int, edit scratch: Scratch) {
   if end - start <= short_part {
-    for index in start..end { scratch[index - start] = @get(ring, index) }
-    sorted.sort_unstable(edit scratch[..end - start], (a, b) => a < b)
-    for index in start..end { @set(edit ring, index, scratch[index - start]) }
+    for index in start..end { scratch.part[index - start] = @get(ring, index) }
+    sorted.sort_unstable(edit scratch.part[..end - start], (a, b) => a < b)
+    for index in start..end { @set(edit ring, index, scratch.part[index - start]) }
     return
   }
 
   digit = @top_digit(ring, start, end)
-  @distribute(edit ring, start, end, digit)
+  @distribute(edit ring, start, end, digit, edit scratch)
   if digit.shift == 0 { return }
 
   var bucket_start = start
@@ -92,11 +94,18 @@ fn Arrivals.top_digit(self, ring: Ring, start: Int, end: Int) -> Digit {
 }
 
 // Puts a part in order of one digit.
-fn Arrivals.distribute(self, edit ring: Ring, start: Int, end: Int, digit: Digit) {
-  hint.no_inline()  // This keeps the tables out of each level of the recursion.
-
-  // A bucket's places from `next` up to `ends` don't hold their final offsets yet.
-  var next = [0; buckets], ends = [0; buckets], total = start
+fn Arrivals.distribute(
+  self,
+  edit ring: Ring,
+  start: Int,
+  end: Int,
+  digit: Digit,
+  edit scratch: Scratch,
+) {
+  edit next = scratch.next
+  edit ends = scratch.ends
+  ends.fill(0)
+  var total = start
   for index in start..end { ends[digit.of(@get(ring, index))] += 1 }
   for bucket in 0..buckets {
     next[bucket] = total

@@ -56,6 +56,7 @@ pub fn Sorter.new(plan: Plan) -> Sorter {
 pub fn Sorter.add(edit self, number: Int) fails Refusal {
   claim succeeds == (@plan.lowest <= number <= @plan.highest and old @size < @plan.count)
   claim if fails { identical(self, old self) } else { @size == old @size + 1 }
+  claim identical(@plan, old @plan)
   claim never allocates
 
   if number < @plan.lowest or number > @plan.highest { fail :out_of_range(number) }

@@ -150,3 +150,13 @@ test "the list with the longest codes fills the least budget, but for its paddin
   expect sorter.coded.bits == 5000 * 7 + 499_999 / 64
   expect plan.least_bytes() - sorter.coded.bits / 8 <= 40
 }
+
+test "the default budget takes at most 256 merges, even for the longest codes" {
+  highest = each(1, 999, 0xffff_ffff, Int.max_value())
+  for count in [1, 255, 257, 3000] {
+    plan = Plan.new(count, 0, highest)
+    var sorter = Sorter.new(plan)
+    for number in numbers_in(:longest_codes, :as_made, plan, 1) { sorter.add(number) }
+    expect numbers_so_far(edit sorter).size == count and sorter.merges <= 256
+  }
+}

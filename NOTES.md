@@ -14,9 +14,9 @@
 5. A number outside my range, or past my count, is refused, and spoils nothing that I put in.
 
 ## Other rules
-- The count is a most. A sorter can be read with fewer numbers, or none.
+- The count is a maximum. A sorter can be read with fewer numbers, or none.
 - A number that's both out of range and past the count is refused as out of range.
 - A budget is rounded down to a multiple of 8 bytes.
 - The default budget takes in any list in at most 256 merges. Reading after an `add` costs one more.
 - A plan only states its memory. If the machine hasn't that much, `Sorter.new` stops the program.
-- A buffer has up to 31 bytes of padding, so a list of a few numbers is smaller as a plain array.
+- A buffer has 24 to 32 bytes of padding, so a list of a few numbers is smaller as a plain array.

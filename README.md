@@ -27,7 +27,7 @@ fn main() {
 | `sorter.each_sorted(visit)` | Visits the numbers so far, lowest first. You can then add more. |
 | `sorter.into_sorted()` | Turns the sorter into an iterator over its numbers, lowest first. |
 
-You can also read `plan.low_bits`, `sorter.size` and `sorter.merges`. Besides the buffer, a sorter is a record of under 200 bytes, and sorting a batch takes 6 KB of stack and a few small frames.
+You can also read `plan.low_bits`, `sorter.size` and `sorter.merges`. Besides the buffer, a sorter is a record of under 200 bytes, and sorting a batch takes 6 KB of stack and a few small frames, under 10 KB in all.
 
 ## The demo
 It sorts the lines of its input, given a count, a lowest and a highest.

@@ -82,8 +82,8 @@ inline fn Reader.read_run(edit self, ring: Ring, limit: u64) -> Run {
   Run { bits: window & low_mask(size), size, may_continue: size > 0 and not is_at_limit }
 }
 
-// Each method is given `unread`, the first bit ahead of the writer that's still needed, and panics
-// rather than touch the word that holds it.
+// Each method is given the reader that the writer is chasing, and panics rather than touch the word
+// that it has reached.
 pub type Writer {
   low_bits: LowBits,
   pub readonly position: Int,
@@ -96,19 +96,19 @@ pub fn Writer.new(low_bits: LowBits, first_word: Int) -> Writer {
 }
 
 // Writes the next offset in the list, which can't be less than the last.
-pub inline fn Writer.write(edit self, edit ring: Ring, offset: u64, unread: Int) {
+pub inline fn Writer.write(edit self, edit ring: Ring, offset: u64, reader: Reader) {
   gap = offset - @offset
   @offset = offset
 
   var zeros = Int(gap >> @low_bits)
   while zeros + @low_bits >= 64 {
     run = min(zeros, 64)
-    @put(edit ring, 0, run, unread)
+    @put(edit ring, 0, run, reader)
     zeros -= run
   }
 
   code = (((gap & low_mask(@low_bits)) <<% 1) | 1) <<% zeros
-  @put(edit ring, code, zeros + 1 + @low_bits, unread)
+  @put(edit ring, code, zeros + 1 + @low_bits, reader)
 }
 
 // Copies codes from the reader unchanged, which is quicker than writing them anew. It stops before
@@ -119,7 +119,7 @@ pub inline fn Writer.copy_up_to(edit self, edit ring: Ring, edit reader: Reader,
 
   loop {
     run = reader.read_run(ring, limit)
-    @put(edit ring, run.bits, run.size, reader.position)
+    @put(edit ring, run.bits, run.size, reader)
     if not run.may_continue { break }
   }
 
@@ -127,13 +127,13 @@ pub inline fn Writer.copy_up_to(edit self, edit ring: Ring, edit reader: Reader,
 }
 
 // Stores the last few bits, if they spilled over into a new word.
-pub inline fn Writer.finish(edit self, edit ring: Ring, unread: Int) {
-  @put(edit ring, 0, 0, unread)
+pub inline fn Writer.finish(edit self, edit ring: Ring, reader: Reader) {
+  @put(edit ring, 0, 0, reader)
 }
 
 // Appends `count` bits, up to 64. The rest of `bits` has to be zero.
-inline fn Writer.put(edit self, edit ring: Ring, bits: u64, count: Int, unread: Int) {
-  require @position >> 6 < unread >> 6
+inline fn Writer.put(edit self, edit ring: Ring, bits: u64, count: Int, reader: Reader) {
+  require @position >> 6 < reader.position >> 6
 
   // Storing the word whether or not it's full is quicker than a branch that can't be predicted.
   shift = @position & 63

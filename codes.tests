@@ -15,6 +15,9 @@ fn plain_bits(offsets: [u64], low_bits: Int) -> List<u64> {
   bits
 }
 
+// A reader with nothing left to read, for a writer to chase.
+fn reader_at(position: Int) -> Reader { Reader.new(0, position, position) }
+
 // The ring starts full of ones, and its memory wraps in the middle of the codes.
 fn expect_round_trip(offsets: [u64], low_bits: LowBits) {
   expected = plain_bits(offsets, low_bits)
@@ -24,8 +27,8 @@ fn expect_round_trip(offsets: [u64], low_bits: LowBits) {
   ring.turn(size / 2)
 
   var writer = Writer.new(low_bits, 0)
-  for offset in offsets { writer.write(edit ring, offset, size * 64) }
-  writer.finish(edit ring, size * 64)
+  for offset in offsets { writer.write(edit ring, offset, reader_at(size * 64)) }
+  writer.finish(edit ring, reader_at(size * 64))
   expect List.filled_by(writer.position, at => (ring.word(at / 64) >> (at % 64)) & 1) == expected
 
   var reader = Reader.new(low_bits, 0, writer.position), found = List<u64>()
@@ -36,7 +39,7 @@ fn expect_round_trip(offsets: [u64], low_bits: LowBits) {
 test "the format, worked by hand" {
   // The gaps are 2, 0 and 9. From the right, their codes are 10 1, 00 1 and 01 1 00.
   var ring = Ring.new(1), writer = Writer.new(2, 0)
-  for offset in [u64(2), 2, 11] { writer.write(edit ring, offset, 64) }
+  for offset in [u64(2), 2, 11] { writer.write(edit ring, offset, reader_at(64)) }
   expect ring.word(0) == 0b01100_001_101 and writer.position == 11
 }
 
@@ -59,12 +62,12 @@ test "every run of zeros up to two words, with every number of low bits" {
 fn expect_copies(offsets: [u64], low_bits: LowBits, limit: u64) {
   half = plain_bits(offsets, low_bits).size / 64 + 2
   var ring = Ring.new(2 * half), original = Writer.new(low_bits, half)
-  for offset in offsets { original.write(edit ring, offset, 2 * half * 64) }
-  original.finish(edit ring, 2 * half * 64)
+  for offset in offsets { original.write(edit ring, offset, reader_at(2 * half * 64)) }
+  original.finish(edit ring, reader_at(2 * half * 64))
 
   var reader = Reader.new(low_bits, half * 64, original.position), writer = Writer.new(low_bits, 0)
   writer.copy_up_to(edit ring, edit reader, limit)
-  writer.finish(edit ring, reader.position)
+  writer.finish(edit ring, reader)
 
   var copied = List<u64>()
   for offset in offsets {
@@ -98,7 +101,7 @@ test "a copy can stop at each code of several windows" {
 // Writes one-bit codes up to a reader that's at the last bit of the second word.
 fn chase_reader(codes: Int) {
   var ring = Ring.new(2), writer = Writer.new(0, 0)
-  for _ in 0..codes { writer.write(edit ring, 0, 127) }
+  for _ in 0..codes { writer.write(edit ring, 0, reader_at(127)) }
 }
 
 test "the writer panics rather than touch a word that's still to be read" {

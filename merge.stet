@@ -32,21 +32,21 @@ pub simd fn merge(edit ring: Ring, coded: Coded, arrivals: Arrivals) -> Coded {
   for index in 0..arrivals.size {
     arrival = arrivals.get(ring, index)
     while has_old and reader.offset <= arrival {
-      writer.write(edit ring, reader.offset, reader.position)
+      writer.write(edit ring, reader.offset, reader)
       writer.copy_up_to(edit ring, edit reader, arrival)
       has_old = reader.advance(ring)
     }
 
-    writer.write(edit ring, arrival, reader.position)
+    writer.write(edit ring, arrival, reader)
   }
 
   while has_old {
-    writer.write(edit ring, reader.offset, reader.position)
+    writer.write(edit ring, reader.offset, reader)
     writer.copy_up_to(edit ring, edit reader, coded.greatest)
     has_old = reader.advance(ring)
   }
 
-  writer.finish(edit ring, reader.position)
+  writer.finish(edit ring, reader)
   ring.turn(writer.position.ceil_div(64))
   Coded { ..coded, bits: writer.position - start, greatest: writer.offset }
 }

@@ -3,26 +3,70 @@
 // Words and bits are numbered from the ring's origin, so other modules see a straight line, and
 // only this one knows where the memory wraps. A word's lowest bit comes first.
 
-pub type Ring { words: List<u64>, origin: Size }
+import ./bits { bit_at, joined_bit }
 
-pub fn Ring.new(size: Int) -> Ring { Ring { words: List.filled(size, u64(0)), origin: 0 } }
+pub type Ring { words: List<u64>, origin: Size } where origin < words.size
+
+// The words as other modules see them.
+pub spec fn Ring.contents(self) -> [u64] {
+  opaque
+
+  claim result.size == @size(), 1 <= result.size <= 1 << 48
+
+  @words[@origin..] + @words[..@origin]
+}
+
+pub fn Ring.new(size: Int) -> Ring {
+  require size >= 1
+  claim result.size() == size
+
+  Ring { words: List.filled(size, u64(0)), origin: 0 }
+}
 
 pub fn Ring.size(self) -> Size { @words.size }
 
-pub inline fn Ring.word(self, index: Int) -> u64 { @words[@place(index)] }
+pub inline fn Ring.word(self, index: Int) -> u64 {
+  proved require 0 <= index < @size()
+  claim result == @contents()[index]
 
-pub inline fn Ring.set_word(edit self, index: Int, word: u64) { @words[@place(index)] = word }
+  @words[@place(index)]
+}
 
-// Returns the 64 bits that start at a bit's position.
+pub inline fn Ring.set_word(edit self, index: Int, word: u64) {
+  proved require 0 <= index < @size()
+  claim @contents() == (old self).contents().with_item_at(index, word)
+
+  @words[@place(index)] = word
+}
+
+// Returns the 64 bits that start at a bit's position. Any that are past the end mean nothing.
 pub inline fn Ring.bits_at(self, position: Int) -> u64 {
+  proved require 0 <= position <= @size() * 64
+  claim every bit in 0..min(64, @size() * 64 - position) {
+    has_bit(result, bit) == bit_at(@contents(), position + bit)
+  }
+
   place = @place(position >> 6)
   next = if place + 1 == @words.size { 0 } else { place + 1 }
   shift = position & 63
-  (@words[place] >> shift) | ((@words[next] <<% 1) <<% (63 - shift))
+  window = (@words[place] >> shift) | ((@words[next] <<% 1) <<% (63 - shift))
+  prove every bit in 0..min(64, @size() * 64 - position) {
+    has_bit(window, bit) == bit_at(@contents(), position + bit)
+  } by {
+    joined_bit(@words[place], @words[next], shift, bit)
+  }
+
+  window
 }
 
 // Makes word `index` the first, so that the words before it become the last. No word is moved.
-pub fn Ring.turn(edit self, index: Int) { @origin = @place(index) }
+pub fn Ring.turn(edit self, index: Int) {
+  proved require 0 <= index <= @size()
+  spec before = (old self).contents()
+  claim @contents() == before[index..] + before[..index]
+
+  @origin = @place(index)
+}
 
 inline fn Ring.place(self, index: Int) -> Int {
   place = @origin + index
@@ -32,6 +76,8 @@ inline fn Ring.place(self, index: Int) -> Int {
 // Returns a word whose lowest `count` bits are ones.
 pub inline fn low_mask(count: Int) -> u64 {
   require 0 <= count <= 64
+  claim result == (1 << count) - 1
+  claim every bit in 0..64 { has_bit(result, bit) == (bit < count) }
 
   if count == 64 { u64.max_value() } else { (u64(1) << count) - 1 }
 }

@@ -1,7 +1,10 @@
 // The numbers that are waiting to be merged. They're packed at the start of the ring as plain
 // offsets, and sorted where they lie.
 
+part proofs/arrivals
+
 import sorted
+import ./bits { differ_only_in, same_bits_are_equal }
 import ./plan { ArrivalBits }
 import ./ring { Ring, low_mask }
 
@@ -11,31 +14,84 @@ const buckets = 1 << digit_bits
 // A part this short is copied to the stack to be sorted.
 const short_part = 256
 
-pub type Arrivals { bits: ArrivalBits, mask: u64, pub readonly size: Size = 0 }
+pub type Arrivals { pub readonly bits: ArrivalBits, mask: u64, pub readonly size: Size = 0 }
+  claim @mask == low_mask(@bits)
 
-pub fn Arrivals.new(bits: ArrivalBits) -> Arrivals { Arrivals { bits, mask: low_mask(bits) } }
+// The number in the `bits` bits at a position, which have to be in one word.
+spec fn field_at(words: [u64], position: Int, bits: ArrivalBits) -> u64 {
+  opaque
+
+  claim result <= low_mask(bits)
+
+  ((words.get(position / 64) else 0) >> (position & 63)) & low_mask(bits)
+}
+
+// The offsets that are waiting in a ring with these words.
+pub spec fn Arrivals.offsets(self, words: [u64]) -> [u64] {
+  opaque
+
+  claim result.size == @size
+  claim every index in 0..result.size { result[index] == field_at(words, index * @bits, @bits) }
+
+  range_list(0, @size).map(index => field_at(words, index * @bits, @bits))
+}
+
+pub fn Arrivals.new(bits: ArrivalBits) -> Arrivals {
+  claim result.bits == bits, result.size == 0
+
+  Arrivals { bits, mask: low_mask(bits) }
+}
 
 // How many of the ring's words they take.
-pub fn Arrivals.words(self) -> Int { (@size * @bits).ceil_div(64) }
+pub fn Arrivals.words(self) -> Int {
+  claim result == (@size * @bits + 63) / 64, 0 <= result <= @size
+
+  (@size * @bits).ceil_div(64)
+}
 
 pub inline fn Arrivals.push(edit self, edit ring: Ring, offset: u64) {
-  require offset <= @mask
+  spec before = (old ring).contents()
 
-  @set(edit ring, @size, offset)
+  require offset <= @mask
+  proved require (@size + 1) * @bits <= ring.size() * 64
+  claim @bits == old @bits, @size == old @size + 1
+  claim @offsets(ring.contents()) == (old self).offsets(before) + [offset]
+  claim differ_only_in(ring.contents(), before, 0, @words())
+
   @size += 1
+  @set(edit ring, @size - 1, offset)
 }
 
 pub fn Arrivals.clear(edit self) { @size = 0 }
 
 pub inline fn Arrivals.get(self, ring: Ring, index: Int) -> u64 {
+  proved require 0 <= index < @size, @words() <= ring.size()
+  claim result == @offsets(ring.contents())[index], result <= low_mask(@bits)
+
+  proof field_is_in_one_word(index, @size, @bits)
   position = index * @bits
   (ring.word(position >> 6) >> (position & 63)) & @mask
 }
 
 inline fn Arrivals.set(self, edit ring: Ring, index: Int, offset: u64) {
+  spec before = (old ring).contents()
+
+  proved require 0 <= index < @size, @words() <= ring.size(), offset <= low_mask(@bits)
+  claim @offsets(ring.contents()) == @offsets(before).with_item_at(index, offset)
+  claim differ_only_in(ring.contents(), before, 0, @words())
+
+  proof field_is_in_one_word(index, @size, @bits)
   position = index * @bits
   others = ring.word(position >> 6) & ~(@mask <<% (position & 63))
   ring.set_word(position >> 6, others | (offset <<% (position & 63)))
+  prove every other in 0..@size {
+    field_at(ring.contents(), other * @bits, @bits)
+      == if other == index { offset } else { field_at(before, other * @bits, @bits) }
+  } by {
+    field_is_in_one_word(other, @size, @bits)
+    fields_are_apart(index, other, @bits)
+    field_is_replaced(before, position, other * @bits, @bits, offset)
+  }
 }
 
 // All the working space of a sort, which is 6 KB of stack however deep the recursion goes.

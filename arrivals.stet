@@ -1,10 +1,12 @@
 // The numbers that are waiting to be merged. They're packed at the start of the ring as plain
 // offsets, and sorted where they lie.
 
-part proofs/arrivals
+part proofs/arrivals, proofs/radix
 
 import sorted
-import ./bits { differ_only_in, same_bits_are_equal }
+import ./lists {
+  differ_only_in, is_ascending, is_rearranged, part_is_permuted, part_keeps_its_items,
+}
 import ./plan { ArrivalBits }
 import ./ring { Ring, low_mask }
 
@@ -13,6 +15,9 @@ const buckets = 1 << digit_bits
 
 // A part this short is copied to the stack to be sorted.
 const short_part = 256
+
+// A number of bits in a word.
+type Width = Int where 0 <= it <= 64
 
 pub type Arrivals { pub readonly bits: ArrivalBits, mask: u64, pub readonly size: Size = 0 }
   claim @mask == low_mask(@bits)
@@ -105,51 +110,263 @@ type Scratch {
 
 // This is a radix sort from the highest digit down, so no order of arrival can make it slow.
 pub fn Arrivals.sort(self, edit ring: Ring) {
+  spec before = (old ring).contents()
+
+  proved require @words() <= ring.size()
+  claim is_ascending(@offsets(ring.contents()))
+  claim is_permutation(@offsets(ring.contents()), @offsets(before))
+  claim differ_only_in(ring.contents(), before, 0, @words())
+
   var scratch = Scratch {}
-  @sort_part(edit ring, 0, @size, edit scratch)
+  @sort_part(edit ring, 0, @size, 64, edit scratch)
 }
 
-fn Arrivals.sort_part(self, edit ring: Ring, start: Int, end: Int, edit scratch: Scratch) {
+// The part's offsets are less than `1 << width` apart.
+fn Arrivals.sort_part(
+  self,
+  edit ring: Ring,
+  start: Int,
+  end: Int,
+  width: Width,
+  edit scratch: Scratch,
+) {
+  spec before = (old ring).contents()
+
+  proved require @words() <= ring.size(), 0 <= start <= end <= @size
+  proved require are_within(@offsets(before), start, end, width)
+  claim is_sorted_between(@offsets(ring.contents()), start, end)
+  claim is_rearranged(@offsets(ring.contents()), @offsets(before), start, end)
+  claim differ_only_in(ring.contents(), before, 0, @words())
+  claim terminates
+  decreases width
+
   if end - start <= short_part {
-    for index in start..end { scratch.part[index - start] = @get(ring, index) }
-    sorted.sort_unstable(edit scratch.part[..end - start], (a, b) => a < b)
-    for index in start..end { @set(edit ring, index, scratch.part[index - start]) }
-    return
+    return @sort_short_part(edit ring, start, end, edit scratch.part)
   }
 
-  digit = @top_digit(ring, start, end)
+  digit = @top_digit(ring, start, end, width)
+  @find_buckets(ring, start, end, digit, edit scratch)
   @distribute(edit ring, start, end, digit, edit scratch)
+  spec by_digit = @offsets(ring.contents())
   if digit.shift == 0 { return }
 
   var bucket_start = start
   while bucket_start < end {
-    bucket = digit.of(@get(ring, bucket_start))
-    var bucket_end = bucket_start + 1
-    while bucket_end < end and digit.of(@get(ring, bucket_end)) == bucket { bucket_end += 1 }
+    spec offsets = @offsets(ring.contents())
 
-    // allow(may-not-terminate): a bucket's offsets differ in a digit fewer, so it's at most 8 deep.
-    @sort_part(edit ring, bucket_start, bucket_end, edit scratch)
+    invariant start <= bucket_start <= end
+    invariant differ_only_in(ring.contents(), before, 0, @words())
+    invariant is_rearranged(offsets, by_digit, start, bucket_start)
+    invariant is_sorted_up_to(digit, offsets, start, bucket_start, end)
+
+    spec unsorted = @offsets(ring.contents())
+    bucket_end = @bucket_end(ring, bucket_start, end, digit)
+    proof bucket_is_narrow(digit, unsorted, bucket_start, bucket_end)
+    @sort_part(edit ring, bucket_start, bucket_end, digit.shift, edit scratch)
+    proof bucket_is_sorted(
+      digit,
+      @offsets(ring.contents()),
+      unsorted,
+      start,
+      bucket_start,
+      bucket_end,
+      end,
+    )
     bucket_start = bucket_end
   }
 }
 
+inline fn Arrivals.sort_short_part(
+  self,
+  edit ring: Ring,
+  start: Int,
+  end: Int,
+  edit part: [u64; short_part],
+) {
+  spec before = (old ring).contents()
+
+  proved require @words() <= ring.size(), 0 <= start <= end <= @size, end - start <= short_part
+  claim is_sorted_between(@offsets(ring.contents()), start, end)
+  claim is_rearranged(@offsets(ring.contents()), @offsets(before), start, end)
+  claim differ_only_in(ring.contents(), before, 0, @words())
+
+  for index in start..end {
+    invariant every i in 0..index - start { part[i] == @offsets(before)[start + i] }
+
+    part[index - start] = @get(ring, index)
+  }
+
+  prove part[..end - start] == @offsets(before)[start..end]
+  sort_slice(edit part[..end - start])
+  prove is_permutation(part[..end - start], @offsets(before)[start..end])
+  prove is_ascending(part[..end - start])
+  prove every offset in part[..end - start] { offset <= low_mask(@bits) }
+  for index in start..end {
+    invariant differ_only_in(ring.contents(), before, 0, @words())
+    invariant differ_only_in(@offsets(ring.contents()), @offsets(before), start, end)
+    invariant every i in start..index { @offsets(ring.contents())[i] == part[i - start] }
+
+    @set(edit ring, index, part[index - start])
+  }
+
+  prove @offsets(ring.contents())[start..end] == part[..end - start]
+  prove every j in start..end {
+    every i in start..j { part[i - start] <= part[j - start] }
+  } by {
+    prove part[..end - start][i - start] <= part[..end - start][j - start]
+  }
+
+  proof part_is_permuted(@offsets(ring.contents()), @offsets(before), start, end)
+}
+
+// The library's sort doesn't claim to put things in order, so an insertion sort follows it, and
+// carries the proof. That finds nothing to move, and costs one comparison for each offset.
+fn sort_slice(edit offsets: [u64]) {
+  claim is_ascending(offsets), is_permutation(offsets, old offsets)
+
+  sorted.sort_unstable(edit offsets, (a, b) => a < b)
+  insertion_sort(edit offsets)
+}
+
+fn insertion_sort(edit offsets: [u64]) {
+  claim is_ascending(offsets), is_permutation(offsets, old offsets)
+
+  for done in 0..offsets.size {
+    invariant is_sorted_between(offsets, 0, done), is_permutation(offsets, old offsets)
+
+    var at = done
+    while at > 0 and offsets[at - 1] > offsets[at] {
+      invariant 0 <= at <= done, is_permutation(offsets, old offsets)
+      invariant every j in 0..done + 1 {
+        every i in 0..j { j == at or offsets[i] <= offsets[j] }
+      }
+
+      offsets.swap(at - 1, at)
+      at -= 1
+    }
+  }
+}
+
 // The highest bits of an offset's distance from the least one in its part.
-type Digit { least: u64, shift: Int }
+type Digit { least: u64, shift: Width } where shift <= 64 - digit_bits
 
-inline fn Digit.of(self, offset: u64) -> u8 { u8((offset - @least) >> @shift) }
+inline fn Digit.of(self, offset: u64) -> u8 {
+  proved require 0 <= @bucket(offset) < buckets
+  claim result == @bucket(offset)
 
-fn Arrivals.top_digit(self, ring: Ring, start: Int, end: Int) -> Digit {
+  u8((offset - @least) >> @shift)
+}
+
+fn Arrivals.top_digit(self, ring: Ring, start: Int, end: Int, width: Width) -> Digit {
+  spec offsets = @offsets(ring.contents())
+
+  proved require @words() <= ring.size(), 0 <= start < end <= @size
+  proved require are_within(offsets, start, end, width)
+  claim result.covers(offsets, start, end)
+  claim result.shift <= max(width - digit_bits, 0)
+
   var least = u64.max_value(), greatest = u64(0)
   for index in start..end {
+    invariant every i in start..index { least <= offsets[i] <= greatest }
+    invariant if index == start {
+      least == u64.max_value() and greatest == 0
+    } else {
+      (any i in start..index { offsets[i] == least })
+        and (any i in start..index { offsets[i] == greatest })
+    }
+
     offset = @get(ring, index)
     least = min(least, offset)
     greatest = max(greatest, offset)
   }
 
-  Digit { least, shift: max((greatest - least).bit_width() - digit_bits, 0) }
+  prove least <= offsets[start] <= greatest
+  proof width_is_least(greatest - least, width)
+  digit = Digit { least, shift: max((greatest - least).bit_width() - digit_bits, 0) }
+  prove every i in start..end { 0 <= digit.bucket(offsets[i]) < buckets } by {
+    top_digit_fits(digit, offsets[i], greatest)
+  }
+
+  digit
+}
+
+// Returns where the offsets that have the same digit as the one at `start` come to an end.
+inline fn Arrivals.bucket_end(self, ring: Ring, start: Int, end: Int, digit: Digit) -> Int {
+  spec offsets = @offsets(ring.contents())
+
+  proved require @words() <= ring.size(),
+    0 <= start < end <= @size,
+    digit.covers(offsets, start, end)
+  claim start < result <= end
+  claim every i in start..result { digit.bucket(offsets[i]) == digit.bucket(offsets[start]) }
+  claim result == end or digit.bucket(offsets[result]) != digit.bucket(offsets[start])
+
+  bucket = digit.of(@get(ring, start))
+  var index = start + 1
+  while index < end and digit.of(@get(ring, index)) == bucket {
+    invariant every i in start..index { digit.bucket(offsets[i]) == bucket }
+
+    index += 1
+  }
+
+  index
+}
+
+// Works out where each bucket of a part will start and end.
+inline fn Arrivals.find_buckets(
+  self,
+  ring: Ring,
+  start: Int,
+  end: Int,
+  digit: Digit,
+  edit scratch: Scratch,
+) {
+  spec offsets = @offsets(ring.contents())
+  spec part = offsets[start..end]
+
+  proved require @words() <= ring.size(),
+    0 <= start <= end <= @size,
+    digit.covers(offsets, start, end)
+  claim are_bucket_ends(digit, offsets, start, end, scratch.ends)
+  claim every bucket in 0..buckets {
+    scratch.next[bucket] == bucket_start(start, scratch.ends, bucket)
+  }
+
+  edit next = scratch.next
+  edit ends = scratch.ends
+  ends.fill(0)
+  for index in start..end {
+    invariant every b in 0..buckets { ends[b] == digit.count_in(offsets[start..index], b) }
+
+    prove every b in 0..buckets {
+      digit.count_in(offsets[start..index + 1], b)
+        == digit.count_in(offsets[start..index], b) + Int(digit.bucket(offsets[index]) == b)
+    }
+
+    ends[digit.of(@get(ring, index))] += 1
+  }
+
+  var total = start
+  proof buckets_cover(digit, offsets, start, end)
+  for bucket in 0..buckets {
+    invariant total == start + digit.count_below(part, bucket)
+    invariant every b in bucket..buckets { ends[b] == digit.count_in(part, b) }
+    invariant every b in 0..bucket { next[b] == start + digit.count_below(part, b) }
+    invariant every b in 0..bucket { ends[b] == start + digit.count_below(part, b + 1) }
+
+    proof next_bucket(digit, part, bucket)
+    next[bucket] = total
+    total += ends[bucket]
+    ends[bucket] = total
+  }
+
+  proof counts_give_ends(digit, offsets, start, end, ends)
 }
 
 // Puts a part in order of one digit.
+//
+// Each swap settles one offset. The one that it displaces is left for a later sweep, since
+// following it at once would make every swap wait for the last.
 fn Arrivals.distribute(
   self,
   edit ring: Ring,
@@ -158,31 +375,97 @@ fn Arrivals.distribute(
   digit: Digit,
   edit scratch: Scratch,
 ) {
-  edit next = scratch.next
-  edit ends = scratch.ends
-  ends.fill(0)
-  var total = start
-  for index in start..end { ends[digit.of(@get(ring, index))] += 1 }
-  for bucket in 0..buckets {
-    next[bucket] = total
-    total += ends[bucket]
-    ends[bucket] = total
+  spec before = (old ring).contents()
+
+  proved require @words() <= ring.size(), 0 <= start <= end <= @size
+  proved require are_bucket_ends(digit, @offsets(before), start, end, scratch.ends)
+  proved require every bucket in 0..buckets {
+    scratch.next[bucket] == bucket_start(start, scratch.ends, bucket)
   }
 
-  // Each swap settles one offset. The one that it displaces is left for a later sweep, since
-  // following it at once would make every swap wait for the last.
+  claim digit.orders(@offsets(ring.contents()), start, end)
+  claim is_rearranged(@offsets(ring.contents()), @offsets(before), start, end)
+  claim differ_only_in(ring.contents(), before, 0, @words())
+
+  edit next = scratch.next
+  ends = scratch.ends
   var unsettled = end - start
+  proof nothing_is_settled(digit, @offsets(before), start, end, next, ends)
   while unsettled > 0 {
+    invariant differ_only_in(ring.contents(), before, 0, @words())
+    invariant is_rearranged(@offsets(ring.contents()), @offsets(before), start, end)
+    invariant is_settling(digit, @offsets(ring.contents()), start, end, next, ends)
+    invariant unsettled == places_left(next, ends, buckets)
+    decreases unsettled
+
+    spec at_first = unsettled
     for bucket in 0..buckets {
-      first = next[bucket]
-      unsettled -= ends[bucket] - first
-      for index in first..ends[bucket] {
-        offset = @get(ring, index)
-        home = digit.of(offset)
-        @set(edit ring, index, @get(ring, next[home]))
-        @set(edit ring, next[home], offset)
-        next[home] += 1
-      }
+      invariant differ_only_in(ring.contents(), before, 0, @words())
+      invariant is_rearranged(@offsets(ring.contents()), @offsets(before), start, end)
+      invariant is_settling(digit, @offsets(ring.contents()), start, end, next, ends)
+      invariant unsettled == places_left(next, ends, buckets)
+      invariant unsettled < at_first
+        or unsettled == at_first and places_left(next, ends, bucket) == 0
+
+      unsettled -= @sweep(
+        edit ring,
+        proof_only(start),
+        proof_only(end),
+        digit,
+        bucket,
+        edit next,
+        ends,
+      )
     }
   }
+
+  proof all_are_settled(digit, @offsets(ring.contents()), start, end, next, ends)
+}
+
+// Swaps each unsettled offset in one bucket's places into its own, and returns how many there were.
+inline fn Arrivals.sweep(
+  self,
+  edit ring: Ring,
+  start: ProofOnly<Int>,
+  end: ProofOnly<Int>,
+  digit: Digit,
+  bucket: Int,
+  edit next: [Int; buckets],
+  ends: [Int; buckets],
+) -> Int {
+  spec before = (old ring).contents()
+
+  proved require @words() <= ring.size(), 0 <= start <= end <= @size, 0 <= bucket < buckets
+  proved require is_settling(digit, @offsets(before), start, end, next, ends)
+  claim differ_only_in(ring.contents(), before, 0, @words())
+  claim is_rearranged(@offsets(ring.contents()), @offsets(before), start, end)
+  claim is_settling(digit, @offsets(ring.contents()), start, end, next, ends)
+  claim result == ends[bucket] - (old next)[bucket], result >= 0
+  claim places_left(next, ends, buckets) == places_left(old next, ends, buckets) - result,
+    places_left(next, ends, buckets) >= 0
+  claim if result == 0 { next == old next }
+
+  proof bucket_is_in_part(digit, @offsets(before), start, end, next, ends, bucket)
+  first = next[bucket]
+  for index in first..ends[bucket] {
+    invariant differ_only_in(ring.contents(), before, 0, @words())
+    invariant is_rearranged(@offsets(ring.contents()), @offsets(before), start, end)
+    invariant is_settling(digit, @offsets(ring.contents()), start, end, next, ends)
+    invariant places_left(next, ends, buckets)
+      == places_left(old next, ends, buckets) - (index - first)
+    invariant next[bucket] <= index
+    invariant if index == first { next == old next }
+
+    spec offsets = @offsets(ring.contents())
+    proof swap_settles_one(digit, offsets, start, end, next, ends, bucket, index)
+    offset = @get(ring, index)
+    home = digit.of(offset)
+    @set(edit ring, index, @get(ring, next[home]))
+    @set(edit ring, next[home], offset)
+    prove @offsets(ring.contents()) == offsets.swapped(index, next[home])
+    next[home] += 1
+  }
+
+  proof bucket_is_in_part(digit, @offsets(ring.contents()), start, end, next, ends, bucket)
+  ends[bucket] - first
 }

@@ -41,3 +41,10 @@ test "equal, rising and falling batches are sorted" {
   expect_sorts(List.filled_by(1000, index => u64(index * 7)), 16)
   expect_sorts(List.filled_by(1000, index => u64(65_535 - index * 7)), 16)
 }
+
+// The library's sort leaves it nothing to do, so no other test reaches its swaps.
+test "the insertion sort sorts by itself" (offsets: List<u64>) {
+  var found = copy offsets
+  insertion_sort(edit found)
+  expect found == offsets.sorted()
+}

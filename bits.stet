@@ -24,11 +24,6 @@ pub spec fn first_bits(word: u64, count: Int) -> [Bool] {
   range_list(0, count).map(index => has_bit(word, index))
 }
 
-// Whether two lists of words have the same size, and differ only from word `start` up to `end`.
-pub spec fn differ_only_in(a: [u64], b: [u64], start: Int, end: Int) -> Bool {
-  a.size == b.size and every index in 0..a.size { start <= index < end or a[index] == b[index] }
-}
-
 pub proof fn same_bits_are_equal(a: u64, b: u64) {
   require every bit in 0..64 { has_bit(a, bit) == has_bit(b, bit) }
   claim a == b by bits

@@ -1,0 +1,40 @@
+// How claims speak of lists of numbers, and some facts about them. None of it is built.
+
+pub spec fn is_ascending(numbers: [Int]) -> Bool {
+  every j in 0..numbers.size {
+    every i in 0..j { numbers[i] <= numbers[j] }
+  }
+}
+
+// Whether two lists have the same size, and differ only from `start` up to `end`.
+pub spec fn differ_only_in(a: [u64], b: [u64], start: Int, end: Int) -> Bool {
+  a.size == b.size and every index in 0..a.size { start <= index < end or a[index] == b[index] }
+}
+
+// Whether one list is the other, with its items from `start` up to `end` in some other order.
+pub spec fn is_rearranged(a: [u64], b: [u64], start: Int, end: Int) -> Bool {
+  differ_only_in(a, b, start, end) and is_permutation(a, b)
+}
+
+pub proof fn part_is_permuted(a: [u64], b: [u64], start: Int, end: Int) {
+  require 0 <= start <= end <= a.size, differ_only_in(a, b, start, end)
+  claim is_permutation(a, b) == is_permutation(a[start..end], b[start..end])
+
+  prove a == a[..start] + a[start..end] + a[end..]
+  prove b == a[..start] + b[start..end] + a[end..]
+}
+
+pub proof fn part_keeps_its_items(a: [u64], b: [u64], start: Int, end: Int) {
+  require 0 <= start <= end <= a.size, is_rearranged(a, b, start, end)
+  claim every i in start..end {
+    any j in start..end { a[i] == b[j] }
+  }
+
+  part_is_permuted(a, b, start, end)
+  permutation_has_same_items(a[start..end], b[start..end])
+  prove every i in start..end {
+    any j in start..end { a[i] == b[j] }
+  } by {
+    prove a[start..end][i - start] == a[i]
+  }
+}

@@ -1,0 +1,407 @@
+// Why the radix sort sorts. Each fact is about a part of a list, from `start` up to `end`.
+
+part of arrivals
+
+spec fn is_sorted_between(offsets: [u64], start: Int, end: Int) -> Bool {
+  0 <= start <= end <= offsets.size and every j in start..end {
+    every i in start..j { offsets[i] <= offsets[j] }
+  }
+}
+
+// Whether the offsets are less than `1 << width` apart.
+spec fn are_within(offsets: [u64], start: Int, end: Int, width: Width) -> Bool {
+  0 <= start <= end <= offsets.size and every i in start..end {
+    every j in start..end { offsets[i] - offsets[j] < 1 << width }
+  }
+}
+
+spec fn Digit.bucket(self, offset: u64) -> Int {
+  opaque
+
+  (Int(offset) - @least) >> @shift
+}
+
+spec fn Digit.covers(self, offsets: [u64], start: Int, end: Int) -> Bool {
+  0 <= start <= end <= offsets.size and every i in start..end { 0 <= @bucket(offsets[i]) < buckets }
+}
+
+spec fn Digit.orders(self, offsets: [u64], start: Int, end: Int) -> Bool {
+  @covers(offsets, start, end) and every j in start..end {
+    every i in start..j { @bucket(offsets[i]) <= @bucket(offsets[j]) }
+  }
+}
+
+proof fn width_is_least(spread: u64, width: Width) {
+  require spread < 1 << width
+  claim spread.bit_width() <= width
+}
+
+proof fn top_digit_fits(digit: Digit, offset: u64, greatest: u64) {
+  require digit.least <= offset <= greatest
+  require (greatest - digit.least).bit_width() <= digit.shift + digit_bits
+  claim 0 <= digit.bucket(offset) < buckets
+}
+
+proof fn buckets_compare(digit: Digit, a: u64, b: u64) {
+  claim if digit.bucket(a) < digit.bucket(b) { a < b }
+  claim if digit.bucket(a) == digit.bucket(b) { a - b < 1 << digit.shift }
+}
+
+// ---- Counting the buckets ----
+
+spec fn Digit.count_in(self, offsets: [u64], bucket: Int) -> Int {
+  offsets.count(offset => @bucket(offset) == bucket)
+}
+
+spec fn Digit.count_below(self, offsets: [u64], bucket: Int) -> Int {
+  offsets.count(offset => @bucket(offset) < bucket)
+}
+
+spec fn bucket_start(start: Int, ends: [Int], bucket: Int) -> Int {
+  require 0 <= bucket <= ends.size
+
+  if bucket == 0 { start } else { ends[bucket - 1] }
+}
+
+// Whether `ends` divides the part into buckets, each with as many places as it has offsets.
+spec fn are_bucket_ends(digit: Digit, offsets: [u64], start: Int, end: Int, ends: [Int]) -> Bool {
+  opaque
+
+  digit.covers(offsets, start, end)
+    and ends.size == buckets
+    and is_ascending(ends)
+    and ends[buckets - 1] == end
+    and (every b in 0..buckets { start <= ends[b] <= end })
+    and every b in 0..buckets {
+      ends[b] - bucket_start(start, ends, b) == digit.count_in(offsets[start..end], b)
+    }
+}
+
+proof fn next_bucket(digit: Digit, part: [u64], bucket: Int) {
+  claim digit.count_below(part, bucket + 1)
+    == digit.count_below(part, bucket) + digit.count_in(part, bucket)
+}
+
+proof fn later_buckets(digit: Digit, part: [u64], a: Int, b: Int) {
+  require a <= b
+  claim digit.count_below(part, a) <= digit.count_below(part, b)
+}
+
+proof fn buckets_cover(digit: Digit, offsets: [u64], start: Int, end: Int) {
+  require digit.covers(offsets, start, end)
+  claim digit.count_below(offsets[start..end], 0) == 0
+  claim digit.count_below(offsets[start..end], buckets) == end - start
+
+  prove every offset in offsets[start..end] { 0 <= digit.bucket(offset) < buckets }
+}
+
+proof fn counts_give_ends(digit: Digit, offsets: [u64], start: Int, end: Int, ends: [Int]) {
+  spec part = offsets[start..end]
+
+  require digit.covers(offsets, start, end), ends.size == buckets
+  require every b in 0..buckets { ends[b] == start + digit.count_below(part, b + 1) }
+
+  claim are_bucket_ends(digit, offsets, start, end, ends)
+
+  buckets_cover(digit, offsets, start, end)
+  prove every b in 0..buckets {
+    ends[b] - bucket_start(start, ends, b) == digit.count_in(part, b)
+  } by {
+    next_bucket(digit, part, b)
+  }
+
+  prove every j in 0..buckets {
+    every i in 0..j { ends[i] <= ends[j] }
+  } by {
+    later_buckets(digit, part, i + 1, j + 1)
+  }
+}
+
+// ---- Swapping offsets into their buckets ----
+
+// Whether each bucket's places up to `next` hold offsets that belong there.
+spec fn is_settling(
+  digit: Digit,
+  offsets: [u64],
+  start: Int,
+  end: Int,
+  next: [Int],
+  ends: [Int],
+) -> Bool {
+  opaque
+
+  are_bucket_ends(digit, offsets, start, end, ends)
+    and ends.size == buckets
+    and next.size == buckets
+    and (every b in 0..buckets {
+      0 <= bucket_start(start, ends, b) <= next[b] <= ends[b] <= offsets.size
+    })
+    and every b in 0..buckets {
+      every i in bucket_start(start, ends, b)..next[b] { digit.bucket(offsets[i]) == b }
+    }
+}
+
+// How many places the first `count` buckets have left to fill.
+spec fn places_left(next: [Int], ends: [Int], count: Int) -> Int {
+  require count <= next.size, count <= ends.size
+  decreases count
+
+  if count <= 0 {
+    0
+  } else {
+    places_left(next, ends, count - 1) + ends[count - 1] - next[count - 1]
+  }
+}
+
+proof fn all_places_are_left(start: Int, next: [Int], ends: [Int], count: Int) {
+  require 0 <= count <= next.size, next.size == ends.size
+  require every b in 0..next.size { next[b] == bucket_start(start, ends, b) }
+  claim places_left(next, ends, count) == bucket_start(start, ends, count) - start
+  decreases count
+
+  if count > 0 { all_places_are_left(start, next, ends, count - 1) }
+}
+
+proof fn one_place_is_filled(next: [Int], ends: [Int], home: Int, count: Int) {
+  require 0 <= count <= next.size, next.size == ends.size, 0 <= home < next.size
+  claim places_left(next.with_item_at(home, next[home] + 1), ends, count)
+    == places_left(next, ends, count) - Int(home < count)
+  decreases count
+
+  if count > 0 { one_place_is_filled(next, ends, home, count - 1) }
+}
+
+proof fn places_add_up(next: [Int], ends: [Int], count: Int) {
+  require 0 <= count <= next.size,
+    next.size == ends.size,
+    every b in 0..next.size { next[b] <= ends[b] }
+  claim places_left(next, ends, count) >= 0
+  claim every b in 0..count { ends[b] - next[b] <= places_left(next, ends, count) }
+  decreases count
+
+  if count > 0 { places_add_up(next, ends, count - 1) }
+}
+
+proof fn nothing_is_settled(
+  digit: Digit,
+  offsets: [u64],
+  start: Int,
+  end: Int,
+  next: [Int],
+  ends: [Int],
+) {
+  require next.size == buckets,
+    ends.size == buckets,
+    are_bucket_ends(digit, offsets, start, end, ends)
+  require every b in 0..buckets { next[b] == bucket_start(start, ends, b) }
+  claim is_settling(digit, offsets, start, end, next, ends)
+  claim places_left(next, ends, buckets) == end - start
+
+  unfold are_bucket_ends(digit, offsets, start, end, ends)
+  all_places_are_left(start, next, ends, buckets)
+}
+
+proof fn bucket_is_in_part(
+  digit: Digit,
+  offsets: [u64],
+  start: Int,
+  end: Int,
+  next: [Int],
+  ends: [Int],
+  bucket: Int,
+) {
+  require next.size == buckets, ends.size == buckets, 0 <= bucket < buckets
+  require is_settling(digit, offsets, start, end, next, ends)
+  claim start <= next[bucket] <= ends[bucket] <= end
+  claim places_left(next, ends, buckets) >= 0
+
+  unfold is_settling(digit, offsets, start, end, next, ends)
+  unfold are_bucket_ends(digit, offsets, start, end, ends)
+  places_add_up(next, ends, buckets)
+}
+
+// A run of one bucket's offsets, and one more elsewhere, are all counted.
+proof fn stray_is_counted(digit: Digit, part: [u64], from: Int, to: Int, stray: Int, bucket: Int) {
+  require 0 <= from <= to <= part.size, 0 <= stray < part.size, stray < from or to <= stray
+  require digit.bucket(part[stray]) == bucket,
+    every i in from..to { digit.bucket(part[i]) == bucket }
+  claim digit.count_in(part, bucket) > to - from
+
+  prove part == part[..from] + part[from..to] + part[to..]
+  prove digit.count_in(part[from..to], bucket) == to - from
+
+  if stray < from {
+    prove part[..from][stray] == part[stray]
+    prove digit.count_in(part[..from], bucket) > 0
+  } else {
+    prove part[to..][stray - to] == part[stray]
+    prove digit.count_in(part[to..], bucket) > 0
+  }
+}
+
+proof fn swap_keeps_ends(
+  digit: Digit,
+  offsets: [u64],
+  start: Int,
+  end: Int,
+  ends: [Int],
+  i: Int,
+  j: Int,
+) {
+  spec swapped = offsets.swapped(i, j)
+
+  require 0 <= start <= i < end <= offsets.size,
+    start <= j < end,
+    are_bucket_ends(digit, offsets, start, end, ends)
+
+  claim are_bucket_ends(digit, swapped, start, end, ends)
+  claim is_rearranged(swapped, offsets, start, end)
+
+  unfold are_bucket_ends(digit, offsets, start, end, ends)
+  permutation_swapped(offsets, i, j)
+  part_is_permuted(swapped, offsets, start, end)
+  prove every b in 0..buckets {
+    digit.count_in(swapped[start..end], b) == digit.count_in(offsets[start..end], b)
+  }
+
+  prove digit.covers(swapped, start, end)
+}
+
+// An unsettled offset's own bucket still has a place for it, and swapping it there unsettles no
+// other.
+proof fn swap_settles_one(
+  digit: Digit,
+  offsets: [u64],
+  start: Int,
+  end: Int,
+  next: [Int],
+  ends: [Int],
+  bucket: Int,
+  index: Int,
+) {
+  spec home = digit.bucket(offsets[index])
+  spec swapped = offsets.swapped(index, next[home])
+  spec advanced = next.with_item_at(home, next[home] + 1)
+
+  require next.size == buckets,
+    ends.size == buckets,
+    0 <= bucket < buckets,
+    0 <= start <= index < end <= offsets.size
+  require is_settling(digit, offsets, start, end, next, ends), next[bucket] <= index < ends[bucket]
+
+  claim 0 <= home < buckets
+    and start <= next[home] < end
+    and is_settling(digit, swapped, start, end, advanced, ends)
+    and is_rearranged(swapped, offsets, start, end)
+    and places_left(advanced, ends, buckets) == places_left(next, ends, buckets) - 1
+
+  unfold is_settling(digit, offsets, start, end, next, ends)
+  unfold are_bucket_ends(digit, offsets, start, end, ends)
+  prove 0 <= home < buckets
+  prove every b in 0..buckets { index < bucket_start(start, ends, b) or next[b] <= index } by {
+    cases b < bucket, b == bucket
+  }
+
+  stray_is_counted(
+    digit,
+    offsets[start..end],
+    bucket_start(start, ends, home) - start,
+    next[home] - start,
+    index - start,
+    home,
+  )
+  prove next[home] < ends[home]
+  prove every b in 0..buckets {
+    next[home] < bucket_start(start, ends, b) or next[b] <= next[home]
+  } by {
+    cases b < home, b == home
+  }
+
+  swap_keeps_ends(digit, offsets, start, end, ends, index, next[home])
+  one_place_is_filled(next, ends, home, buckets)
+  prove every b in 0..buckets {
+    every i in bucket_start(start, ends, b)..advanced[b] { digit.bucket(swapped[i]) == b }
+  }
+}
+
+// The bucket whose places include `index`, among the first `count`.
+spec fn bucket_at(start: Int, ends: [Int], index: Int, count: Int) -> Int {
+  require 0 < count <= ends.size, start <= index < ends[count - 1]
+  claim 0 <= result < count and bucket_start(start, ends, result) <= index < ends[result]
+  decreases count
+
+  if bucket_start(start, ends, count - 1) <= index {
+    count - 1
+  } else {
+    bucket_at(start, ends, index, count - 1)
+  }
+}
+
+proof fn all_are_settled(
+  digit: Digit,
+  offsets: [u64],
+  start: Int,
+  end: Int,
+  next: [Int],
+  ends: [Int],
+) {
+  require next.size == buckets,
+    ends.size == buckets,
+    is_settling(digit, offsets, start, end, next, ends)
+  require places_left(next, ends, buckets) <= 0
+  claim digit.orders(offsets, start, end)
+
+  unfold is_settling(digit, offsets, start, end, next, ends)
+  unfold are_bucket_ends(digit, offsets, start, end, ends)
+  places_add_up(next, ends, buckets)
+  prove every i in start..end {
+    bucket_start(start, ends, digit.bucket(offsets[i])) <= i < ends[digit.bucket(offsets[i])]
+  } by {
+    prove digit.bucket(offsets[i]) == bucket_at(start, ends, i, buckets)
+  }
+}
+
+// ---- Sorting each bucket ----
+
+// Whether the part is in order of its digit, and the whole buckets before `done` are sorted.
+spec fn is_sorted_up_to(digit: Digit, offsets: [u64], start: Int, done: Int, end: Int) -> Bool {
+  start <= done <= end
+    and digit.orders(offsets, start, end)
+    and is_sorted_between(offsets, start, done)
+    and (done == start
+      or done == end
+      or digit.bucket(offsets[done - 1]) < digit.bucket(offsets[done]))
+}
+
+proof fn bucket_is_narrow(digit: Digit, offsets: [u64], from: Int, to: Int) {
+  require 0 <= from < to <= offsets.size
+  require every i in from..to { digit.bucket(offsets[i]) == digit.bucket(offsets[from]) }
+  claim are_within(offsets, from, to, digit.shift)
+
+  prove every i in from..to {
+    every j in from..to { offsets[i] - offsets[j] < 1 << digit.shift }
+  } by {
+    buckets_compare(digit, offsets[i], offsets[j])
+  }
+}
+
+proof fn bucket_is_sorted(
+  digit: Digit,
+  after: [u64],
+  before: [u64],
+  start: Int,
+  from: Int,
+  to: Int,
+  end: Int,
+) {
+  require is_sorted_up_to(digit, before, start, from, end), from < to <= end
+  require every i in from..to { digit.bucket(before[i]) == digit.bucket(before[from]) }
+  require to == end or digit.bucket(before[to]) != digit.bucket(before[from])
+  require is_rearranged(after, before, from, to), is_sorted_between(after, from, to)
+  claim is_sorted_up_to(digit, after, start, to, end)
+
+  part_keeps_its_items(after, before, from, to)
+  prove every i in start..end { digit.bucket(after[i]) == digit.bucket(before[i]) }
+  if from > start { buckets_compare(digit, after[from - 1], after[from]) }
+  prove is_sorted_between(after, start, to)
+}

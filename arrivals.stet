@@ -162,6 +162,8 @@ fn Arrivals.sort_part(
     spec unsorted = @offsets(ring.contents())
     bucket_end = @bucket_end(ring, bucket_start, end, digit)
     proof bucket_is_narrow(digit, unsorted, bucket_start, bucket_end)
+
+    // allow(deep-input): `width` is a digit less at each level, so it's at most 8 deep.
     @sort_part(edit ring, bucket_start, bucket_end, digit.shift, edit scratch)
     proof bucket_is_sorted(
       digit,

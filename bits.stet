@@ -1,5 +1,7 @@
 // How claims speak of the bits in a list of words, and some facts about them. None of it is built.
 
+import ./lists { differ_only_in }
+
 // A word's lowest bit comes first. Any position outside the words counts as a zero.
 pub spec fn bit_at(words: [u64], position: Int) -> Bool {
   0 <= position < words.size * 64 and has_bit(words[position / 64], position % 64)
@@ -38,4 +40,57 @@ pub proof fn joined_bit(low: u64, high: u64, shift: Int, bit: Int) {
     } else {
       has_bit(high, shift + bit - 64)
     } by bits
+}
+
+// Whether a word's lowest `count` bits are the ones at a position.
+pub spec fn is_window(word: u64, words: [u64], position: Int, count: Int) -> Bool {
+  count <= 64 and every bit in 0..count { has_bit(word, bit) == bit_at(words, position + bit) }
+}
+
+pub proof fn shifted_bit(word: u64, shift: Int, bit: Int) {
+  require 0 <= shift < 64, 0 <= bit < 64
+  claim has_bit(word >> shift, bit) == has_bit(word, shift + bit) by bits
+}
+
+pub proof fn masked_bit(word: u64, mask: u64, bit: Int) {
+  require 0 <= bit < 64
+  claim has_bit(word & mask, bit) == (has_bit(word, bit) and has_bit(mask, bit)) by bits
+}
+
+pub proof fn window_moves(word: u64, words: [u64], position: Int, count: Int, shift: Int) {
+  require is_window(word, words, position, count), 0 <= shift < 64
+  claim is_window(word >> shift, words, position + shift, count - shift)
+
+  prove every bit in 0..count - shift {
+    has_bit(word >> shift, bit) == bit_at(words, position + shift + bit)
+  } by {
+    shifted_bit(word, shift, bit)
+  }
+}
+
+pub proof fn lowest_one(word: u64) {
+  claim (word.trailing_zeros() == 64) == (word == 0) by bits
+  claim word == 0 or has_bit(word, word.trailing_zeros()) by bits
+  claim every bit in 0..64 {
+    if has_bit(word, bit) { word.trailing_zeros() <= bit }
+  } by bits
+}
+
+pub proof fn bits_split(words: [u64], start: Int, middle: Int, end: Int) {
+  require start <= middle <= end
+  claim bits_between(words, start, end)
+    == bits_between(words, start, middle) + bits_between(words, middle, end)
+}
+
+// Bits stay as they are if the words that change all come before them.
+pub proof fn later_bits_stay(
+  after: [u64],
+  before: [u64],
+  first: Int,
+  last: Int,
+  start: Int,
+  end: Int,
+) {
+  require differ_only_in(after, before, first, last), last * 64 <= start
+  claim bits_between(after, start, end) == bits_between(before, start, end)
 }

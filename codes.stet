@@ -1,42 +1,93 @@
 // Writes and reads a sorted list of offsets in a ring, as Rice codes for the gaps between them.
-//
-// The code for a gap is `gap >> low_bits` zeros, a one, and then the gap's low bits, lowest first.
-// The first gap is measured from 0.
+// rice.stet defines the format. The first gap is measured from 0.
 
+import ./bits { is_window, window_moves }
 import ./plan { LowBits }
+import ./rice {
+  code_size, finds_the_gap, finds_the_one, first_code, gap_between, holds_codes, zeros_in,
+}
 import ./ring { Ring, low_mask }
 
 pub type Reader {
-  low_bits: LowBits,
-  end: Int,
-  pub readonly position: Int,    // This is the first bit that hasn't been read.
-  pub readonly offset: u64 = 0,  // This is the last offset that was read.
+  pub readonly low_bits: LowBits,
+  pub readonly end: Int,
+  pub readonly position: Int,                // This is the first bit that hasn't been read.
+  pub readonly offset: u64 = 0,              // This is the last offset that was read.
+  pub readonly ahead: ProofOnly<List<u64>>,  // These are the offsets that haven't been read.
 }
 
-// Reads the codes from bit `start` up to bit `end`.
-pub fn Reader.new(low_bits: LowBits, start: Int, end: Int) -> Reader {
-  Reader { low_bits, end, position: start }
+// Whether a ring with these words still holds all that the reader has yet to read.
+pub spec fn Reader.can_read(self, words: [u64]) -> Bool {
+  holds_codes(words, @position, @end, @ahead, @offset, @low_bits)
+}
+
+// Reads the codes of `offsets`, from bit `start` up to bit `end`.
+pub fn Reader.new(
+  low_bits: LowBits,
+  start: Int,
+  end: Int,
+  offsets: ProofOnly<List<u64>>,
+) -> Reader {
+  Reader { low_bits, end, position: start, ahead: offsets }
 }
 
 // Moves `offset` on to the next in the list, or returns false if there are no more.
 pub inline fn Reader.advance(edit self, ring: Ring) -> Bool {
+  spec words = ring.contents()
+
+  proved require @can_read(words)
+  claim @can_read(words), @low_bits == old @low_bits, @end == old @end
+  claim result == ((old @ahead).size > 0)
+  claim if result {
+    old @ahead == [@offset] + @ahead
+      and old @offset <= @offset
+      and @position == old @position + code_size(gap_between(old @offset, @offset), @low_bits)
+  } else {
+    identical(self, old self)
+  }
+
   if @position >= @end { return false }
 
+  spec gap = gap_between(@offset, @ahead[0])
+  proof first_code(words, @position, @end, @ahead, @offset, @low_bits)
   start = @position
   var window = ring.bits_at(@position)
+  proof finds_the_one(window, words, start, min(64, words.size * 64 - start), start, gap, @low_bits)
   while window == 0 {
+    invariant start <= @position <= start + zeros_in(gap, @low_bits)
+    invariant is_window(window, words, @position, min(64, words.size * 64 - @position))
+    invariant window.trailing_zeros() == min(64, start + zeros_in(gap, @low_bits) - @position)
+    invariant (window.trailing_zeros() == 64) == (window == 0)
+    decreases @end - @position
+
     @position += 64
     window = ring.bits_at(@position)
+    proof finds_the_one(
+      window,
+      words,
+      @position,
+      min(64, words.size * 64 - @position),
+      start,
+      gap,
+      @low_bits,
+    )
   }
 
   skip = window.trailing_zeros()
+  spec known = min(64, words.size * 64 - @position)
+  proof window_moves(window, words, @position, known, skip)
+  proof window_moves(window >> skip, words, @position + skip, known - skip, 1)
   @position += skip + 1
   zeros = @position - 1 - start
 
   // The low bits are nearly always in the same window as the one before them.
   rest = if skip + @low_bits < 64 { window >> skip >> 1 } else { ring.bits_at(@position) }
+  proof finds_the_gap(rest, words, @low_bits, start, gap, @low_bits)
+  prove zeros == zeros_in(gap, @low_bits), u64(zeros) << @low_bits == u64(zeros) <<% @low_bits
   @position += @low_bits
   @offset += (u64(zeros) << @low_bits) | (rest & low_mask(@low_bits))
+  prove @offset == @ahead[0]
+  @ahead = proof_only(@ahead[1..])
   true
 }
 

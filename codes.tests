@@ -16,7 +16,7 @@ fn plain_bits(offsets: [u64], low_bits: Int) -> List<u64> {
 }
 
 // A reader with nothing left to read, for a writer to chase.
-fn reader_at(position: Int) -> Reader { Reader.new(0, position, position) }
+fn reader_at(position: Int) -> Reader { Reader.new(0, position, position, proof_only([])) }
 
 // The ring starts full of ones, and its memory wraps in the middle of the codes.
 fn expect_round_trip(offsets: [u64], low_bits: LowBits) {
@@ -31,7 +31,7 @@ fn expect_round_trip(offsets: [u64], low_bits: LowBits) {
   writer.finish(edit ring, reader_at(size * 64))
   expect List.filled_by(writer.position, at => (ring.word(at / 64) >> (at % 64)) & 1) == expected
 
-  var reader = Reader.new(low_bits, 0, writer.position), found = List<u64>()
+  var reader = Reader.new(low_bits, 0, writer.position, proof_only(offsets)), found = List<u64>()
   while reader.advance(ring) { found.push(reader.offset) }
   expect found == offsets
 }
@@ -65,7 +65,8 @@ fn expect_copies(offsets: [u64], low_bits: LowBits, limit: u64) {
   for offset in offsets { original.write(edit ring, offset, reader_at(2 * half * 64)) }
   original.finish(edit ring, reader_at(2 * half * 64))
 
-  var reader = Reader.new(low_bits, half * 64, original.position), writer = Writer.new(low_bits, 0)
+  var reader = Reader.new(low_bits, half * 64, original.position, proof_only(offsets))
+  var writer = Writer.new(low_bits, 0)
   writer.copy_up_to(edit ring, edit reader, limit)
   writer.finish(edit ring, reader)
 

@@ -38,3 +38,12 @@ pub proof fn part_keeps_its_items(a: [u64], b: [u64], start: Int, end: Int) {
     prove a[start..end][i - start] == a[i]
   }
 }
+
+pub spec fn last_or(offsets: [u64], otherwise: u64) -> u64 {
+  if offsets.size == 0 { otherwise } else { offsets[offsets.size - 1] }
+}
+
+// Whether the offsets are in order, and none is below `low`.
+pub spec fn rises_from(offsets: [u64], low: u64) -> Bool {
+  is_ascending(offsets) and every offset in offsets { low <= offset }
+}

@@ -14,11 +14,16 @@ import ./plan { LowBits }
 import ./ring { Ring }
 
 // The coded list. It starts at the beginning of a word, and ends in the ring's last word.
-pub data Coded { low_bits: LowBits, bits: Int = 0, greatest: u64 = 0 }
+pub data Coded {
+  low_bits: LowBits,
+  bits: Int = 0,
+  greatest: u64 = 0,
+  offsets: ProofOnly<List<u64>> = proof_only([]),
+}
 
 pub fn Coded.reader(self, ring: Ring) -> Reader {
   start = (ring.size() - @bits.ceil_div(64)) * 64
-  Reader.new(@low_bits, start, start + @bits)
+  Reader.new(@low_bits, start, start + @bits, @offsets)
 }
 
 // Returns the new list. The arrivals' words are then free.

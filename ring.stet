@@ -3,7 +3,7 @@
 // Words and bits are numbered from the ring's origin, so other modules see a straight line, and
 // only this one knows where the memory wraps. A word's lowest bit comes first.
 
-import ./bits { bit_at, joined_bit }
+import ./bits { bit_at, is_window, joined_bit }
 
 pub type Ring { words: List<u64>, origin: Size } where origin < words.size
 
@@ -42,9 +42,7 @@ pub inline fn Ring.set_word(edit self, index: Int, word: u64) {
 // Returns the 64 bits that start at a bit's position. Any that are past the end mean nothing.
 pub inline fn Ring.bits_at(self, position: Int) -> u64 {
   proved require 0 <= position <= @size() * 64
-  claim every bit in 0..min(64, @size() * 64 - position) {
-    has_bit(result, bit) == bit_at(@contents(), position + bit)
-  }
+  claim is_window(result, @contents(), position, min(64, @size() * 64 - position))
 
   place = @place(position >> 6)
   next = if place + 1 == @words.size { 0 } else { place + 1 }

@@ -1,0 +1,208 @@
+// The format of the codes, as claims speak of it. None of it is built.
+//
+// The code for a gap is `gap >> low_bits` zeros, a one, and then the gap's low bits, lowest first.
+
+import ./bits { bit_at, bits_between, bits_split, is_window, lowest_one, window_moves }
+import ./lists { last_or, rises_from }
+import ./plan { LowBits, longest_codes }
+import ./ring { low_mask }
+
+pub spec fn zeros_in(gap: u64, low_bits: LowBits) -> Int {
+  opaque
+
+  claim result >= 0
+
+  gap >> low_bits
+}
+
+pub spec fn code_size(gap: u64, low_bits: LowBits) -> Int { zeros_in(gap, low_bits) + 1 + low_bits }
+
+pub spec fn code_bit(gap: u64, low_bits: LowBits, index: Int) -> Bool {
+  zeros = zeros_in(gap, low_bits)
+  if index <= zeros { index == zeros } else { has_bit(gap, index - zeros - 1) }
+}
+
+pub spec fn code_of(gap: u64, low_bits: LowBits) -> [Bool] {
+  opaque
+
+  claim result.size == code_size(gap, low_bits)
+  claim every index in 0..result.size { result[index] == code_bit(gap, low_bits, index) }
+
+  range_list(0, code_size(gap, low_bits)).map(index => code_bit(gap, low_bits, index))
+}
+
+pub spec fn gap_between(low: u64, high: u64) -> u64 {
+  if low <= high { u64(high - low) } else { 0 }
+}
+
+// The codes of some offsets, when the one before them is `previous`.
+pub spec fn encoded(offsets: [u64], previous: u64, low_bits: LowBits) -> [Bool] {
+  claim result.size >= offsets.size
+
+  if offsets.size == 0 { return [] }
+  code_of(gap_between(previous, offsets[0]), low_bits) + encoded(offsets[1..], offsets[0], low_bits)
+}
+
+// Whether the bits from `start` up to `end` are exactly the codes of a sorted list.
+pub spec fn holds_codes(
+  words: [u64],
+  start: Int,
+  end: Int,
+  offsets: [u64],
+  previous: u64,
+  low_bits: LowBits,
+) -> Bool {
+  opaque
+
+  claim if result {
+    0 <= start <= end <= words.size * 64
+      and (start == end) == (offsets.size == 0)
+      and end - start == encoded(offsets, previous, low_bits).size
+      and rises_from(offsets, previous)
+  }
+
+  0 <= start <= end <= words.size * 64
+    and rises_from(offsets, previous)
+    and bits_between(words, start, end) == encoded(offsets, previous, low_bits)
+}
+
+pub spec fn has_code_at(words: [u64], start: Int, gap: u64, low_bits: LowBits) -> Bool {
+  opaque
+
+  every position in start..start + code_size(gap, low_bits) {
+    bit_at(words, position) == code_bit(gap, low_bits, position - start)
+  }
+}
+
+pub proof fn codes_join(a: [u64], b: [u64], previous: u64, low_bits: LowBits) {
+  claim encoded(a + b, previous, low_bits)
+    == encoded(a, previous, low_bits) + encoded(b, last_or(a, previous), low_bits)
+  decreases a.size
+
+  if a.size > 0 {
+    codes_join(a[1..], b, a[0], low_bits)
+    prove (a + b)[1..] == a[1..] + b
+  }
+}
+
+pub proof fn splitting_adds_no_zeros(a: u64, b: u64, both: u64, low_bits: LowBits) {
+  require a + b == both
+  claim zeros_in(a, low_bits) + zeros_in(b, low_bits) <= zeros_in(both, low_bits)
+}
+
+// No sorted list takes more bits than a plan allows for.
+pub proof fn codes_are_bounded(offsets: [u64], previous: u64, low_bits: LowBits) {
+  spec greatest = last_or(offsets, previous)
+
+  require rises_from(offsets, previous)
+
+  claim encoded(offsets, previous, low_bits).size
+    <= offsets.size * (low_bits + 1) + zeros_in(gap_between(previous, greatest), low_bits)
+
+  decreases offsets.size
+
+  if offsets.size > 0 {
+    codes_are_bounded(offsets[1..], offsets[0], low_bits)
+    splitting_adds_no_zeros(
+      gap_between(previous, offsets[0]),
+      gap_between(offsets[0], greatest),
+      gap_between(previous, greatest),
+      low_bits,
+    )
+  }
+}
+
+// ---- Reading ----
+
+pub proof fn first_code(
+  words: [u64],
+  start: Int,
+  end: Int,
+  offsets: [u64],
+  previous: u64,
+  low_bits: LowBits,
+) {
+  spec gap = gap_between(previous, offsets[0])
+  spec next = start + code_size(gap, low_bits)
+
+  require offsets.size > 0, holds_codes(words, start, end, offsets, previous, low_bits)
+
+  claim previous <= offsets[0], has_code_at(words, start, gap, low_bits)
+  claim holds_codes(words, next, end, offsets[1..], offsets[0], low_bits)
+
+  unfold holds_codes(words, start, end, offsets, previous, low_bits)
+  unfold encoded(offsets, previous, low_bits)
+  bits_split(words, start, next, end)
+  prove bits_between(words, start, next) == code_of(gap, low_bits)
+  prove bits_between(words, next, end) == encoded(offsets[1..], offsets[0], low_bits)
+  prove every position in start..next {
+    bit_at(words, position) == code_bit(gap, low_bits, position - start)
+  } by {
+    prove bits_between(words, start, next)[position - start]
+      == code_of(gap, low_bits)[position - start]
+  }
+}
+
+// A window that starts among a code's zeros has its lowest one where the code does.
+pub proof fn finds_the_one(
+  window: u64,
+  words: [u64],
+  position: Int,
+  count: Int,
+  start: Int,
+  gap: u64,
+  low_bits: LowBits,
+) {
+  spec zeros_left = start + zeros_in(gap, low_bits) - position
+
+  require has_code_at(words, start, gap, low_bits), is_window(window, words, position, count)
+  require start <= position, zeros_left >= 0
+
+  claim if zeros_left < count {
+    window.trailing_zeros() == zeros_left
+  } else {
+    window.trailing_zeros() >= count
+  }
+
+  claim (window.trailing_zeros() == 64) == (window == 0)
+
+  unfold has_code_at(words, start, gap, low_bits)
+  lowest_one(window)
+  prove if zeros_left < count { has_bit(window, zeros_left) }
+  prove every bit in 0..min(zeros_left, count) { not has_bit(window, bit) }
+}
+
+proof fn gap_has_two_parts(gap: u64, rest: u64, low_bits: LowBits) {
+  require every bit in 0..64 {
+    if bit < low_bits { has_bit(rest, bit) == has_bit(gap, bit) }
+  }
+
+  claim ((gap >> low_bits) <<% low_bits) | (rest & low_mask(low_bits)) == gap by bits
+}
+
+// A code's zeros, and a window that starts after its one, give its gap.
+pub proof fn finds_the_gap(
+  rest: u64,
+  words: [u64],
+  count: Int,
+  start: Int,
+  gap: u64,
+  low_bits: LowBits,
+) {
+  spec zeros = zeros_in(gap, low_bits)
+
+  require has_code_at(words, start, gap, low_bits), low_bits <= count
+  require is_window(rest, words, start + zeros + 1, count)
+
+  claim zeros == gap >> low_bits
+    and zeros << low_bits <= gap
+    and (u64(zeros) <<% low_bits) | (rest & low_mask(low_bits)) == gap
+
+  unfold has_code_at(words, start, gap, low_bits)
+  unfold zeros_in(gap, low_bits)
+  prove every bit in 0..low_bits { has_bit(rest, bit) == has_bit(gap, bit) } by {
+    prove bit_at(words, start + zeros + 1 + bit) == code_bit(gap, low_bits, zeros + 1 + bit)
+  }
+
+  gap_has_two_parts(gap, rest, low_bits)
+}

@@ -94,3 +94,65 @@ pub proof fn later_bits_stay(
   require differ_only_in(after, before, first, last), last * 64 <= start
   claim bits_between(after, start, end) == bits_between(before, start, end)
 }
+
+// Whether all but a word's lowest `count` bits are zeros.
+pub spec fn fits_in(word: u64, count: Int) -> Bool {
+  every bit in 0..64 { bit < count or not has_bit(word, bit) }
+}
+
+proof fn appended_bit(pending: u64, shift: Int, bits: u64, bit: Int) {
+  require 0 <= shift < 64, 0 <= bit < 64
+  claim has_bit(pending | (bits <<% shift), bit)
+    == (has_bit(pending, bit) or has_bit(bits, bit - shift)) by bits
+  claim has_bit(bits >> 1 >> (63 - shift), bit) == has_bit(bits, bit + 64 - shift) by bits
+}
+
+// Some bits go after the `shift` that are pending in a word, and any that don't fit spill over.
+pub proof fn bits_are_appended(
+  word: u64,
+  spilled: u64,
+  pending: u64,
+  shift: Int,
+  bits: u64,
+  count: Int,
+) {
+  spec all = first_bits(pending, shift) + first_bits(bits, count)
+
+  require 0 <= shift < 64, 0 <= count <= 64, fits_in(pending, shift), fits_in(bits, count)
+  require word == pending | (bits <<% shift), spilled == bits >> 1 >> (63 - shift)
+
+  claim if shift + count >= 64 {
+    all == first_bits(word, 64) + first_bits(spilled, shift + count - 64)
+      and fits_in(spilled, shift + count - 64)
+  } else {
+    all == first_bits(word, shift + count) and fits_in(word, shift + count)
+  }
+
+  claim if count == 0 { word == pending }
+
+  prove every bit in 0..64 {
+    has_bit(word, bit)
+      == if bit < shift { has_bit(pending, bit) } else { has_bit(bits, bit - shift) }
+  } by {
+    appended_bit(pending, shift, bits, bit)
+  }
+
+  prove every bit in 0..64 { has_bit(spilled, bit) == has_bit(bits, bit + 64 - shift) } by {
+    appended_bit(pending, shift, bits, bit)
+  }
+
+  if count == 0 { same_bits_are_equal(word, pending) }
+}
+
+pub proof fn word_is_appended(words: [u64], start: Int, index: Int, word: u64) {
+  spec after = words.with_item_at(index, word)
+
+  require 0 <= index < words.size, start <= index * 64
+
+  claim bits_between(after, start, index * 64) == bits_between(words, start, index * 64)
+  claim bits_between(after, start, index * 64 + 64)
+    == bits_between(words, start, index * 64) + first_bits(word, 64)
+
+  prove bits_between(after, index * 64, index * 64 + 64) == first_bits(word, 64)
+  bits_split(after, start, index * 64, index * 64 + 64)
+}

@@ -1,10 +1,15 @@
 // Writes and reads a sorted list of offsets in a ring, as Rice codes for the gaps between them.
 // rice.stet defines the format. The first gap is measured from 0.
 
-import ./bits { is_window, window_moves }
+import ./bits {
+  bits_are_appended, bits_between, bits_split, first_bits, fits_in, is_window, window_moves,
+  word_is_appended,
+}
+import ./lists { differ_only_in, is_ascending, last_or }
 import ./plan { LowBits }
 import ./rice {
-  code_size, finds_the_gap, finds_the_one, first_code, gap_between, holds_codes, zeros_in,
+  code_of, code_size, encoded, end_of_code, finds_the_gap, finds_the_one, first_code, gap_between,
+  holds_codes, one_more_code, zeros_are_high_bits, zeros_in, zeros_of_code,
 }
 import ./ring { Ring, low_mask }
 
@@ -136,30 +141,75 @@ inline fn Reader.read_run(edit self, ring: Ring, limit: u64) -> Run {
 // Each method is given the reader that the writer is chasing, and panics rather than touch the word
 // that it has reached.
 pub type Writer {
-  low_bits: LowBits,
+  pub readonly low_bits: LowBits,
   pub readonly position: Int,
-  pub readonly offset: u64 = 0,  // This is the last offset that was written.
-  pending: u64 = 0,              // These are the bits before `position` in its word.
+  pub readonly offset: u64 = 0,        // This is the last offset that was written.
+  pending: u64 = 0,                    // These are the bits before `position` in its word.
+  pub readonly start: ProofOnly<Int>,  // This is the position of the first code.
+  pub readonly written: ProofOnly<List<u64>> = proof_only([]),
+}
+  claim 0 <= @start <= @position, @start % 64 == 0, fits_in(@pending, @position % 64)
+
+// The bits that have been put so far. The last few may not be in the ring's words yet.
+spec fn Writer.output(self, words: [u64]) -> [Bool] {
+  bits_between(words, @start, @position - @position % 64) + first_bits(@pending, @position % 64)
 }
 
-pub fn Writer.new(low_bits: LowBits, first_word: Int) -> Writer {
-  Writer { low_bits, position: first_word * 64 }
+// Whether the output so far is exactly the codes of `written`, which is sorted.
+pub spec fn Writer.has_written(self, words: [u64]) -> Bool {
+  is_ascending(@written)
+    and @offset == last_or(@written, 0)
+    and @output(words) == encoded(@written, 0, @low_bits)
+}
+
+// Whether the writer can put `count` more bits, and still be a whole word behind the reader.
+pub spec fn Writer.has_room(self, count: Int, reader: Reader, words: [u64]) -> Bool {
+  @position + count + 64 <= reader.position <= words.size * 64
+}
+
+pub fn Writer.new(low_bits: LowBits, first_word: Size) -> Writer {
+  claim result.low_bits == low_bits, result.offset == 0, result.written.size == 0
+  claim result.position == first_word * 64, result.start == result.position
+
+  Writer { low_bits, position: first_word * 64, start: proof_only(first_word * 64) }
 }
 
 // Writes the next offset in the list, which can't be less than the last.
 pub inline fn Writer.write(edit self, edit ring: Ring, offset: u64, reader: Reader) {
+  spec before = (old ring).contents()
+  spec size = code_size(gap_between(old @offset, offset), old @low_bits)
+
+  proved require @has_written(before), @offset <= offset, @has_room(size, reader, before)
+  claim @has_written(ring.contents()), @written == old @written + [offset], @offset == offset
+  claim @position == old @position + size, @start == old @start, @low_bits == old @low_bits
+  claim differ_only_in(ring.contents(), before, @start / 64, reader.position / 64)
+
+  spec earlier = @output(before)
   gap = offset - @offset
-  @offset = offset
+  spec whole = code_of(gap, @low_bits)
+  proof zeros_are_high_bits(gap, @low_bits)
 
   var zeros = Int(gap >> @low_bits)
   while zeros + @low_bits >= 64 {
+    invariant 0 <= zeros <= zeros_in(gap, @low_bits)
+    invariant @position == old @position + zeros_in(gap, @low_bits) - zeros
+    invariant @output(ring.contents()) == earlier + whole[..zeros_in(gap, @low_bits) - zeros]
+    invariant differ_only_in(ring.contents(), before, @start / 64, reader.position / 64)
+    decreases zeros
+
     run = min(zeros, 64)
+    proof zeros_of_code(gap, @low_bits, zeros_in(gap, @low_bits) - zeros, run)
     @put(edit ring, 0, run, reader)
     zeros -= run
   }
 
   code = (((gap & low_mask(@low_bits)) <<% 1) | 1) <<% zeros
+  proof end_of_code(code, gap, @low_bits, zeros)
   @put(edit ring, code, zeros + 1 + @low_bits, reader)
+  prove @output(ring.contents()) == earlier + whole
+  proof one_more_code(@written, offset, @low_bits)
+  @offset = offset
+  @written = proof_only(@written + [offset])
 }
 
 // Copies codes from the reader unchanged, which is quicker than writing them anew. It stops before
@@ -179,18 +229,38 @@ pub inline fn Writer.copy_up_to(edit self, edit ring: Ring, edit reader: Reader,
 
 // Stores the last few bits, if they spilled over into a new word.
 pub inline fn Writer.finish(edit self, edit ring: Ring, reader: Reader) {
+  proved require @has_written(ring.contents()), @has_room(0, reader, ring.contents())
+  claim holds_codes(ring.contents(), @start, @position, @written, 0, @low_bits)
+  claim identical(self, old self), ring.size() == (old ring).size()
+
   @put(edit ring, 0, 0, reader)
+  prove bits_between(ring.contents(), @position - @position % 64, @position)
+    == first_bits(@pending, @position % 64)
+  proof bits_split(ring.contents(), @start, @position - @position % 64, @position)
 }
 
-// Appends `count` bits, up to 64. The rest of `bits` has to be zero.
+// Appends `count` bits, up to 64. This is the only store that a merge makes.
 inline fn Writer.put(edit self, edit ring: Ring, bits: u64, count: Int, reader: Reader) {
+  spec before = (old ring).contents()
+
   require @position >> 6 < reader.position >> 6
+  proved require 0 <= count <= 64, fits_in(bits, count), @has_room(count, reader, before)
+
+  // It changes no word that the reader has yet to finish, and none before the first code.
+  claim differ_only_in(ring.contents(), before, @start / 64, reader.position / 64)
+  claim @output(ring.contents()) == (old self).output(before) + first_bits(bits, count)
+  claim @position == old @position + count
+  claim if count == 0 {
+    @pending == old @pending and ring.contents()[@position / 64] == @pending
+  }
 
   // Storing the word whether or not it's full is quicker than a branch that can't be predicted.
   shift = @position & 63
   word = @pending | (bits <<% shift)
   ring.set_word(@position >> 6, word)
   spilled = bits >> 1 >> (63 - shift)
+  proof bits_are_appended(word, spilled, @pending, shift, bits, count)
+  proof word_is_appended(before, @start, @position / 64, word)
   @pending = if shift + count >= 64 { spilled } else { word }
   @position += count
 }

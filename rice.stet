@@ -2,8 +2,10 @@
 //
 // The code for a gap is `gap >> low_bits` zeros, a one, and then the gap's low bits, lowest first.
 
-import ./bits { bit_at, bits_between, bits_split, is_window, lowest_one, window_moves }
-import ./lists { last_or, rises_from }
+import ./bits {
+  bit_at, bits_between, bits_split, first_bits, fits_in, is_window, lowest_one, window_moves,
+}
+import ./lists { is_ascending, last_or, rises_from }
 import ./plan { LowBits, longest_codes }
 import ./ring { low_mask }
 
@@ -205,4 +207,61 @@ pub proof fn finds_the_gap(
   }
 
   gap_has_two_parts(gap, rest, low_bits)
+}
+
+// ---- Writing ----
+
+pub proof fn zeros_are_high_bits(gap: u64, low_bits: LowBits) {
+  claim zeros_in(gap, low_bits) == gap >> low_bits
+}
+
+pub proof fn zeros_of_code(gap: u64, low_bits: LowBits, done: Int, run: Int) {
+  spec whole = code_of(gap, low_bits)
+
+  require 0 <= done, 0 <= run <= 64, done + run <= zeros_in(gap, low_bits)
+
+  claim whole[..done + run] == whole[..done] + first_bits(0, run), fits_in(0, run)
+
+  zero_has_no_bits()
+}
+
+proof fn bit_of_code(word: u64, gap: u64, low_bits: LowBits, zeros: Int, bit: Int) {
+  require 0 <= zeros < 64 - low_bits, 0 <= bit < 64
+  require word == (((gap & low_mask(low_bits)) <<% 1) | 1) <<% zeros
+  claim has_bit(word, bit)
+    == if bit <= zeros {
+      bit == zeros
+    } else {
+      bit <= zeros + low_bits and has_bit(gap, bit - zeros - 1)
+    } by bits
+}
+
+// A code's last few zeros, its one and its low bits go in one word.
+pub proof fn end_of_code(word: u64, gap: u64, low_bits: LowBits, zeros: Int) {
+  spec size = zeros + 1 + low_bits
+
+  require 0 <= zeros <= zeros_in(gap, low_bits), size <= 64
+  require word == (((gap & low_mask(low_bits)) <<% 1) | 1) <<% zeros
+
+  claim first_bits(word, size) == code_of(gap, low_bits)[zeros_in(gap, low_bits) - zeros..]
+  claim fits_in(word, size)
+
+  prove every bit in 0..64 {
+    has_bit(word, bit)
+      == (bit < size and code_bit(gap, low_bits, zeros_in(gap, low_bits) - zeros + bit))
+  } by {
+    bit_of_code(word, gap, low_bits, zeros, bit)
+  }
+}
+
+pub proof fn one_more_code(offsets: [u64], offset: u64, low_bits: LowBits) {
+  spec previous = last_or(offsets, 0)
+
+  require is_ascending(offsets), previous <= offset
+
+  claim is_ascending(offsets + [offset])
+  claim encoded(offsets + [offset], 0, low_bits)
+    == encoded(offsets, 0, low_bits) + code_of(gap_between(previous, offset), low_bits)
+
+  codes_join(offsets, [offset], 0, low_bits)
 }

@@ -156,3 +156,27 @@ pub proof fn word_is_appended(words: [u64], start: Int, index: Int, word: u64) {
   prove bits_between(after, index * 64, index * 64 + 64) == first_bits(word, 64)
   bits_split(after, start, index * 64, index * 64 + 64)
 }
+
+pub proof fn window_is_cut(word: u64, mask: u64, words: [u64], position: Int, count: Int) {
+  require is_window(word, words, position, count),
+    every bit in 0..64 { has_bit(mask, bit) == (bit < count) }
+  claim is_window(word & mask, words, position, count), fits_in(word & mask, count)
+
+  prove every bit in 0..64 {
+    has_bit(word & mask, bit) == (bit < count and has_bit(word, bit))
+  } by {
+    masked_bit(word, mask, bit)
+  }
+}
+
+pub proof fn width_is_enough(word: u64, count: Int) {
+  require 0 <= count <= 64
+  claim fits_in(word, count) == (word.bit_width() <= count) by bits
+  claim fits_in(word, word.bit_width()) by bits
+}
+
+pub proof fn after_lowest_one(word: u64, zeros: Int) {
+  require 0 <= zeros < 63, zeros == word.trailing_zeros()
+  claim (word >> (zeros + 1)).bit_width() == word.bit_width() - zeros - 1 by bits
+  claim (word >> (zeros + 1)).count_ones() == word.count_ones() - 1 by { cases zeros }
+}

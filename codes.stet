@@ -2,14 +2,15 @@
 // rice.stet defines the format. The first gap is measured from 0.
 
 import ./bits {
-  bits_are_appended, bits_between, bits_split, first_bits, fits_in, is_window, window_moves,
-  word_is_appended,
+  bits_are_appended, bits_between, bits_split, first_bits, fits_in, is_window, window_is_cut,
+  later_bits_stay, window_moves, word_is_appended,
 }
 import ./lists { differ_only_in, is_ascending, last_or }
 import ./plan { LowBits }
 import ./rice {
-  code_of, code_size, encoded, end_of_code, finds_the_gap, finds_the_one, first_code, gap_between,
-  holds_codes, one_more_code, zeros_are_high_bits, zeros_in, zeros_of_code,
+  code_in_window, dense_run, more_codes, run_is_codes, code_of, code_size, encoded, end_of_code,
+  finds_the_gap, finds_the_one, first_code, gap_between, holds_codes, one_more_code,
+  zeros_are_high_bits, zeros_in, zeros_of_code,
 }
 import ./ring { Ring, low_mask }
 
@@ -24,6 +25,13 @@ pub type Reader {
 // Whether a ring with these words still holds all that the reader has yet to read.
 pub spec fn Reader.can_read(self, words: [u64]) -> Bool {
   holds_codes(words, @position, @end, @ahead, @offset, @low_bits)
+}
+
+pub proof fn Reader.is_undisturbed(self, after: [u64], before: [u64], first_word: Int) {
+  require @can_read(before), differ_only_in(after, before, first_word, @position / 64)
+  claim @can_read(after)
+
+  later_bits_stay(after, before, first_word, @position / 64, @position, @end)
 }
 
 // Reads the codes of `offsets`, from bit `start` up to bit `end`.
@@ -97,45 +105,102 @@ pub inline fn Reader.advance(edit self, ring: Ring) -> Bool {
 }
 
 // Some whole codes as they lie in the ring, and whether more may follow before a limit.
-data Run { bits: u64, size: Int, may_continue: Bool }
+data Run { bits: u64, size: Int, may_continue: Bool, offsets: ProofOnly<List<u64>> }
 
 // Reads the codes that lie within the next 63 bits, as long as their offsets don't exceed `limit`.
 inline fn Reader.read_run(edit self, ring: Ring, limit: u64) -> Run {
+  spec words = ring.contents()
+
+  proved require @can_read(words), @offset <= limit
+  claim @can_read(words), @low_bits == old @low_bits, @end == old @end
+  claim old @ahead == result.offsets + @ahead
+  claim @offset == last_or(result.offsets, old @offset), @offset <= limit
+  claim 0 <= result.size < 64, @position == old @position + result.size
+  claim fits_in(result.bits, result.size)
+  claim first_bits(result.bits, result.size) == encoded(result.offsets, old @offset, @low_bits)
+  claim if result.may_continue { result.size > 0 }
+
   available = min(@end - @position, 63)
-  window = ring.bits_at(@position) & low_mask(available)
+  next_bits = ring.bits_at(@position)
+  window = next_bits & low_mask(available)
+  proof window_is_cut(next_bits, low_mask(available), words, @position, available)
 
   // Dense lists have no low bits and up to 63 codes in a window, which can be added up at once.
   if @low_bits == 0 {
+    proof dense_run(window, words, @position, available, @end, @ahead, @offset)
     size = window.bit_width()
     distance = u64(size - window.count_ones())
     if distance <= limit - @offset {
+      spec count = window.count_ones()
+      proof run_is_codes(window, words, @position, size, @end, @ahead, count, @offset, @low_bits)
+      run = Run { bits: window, size, may_continue: size > 0, offsets: proof_only(@ahead[..count]) }
       @position += size
       @offset += distance
-      return Run { bits: window, size, may_continue: size > 0 }
+      @ahead = proof_only(@ahead[count..])
+      return run
     }
   }
 
   mask = low_mask(@low_bits)
   var rest = window, bits_left = available, distance_left = limit - @offset, is_at_limit = false
+  spec var taken = 0
   loop {
+    invariant 0 <= bits_left <= available, 0 <= taken <= @ahead.size
+    invariant limit - distance_left == last_or(@ahead[..taken], @offset)
+    invariant is_window(rest, words, @position + available - bits_left, bits_left)
+    invariant holds_codes(
+      words,
+      @position + available - bits_left,
+      @end,
+      @ahead[taken..],
+      last_or(@ahead[..taken], @offset),
+      @low_bits,
+    )
+    decreases bits_left
+
     zeros = rest.trailing_zeros()
-    code_size = zeros + 1 + @low_bits
-    if code_size > bits_left { break }
+    size_of_code = zeros + 1 + @low_bits
+    if size_of_code > bits_left { break }
+    proof code_in_window(
+      rest,
+      words,
+      @position + available - bits_left,
+      bits_left,
+      @end,
+      @ahead[taken..],
+      last_or(@ahead[..taken], @offset),
+      @low_bits,
+    )
     gap = (u64(zeros) <<% @low_bits) | ((rest >> zeros >> 1) & mask)
+    prove limit - distance_left + gap == @ahead[taken]
     if gap > distance_left {
       is_at_limit = true
       break
     }
 
-    rest >>= code_size
-    bits_left -= code_size
+    proof window_moves(rest, words, @position + available - bits_left, bits_left, size_of_code)
+    prove @ahead[taken..][1..] == @ahead[taken + 1..]
+    rest >>= size_of_code
+    bits_left -= size_of_code
     distance_left -= gap
+    spec taken += 1
   }
 
   size = available - bits_left
+  bits = window & low_mask(size)
+  proof window_is_cut(window, low_mask(size), words, @position, size)
+  proof run_is_codes(bits, words, @position, size, @end, @ahead, taken, @offset, @low_bits)
+  run = Run {
+    bits,
+    size,
+    may_continue: size > 0 and not is_at_limit,
+    offsets: proof_only(@ahead[..taken]),
+  }
+
   @position += size
   @offset = limit - distance_left
-  Run { bits: window & low_mask(size), size, may_continue: size > 0 and not is_at_limit }
+  @ahead = proof_only(@ahead[taken..])
+  run
 }
 
 // Each method is given the reader that the writer is chasing, and panics rather than touch the word
@@ -215,16 +280,44 @@ pub inline fn Writer.write(edit self, edit ring: Ring, offset: u64, reader: Read
 // Copies codes from the reader unchanged, which is quicker than writing them anew. It stops before
 // an offset above `limit`, or a code of 64 bits or more.
 pub inline fn Writer.copy_up_to(edit self, edit ring: Ring, edit reader: Reader, limit: u64) {
+  spec before = (old ring).contents()
+
   // A code only means the same to both if they measure its gap from the same offset.
   require @offset == reader.offset, reader.offset <= limit
+  proved require @low_bits == reader.low_bits
+  proved require @has_written(before), reader.can_read(before), @has_room(0, reader, before)
+  claim @has_written(ring.contents()), reader.can_read(ring.contents())
+  claim @written + reader.ahead == old @written + old reader.ahead
+  claim last_or(reader.ahead, reader.offset) == last_or(old reader.ahead, old reader.offset)
+  claim @offset == reader.offset, @offset <= limit
+  claim reader.position - @position == old reader.position - old @position,
+    @position >= old @position
+  claim @start == old @start,
+    @low_bits == old @low_bits,
+    reader.low_bits == @low_bits,
+    reader.end == old reader.end
+  claim differ_only_in(ring.contents(), before, @start / 64, reader.position / 64)
 
   loop {
+    invariant @has_written(ring.contents()), reader.can_read(ring.contents())
+    invariant @written + reader.ahead == old @written + old reader.ahead
+    invariant last_or(reader.ahead, reader.offset) == last_or(old reader.ahead, old reader.offset)
+    invariant @offset == reader.offset, @offset <= limit
+    invariant reader.position - @position == old reader.position - old @position,
+      @position >= old @position
+    invariant reader.low_bits == @low_bits, reader.end == old reader.end
+    invariant differ_only_in(ring.contents(), before, @start / 64, reader.position / 64)
+    decreases reader.end - reader.position
+
+    spec words = ring.contents()
     run = reader.read_run(ring, limit)
     @put(edit ring, run.bits, run.size, reader)
+    proof reader.is_undisturbed(ring.contents(), words, @start / 64)
+    proof more_codes(@written, run.offsets, reader.ahead, @low_bits)
+    @offset = reader.offset
+    @written = proof_only(@written + run.offsets)
     if not run.may_continue { break }
   }
-
-  @offset = reader.offset
 }
 
 // Stores the last few bits, if they spilled over into a new word.

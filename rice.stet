@@ -3,7 +3,8 @@
 // The code for a gap is `gap >> low_bits` zeros, a one, and then the gap's low bits, lowest first.
 
 import ./bits {
-  bit_at, bits_between, bits_split, first_bits, fits_in, is_window, lowest_one, window_moves,
+  after_lowest_one, width_is_enough, bit_at, bits_between, bits_split, first_bits, fits_in,
+  is_window, lowest_one, window_moves,
 }
 import ./lists { is_ascending, last_or, rises_from }
 import ./plan { LowBits, longest_codes }
@@ -209,6 +210,114 @@ pub proof fn finds_the_gap(
   gap_has_two_parts(gap, rest, low_bits)
 }
 
+// ---- Reading a run of codes ----
+
+pub proof fn code_in_window(
+  window: u64,
+  words: [u64],
+  start: Int,
+  count: Int,
+  end: Int,
+  offsets: [u64],
+  previous: u64,
+  low_bits: LowBits,
+) {
+  spec zeros = window.trailing_zeros()
+  spec size = zeros + 1 + low_bits
+
+  require holds_codes(words, start, end, offsets, previous, low_bits)
+  require is_window(window, words, start, count), size <= count <= end - start
+
+  claim offsets.size > 0
+    and offsets[0]
+      == previous + ((u64(zeros) <<% low_bits) | ((window >> zeros >> 1) & low_mask(low_bits)))
+    and holds_codes(words, start + size, end, offsets[1..], offsets[0], low_bits)
+    and (low_bits > 0 or offsets[0] == previous + zeros)
+
+  gap = gap_between(previous, offsets[0])
+  first_code(words, start, end, offsets, previous, low_bits)
+  finds_the_one(window, words, start, count, start, gap, low_bits)
+  window_moves(window, words, start, count, zeros)
+  window_moves(window >> zeros, words, start + zeros, count - zeros, 1)
+  finds_the_gap(window >> zeros >> 1, words, low_bits, start, gap, low_bits)
+}
+
+// With no low bits, each one ends a code and each zero adds 1 to the offset.
+pub proof fn dense_run(
+  window: u64,
+  words: [u64],
+  start: Int,
+  count: Int,
+  end: Int,
+  offsets: [u64],
+  previous: u64,
+) {
+  spec size = window.bit_width()
+  spec ones = window.count_ones()
+
+  require holds_codes(words, start, end, offsets, previous, 0)
+  require is_window(window, words, start, count),
+    fits_in(window, count),
+    0 <= count <= min(end - start, 63)
+
+  claim ones <= size <= count
+    and ones <= offsets.size
+    and fits_in(window, size)
+    and last_or(offsets[..ones], previous) == previous + size - ones
+    and holds_codes(
+      words,
+      start + size,
+      end,
+      offsets[ones..],
+      last_or(offsets[..ones], previous),
+      0,
+    )
+
+  decreases count
+
+  width_is_enough(window, count)
+  if window != 0 {
+    zeros = window.trailing_zeros()
+    rest = window >> (zeros + 1)
+    lowest_one(window)
+    after_lowest_one(window, zeros)
+    code_in_window(window, words, start, count, end, offsets, previous, 0)
+    window_moves(window, words, start, count, zeros + 1)
+    width_is_enough(rest, count - zeros - 1)
+    dense_run(rest, words, start + zeros + 1, count - zeros - 1, end, offsets[1..], offsets[0])
+    prove offsets[1..][ones - 1..] == offsets[ones..]
+    prove last_or(offsets[1..][..ones - 1], offsets[0]) == last_or(offsets[..ones], previous)
+  }
+}
+
+// What lies between two places in the codes is the codes of the offsets between them.
+pub proof fn run_is_codes(
+  bits: u64,
+  words: [u64],
+  start: Int,
+  size: Int,
+  end: Int,
+  offsets: [u64],
+  count: Int,
+  previous: u64,
+  low_bits: LowBits,
+) {
+  spec last = last_or(offsets[..count], previous)
+
+  require 0 <= count <= offsets.size, size >= 0, is_window(bits, words, start, size)
+  require holds_codes(words, start, end, offsets, previous, low_bits)
+  require holds_codes(words, start + size, end, offsets[count..], last, low_bits)
+
+  claim first_bits(bits, size) == encoded(offsets[..count], previous, low_bits)
+
+  unfold holds_codes(words, start, end, offsets, previous, low_bits)
+  prove offsets == offsets[..count] + offsets[count..]
+  codes_join(offsets[..count], offsets[count..], previous, low_bits)
+  bits_split(words, start, start + size, end)
+  prove bits_between(words, start, start + size) == encoded(offsets[..count], previous, low_bits)
+  prove bits_between(words, start, start + size) == first_bits(bits, size)
+}
+
 // ---- Writing ----
 
 pub proof fn zeros_are_high_bits(gap: u64, low_bits: LowBits) {
@@ -264,4 +373,18 @@ pub proof fn one_more_code(offsets: [u64], offset: u64, low_bits: LowBits) {
     == encoded(offsets, 0, low_bits) + code_of(gap_between(previous, offset), low_bits)
 
   codes_join(offsets, [offset], 0, low_bits)
+}
+
+pub proof fn more_codes(offsets: [u64], more: [u64], later: [u64], low_bits: LowBits) {
+  spec previous = last_or(offsets, 0)
+
+  require is_ascending(offsets), rises_from(more + later, previous)
+
+  claim is_ascending(offsets + more)
+  claim encoded(offsets + more, 0, low_bits)
+    == encoded(offsets, 0, low_bits) + encoded(more, previous, low_bits)
+
+  codes_join(offsets, more, 0, low_bits)
+  prove more == (more + later)[..more.size]
+  prove rises_from(more, previous)
 }

@@ -180,3 +180,13 @@ pub proof fn after_lowest_one(word: u64, zeros: Int) {
   claim (word >> (zeros + 1)).bit_width() == word.bit_width() - zeros - 1 by bits
   claim (word >> (zeros + 1)).count_ones() == word.count_ones() - 1 by { cases zeros }
 }
+
+// Turning a ring moves the bits before word `index` to its end.
+pub proof fn bits_move_to_end(words: [u64], index: Int, start: Int, end: Int) {
+  spec distance = (words.size - index) * 64
+
+  require 0 <= index <= words.size, 0 <= start <= end <= index * 64
+
+  claim bits_between(words[index..] + words[..index], start + distance, end + distance)
+    == bits_between(words, start, end)
+}

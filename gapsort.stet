@@ -86,7 +86,7 @@ pub fn Sorter.into_sorted(take self) -> Numbers {
 
 fn Sorter.merge_arrivals(edit self) {
   @arrivals.sort(edit @ring)
-  @coded = merge(edit @ring, @coded, @arrivals)
+  @coded = merge(edit @ring, @coded, @arrivals, proof_only(@plan.span()))
   @arrivals.clear()
   @batch_room = @plan.batch_room(@size, @coded.bits, @coded.greatest)
   @merges += 1

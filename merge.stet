@@ -9,8 +9,11 @@
 // that it never catches up.
 
 import ./arrivals { Arrivals }
+import ./bits { bits_move_to_end }
 import ./codes { Reader, Writer }
+import ./lists { differ_only_in, is_ascending, last_or }
 import ./plan { LowBits }
+import ./rice { code_size, gap_between, holds_codes, splitting_adds_no_zeros, zeros_in }
 import ./ring { Ring }
 
 // The coded list. It starts at the beginning of a word, and ends in the ring's last word.
@@ -21,37 +24,215 @@ pub data Coded {
   offsets: ProofOnly<List<u64>> = proof_only([]),
 }
 
+pub spec fn Coded.first_word(self, words: [u64]) -> Int { words.size - (@bits + 63) / 64 }
+
+// Whether a ring with these words holds the list.
+pub spec fn Coded.is_in(self, words: [u64]) -> Bool {
+  start = @first_word(words) * 64
+  holds_codes(words, start, start + @bits, @offsets, 0, @low_bits)
+    and @greatest == last_or(@offsets, 0)
+}
+
 pub fn Coded.reader(self, ring: Ring) -> Reader {
+  proved require @is_in(ring.contents())
+  claim result.can_read(ring.contents()), result.ahead == @offsets, result.offset == 0
+  claim result.low_bits == @low_bits, result.position == @first_word(ring.contents()) * 64
+
   start = (ring.size() - @bits.ceil_div(64)) * 64
   Reader.new(@low_bits, start, start + @bits, @offsets)
 }
 
-// Returns the new list. The arrivals' words are then free.
-pub simd fn merge(edit ring: Ring, coded: Coded, arrivals: Arrivals) -> Coded {
-  var reader = coded.reader(ring)
-  var writer = Writer.new(coded.low_bits, arrivals.words())
-  start = writer.position
+// Returns the new list. The arrivals' words are then free. No offset may be above `span`.
+pub simd fn merge(
+  edit ring: Ring,
+  coded: Coded,
+  arrivals: Arrivals,
+  span: ProofOnly<u64>,
+) -> Coded {
+  spec before = (old ring).contents()
+  spec batch = arrivals.offsets(before)
 
-  // While this is true, the reader holds an offset that hasn't been written yet.
-  var has_old = reader.advance(ring)
+  proved require coded.is_in(before), coded.greatest <= span
+  proved require is_ascending(batch), every offset in batch { offset <= span }
+
+  // The headroom is a word, and the most that the batch can add to the codes.
+  proved require (coded.first_word(before) - arrivals.words()) * 64
+    >= 64
+      + arrivals.size * (coded.low_bits + 1)
+      + zeros_in(gap_between(coded.greatest, span), coded.low_bits)
+
+  claim result.is_in(ring.contents()), is_permutation(result.offsets, coded.offsets + batch)
+  claim result.greatest <= span, result.low_bits == coded.low_bits, ring.size() == (old ring).size()
+
+  var chase = Chase.new(ring, coded, arrivals.words(), span)
   for index in 0..arrivals.size {
+    invariant chase.is_sound(ring.contents(), coded), chase.span == span
+    invariant chase.writer.start == arrivals.words() * 64
+    invariant differ_only_in(ring.contents(), before, arrivals.words(), before.size)
+    invariant chase.spare_bits(coded) >= (arrivals.size - index) * (coded.low_bits + 1)
+    invariant chase.writer.offset == if index == 0 { 0 } else { batch[index - 1] }
+    invariant is_permutation(chase.offsets(), coded.offsets + batch[..index])
+
+    proof arrivals.are_undisturbed(ring.contents(), before)
     arrival = arrivals.get(ring, index)
-    while has_old and reader.offset <= arrival {
-      writer.write(edit ring, reader.offset, reader)
-      writer.copy_up_to(edit ring, edit reader, arrival)
-      has_old = reader.advance(ring)
+    prove arrival == batch[index], batch[..index + 1] == batch[..index] + [arrival]
+    chase.move_old_up_to(edit ring, arrival, proof_only(coded))
+    chase.insert(edit ring, arrival, proof_only(coded))
+  }
+
+  chase.move_old_up_to(edit ring, coded.greatest, proof_only(coded))
+  chase.finish(edit ring, coded, arrivals.words())
+}
+
+// A writer that follows a reader of the old list around the ring.
+type Chase {
+  reader: Reader,
+  writer: Writer,
+  has_old: Bool,  // While this is true, the reader holds an offset that hasn't been written yet.
+  span: ProofOnly<u64>,
+}
+
+// Every offset that's in the new list, or still has to move there from the old.
+spec fn Chase.offsets(self) -> [u64] {
+  if @has_old { @writer.written + [@reader.offset] + @reader.ahead } else { @writer.written }
+}
+
+// Whether the ring holds both the new codes so far and the old ones that are still to be read.
+spec fn Chase.is_sound(self, words: [u64], coded: Coded) -> Bool {
+  @writer.has_written(words)
+    and @reader.can_read(words)
+    and @writer.low_bits == coded.low_bits
+    and @reader.low_bits == coded.low_bits
+    and @writer.offset <= @span
+    and coded.greatest <= @span
+    and if @has_old {
+      @writer.offset <= @reader.offset <= coded.greatest
+        and last_or(@reader.ahead, @reader.offset) == coded.greatest
     }
+}
 
-    writer.write(edit ring, arrival, reader)
+// How far the writer is behind the reader, beyond a word, the code that the reader holds, and the
+// zeros that arrivals could yet add. Only those above the old list add any.
+spec fn Chase.spare_bits(self, coded: Coded) -> Int {
+  owed = if @has_old {
+    code_size(gap_between(@writer.offset, @reader.offset), coded.low_bits)
+      + zeros_in(gap_between(coded.greatest, @span), coded.low_bits)
+  } else {
+    zeros_in(gap_between(@writer.offset, @span), coded.low_bits)
   }
 
-  while has_old {
-    writer.write(edit ring, reader.offset, reader)
-    writer.copy_up_to(edit ring, edit reader, coded.greatest)
-    has_old = reader.advance(ring)
-  }
+  @reader.position - @writer.position - 64 - owed
+}
 
-  writer.finish(edit ring, reader)
-  ring.turn(writer.position.ceil_div(64))
-  Coded { ..coded, bits: writer.position - start, greatest: writer.offset }
+inline fn Chase.new(ring: Ring, coded: Coded, first_word: Size, span: ProofOnly<u64>) -> Chase {
+  spec words = ring.contents()
+
+  proved require coded.is_in(words), coded.greatest <= span
+  claim result.is_sound(words, coded), result.offsets() == coded.offsets, result.span == span
+  claim result.writer.start == first_word * 64, result.writer.offset == 0
+  claim result.spare_bits(coded)
+    == (coded.first_word(words) - first_word) * 64
+      - 64
+      - zeros_in(gap_between(coded.greatest, span), coded.low_bits)
+
+  var reader = coded.reader(ring)
+  has_old = reader.advance(ring)
+  Chase { reader, writer: Writer.new(coded.low_bits, first_word), has_old, span }
+}
+
+// Moves the old offsets up to `limit` into the new list. The writer gains nothing on the reader.
+inline fn Chase.move_old_up_to(edit self, edit ring: Ring, limit: u64, coded: ProofOnly<Coded>) {
+  spec before = (old ring).contents()
+
+  proved require @is_sound(before, coded), @spare_bits(coded) >= 0
+  claim @is_sound(ring.contents(), coded), @offsets() == (old self).offsets()
+  claim @spare_bits(coded) == (old self).spare_bits(coded)
+  claim @writer.offset <= max(limit, old @writer.offset), not @has_old or limit < @reader.offset
+  claim @writer.start == old @writer.start, @span == old @span
+  claim differ_only_in(ring.contents(), before, @writer.start / 64, before.size)
+
+  while @has_old and @reader.offset <= limit {
+    invariant @is_sound(ring.contents(), coded), @offsets() == (old self).offsets()
+    invariant @spare_bits(coded) == (old self).spare_bits(coded)
+    invariant @writer.offset <= max(limit, old @writer.offset), @writer.start == old @writer.start
+    invariant differ_only_in(ring.contents(), before, @writer.start / 64, before.size)
+    decreases @reader.end - @reader.position + Int(@has_old)
+
+    @move_run(edit ring, limit, coded)
+  }
+}
+
+// Writes the offset that the reader holds, whose gap may have been split, and copies those after
+// it.
+inline fn Chase.move_run(edit self, edit ring: Ring, limit: u64, coded: ProofOnly<Coded>) {
+  spec before = (old ring).contents()
+
+  proved require @is_sound(before, coded),
+    @spare_bits(coded) >= 0,
+    @has_old,
+    @reader.offset <= limit
+  claim @is_sound(ring.contents(), coded), @offsets() == (old self).offsets()
+  claim @spare_bits(coded) == (old self).spare_bits(coded)
+  claim @writer.offset <= limit, @writer.start == old @writer.start, @span == old @span
+  claim differ_only_in(ring.contents(), before, @writer.start / 64, before.size)
+  claim @reader.end == old @reader.end, @reader.position >= old @reader.position + Int(@has_old)
+
+  @writer.write(edit ring, @reader.offset, @reader)
+  proof @reader.is_undisturbed(ring.contents(), before, @writer.start / 64)
+  @writer.copy_up_to(edit ring, edit @reader, limit)
+  prove @writer.written + @reader.ahead == (old self).offsets()
+  prove every offset in @reader.ahead { offset <= coded.greatest }
+  @has_old = @reader.advance(ring)
+}
+
+// An arrival splits a gap in two, which adds a one and some low bits but never a zero.
+inline fn Chase.insert(edit self, edit ring: Ring, arrival: u64, coded: ProofOnly<Coded>) {
+  spec before = (old ring).contents()
+
+  proved require @is_sound(before, coded), @spare_bits(coded) >= coded.low_bits + 1
+  proved require @writer.offset <= arrival <= @span, not @has_old or arrival < @reader.offset
+  claim @is_sound(ring.contents(), coded),
+    is_permutation(@offsets(), (old self).offsets() + [arrival])
+  claim @spare_bits(coded) >= (old self).spare_bits(coded) - (coded.low_bits + 1)
+  claim @writer.offset == arrival, @writer.start == old @writer.start, @span == old @span
+  claim differ_only_in(ring.contents(), before, @writer.start / 64, before.size)
+
+  spec next: u64 = if @has_old { @reader.offset } else { @span }
+  proof splitting_adds_no_zeros(
+    gap_between(@writer.offset, arrival),
+    gap_between(arrival, next),
+    gap_between(@writer.offset, next),
+    coded.low_bits,
+  )
+  @writer.write(edit ring, arrival, @reader)
+  proof @reader.is_undisturbed(ring.contents(), before, @writer.start / 64)
+}
+
+// Stores the last bits, and turns the ring so that the new list is at its end.
+inline fn Chase.finish(edit self, edit ring: Ring, coded: Coded, first_word: Size) -> Coded {
+  proved require @is_sound(ring.contents(), coded), @spare_bits(coded) >= 0, not @has_old
+  proved require @writer.start == first_word * 64
+  claim result.is_in(ring.contents()), result.offsets == (old self).offsets()
+  claim result.greatest <= old @span,
+    result.low_bits == coded.low_bits,
+    ring.size() == (old ring).size()
+
+  @writer.finish(edit ring, @reader)
+  end_word = @writer.position.ceil_div(64)
+  proof bits_move_to_end(ring.contents(), end_word, @writer.start, @writer.position)
+  proof unfold holds_codes(
+    ring.contents(),
+    @writer.start,
+    @writer.position,
+    @writer.written,
+    0,
+    coded.low_bits,
+  )
+  ring.turn(end_word)
+  Coded {
+    ..coded,
+    bits: @writer.position - first_word * 64,
+    greatest: @writer.offset,
+    offsets: @writer.written,
+  }
 }

@@ -40,3 +40,15 @@ proof fn field_is_replaced(words: [u64], at: Int, other: Int, bits: ArrivalBits,
     field_in_word(words[at / 64], at % 64, other % 64, bits, value)
   }
 }
+
+// The arrivals stay as they are if the words that change all come after them.
+pub proof fn Arrivals.are_undisturbed(self, after: [u64], before: [u64]) {
+  require differ_only_in(after, before, @words(), before.size)
+  claim @offsets(after) == @offsets(before)
+
+  prove every index in 0..@size {
+    field_at(after, index * @bits, @bits) == field_at(before, index * @bits, @bits)
+  } by {
+    field_is_in_one_word(index, @size, @bits)
+  }
+}

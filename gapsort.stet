@@ -6,8 +6,13 @@
 
 pub module
 
+part proofs/sorter
+
 import ./arrivals { Arrivals }
 import ./codes { Reader }
+import ./lists { differ_only_in, has_one_order, in_order }
+import ./bits { later_bits_stay }
+import ./rice { codes_are_bounded, gap_between, holds_codes, zeros_are_high_bits }
 import ./merge { Coded, merge }
 import ./plan
 import ./ring { Ring }
@@ -30,8 +35,9 @@ Refusal is Shown {
 // It's unique so that a caller can't copy it by accident, which would double the memory.
 pub unique type Sorter {
   pub readonly plan: Plan,
-  pub readonly size: Size = 0,    // how many numbers have been added
-  pub readonly merges: Size = 0,  // how many batches have been merged
+  pub readonly size: Size = 0,                                // how many numbers have been added
+  pub readonly merges: Size = 0,                              // how many batches have been merged
+  pub readonly added: ProofOnly<List<Int>> = proof_only([]),  // those numbers, for claims to name
   ring: Ring,
   coded: Coded,
   arrivals: Arrivals,
@@ -40,11 +46,40 @@ pub unique type Sorter {
   // The buffer has exactly the promised bytes, and keeps them.
   claim @ring.size() * 8 == @plan.bytes()
 
+  // Its codes and its arrivals are the numbers that were added, as many times as they were added.
+  claim @coded.is_in(@ring.contents())
+  claim is_permutation(
+    numbers_at(@plan.lowest, @coded.offsets + @arrivals.offsets(@ring.contents())),
+    @added,
+  )
+  claim @size == @added.size,
+    @size == @coded.offsets.size + @arrivals.size,
+    @merges <= @coded.offsets.size
+
+  // They keep to the plan.
+  claim @size <= @plan.count,
+    @coded.low_bits == @plan.low_bits,
+    @arrivals.bits == @plan.arrival_bits()
+  claim @coded.greatest <= @plan.span()
+  claim every offset in @arrivals.offsets(@ring.contents()) { offset <= @plan.span() }
+
+  // There's room for a batch until the count is reached, and any batch that fits can be merged.
+  claim @arrivals.size <= @batch_room,
+    @batch_room >= min(@plan.count - @coded.offsets.size, @plan.least_batch())
+  claim @plan.can_merge(@batch_room, @coded.bits, @coded.greatest)
+
+// How many numbers have been added since the last merge.
+pub spec fn Sorter.waiting(self) -> Int { @arrivals.size }
+
 // Allocates `plan.bytes()`, which is all that the sorter will ever allocate.
 pub fn Sorter.new(plan: Plan) -> Sorter {
+  claim identical(result.plan, plan), result.added.size == 0
+
+  ring = Ring.new(plan.words)
+  proof unfold holds_codes(ring.contents(), plan.words * 64, plan.words * 64, [], 0, plan.low_bits)
   Sorter {
     plan,
-    ring: Ring.new(plan.words),
+    ring,
     coded: Coded { low_bits: plan.low_bits },
     arrivals: Arrivals.new(plan.arrival_bits()),
     batch_room: plan.batch_room(0, 0, 0),
@@ -56,6 +91,7 @@ pub fn Sorter.new(plan: Plan) -> Sorter {
 pub fn Sorter.add(edit self, number: Int) fails Refusal {
   claim succeeds == (@plan.lowest <= number <= @plan.highest and old @size < @plan.count)
   claim if fails { identical(self, old self) } else { @size == old @size + 1 }
+  claim if succeeds { @added == old @added + [number] }
   claim identical(@plan, old @plan)
   claim never allocates
 
@@ -63,44 +99,129 @@ pub fn Sorter.add(edit self, number: Int) fails Refusal {
   if @size >= @plan.count { fail :full(@plan.count) }
 
   if @arrivals.size >= @batch_room { @merge_arrivals() }
-  @arrivals.push(edit @ring, u64(i128(number) - @plan.lowest))
-  @size += 1
+  @store(number)
 }
 
 // Calls `visit` with each number so far, lowest first, and stops if it fails. The numbers stay in
 // the sorter, so you can read them again or add more.
 pub fn Sorter.each_sorted<E>(edit self, visit: fn(Int) fails E) fails E {
-  if @arrivals.size > 0 { @merge_arrivals() }
-  var reader = @coded.reader(@ring)
-  while reader.advance(@ring) { visit(number_at(@plan.lowest, reader.offset)) }
+  claim before visit_number(number, _) {
+    in_order(old @added).get(visit_number.calls.size) == number
+  }
+
+  claim if succeeds { visit_number.calls.size == @size }
+  claim @added == old @added, identical(@plan, old @plan)
+
+  var reader = @read_all()
+  spec numbers = in_order(@added)
+  while reader.advance(@ring) {
+    invariant reader.can_read(@ring.contents()), visit_number.calls.size <= numbers.size
+    invariant numbers_at(@plan.lowest, reader.ahead) == numbers[visit_number.calls.size..]
+    invariant every offset in reader.ahead { @plan.lowest + offset <= Int.max_value() }
+    decreases reader.end - reader.position
+
+    visit_number(number_at(@plan.lowest, reader.offset), visit)
+  }
 }
+
+// Claims can't count the calls of a closure, but they can count these.
+inline fn visit_number<E>(number: Int, visit: fn(Int) fails E) fails E { visit(number) }
 
 // Turns the sorter into an iterator over its numbers, lowest first.
 pub fn Sorter.into_sorted(take self) -> Numbers {
+  claim result.remaining() == in_order(@added)
   claim never allocates
 
-  if @arrivals.size > 0 { @merge_arrivals() }
-  reader = @coded.reader(@ring)
+  reader = @read_all()
   Numbers { reader, lowest: @plan.lowest, ring: take @ring }
 }
 
+inline fn Sorter.store(edit self, number: Int) {
+  proved require @plan.lowest <= number <= @plan.highest,
+    @size < @plan.count,
+    @arrivals.size < @batch_room
+  claim @added == old @added + [number], @arrivals.size == old @arrivals.size + 1
+
+  spec before = @ring.contents()
+  spec held = @coded.offsets + @arrivals.offsets(before)
+  proof @plan.smaller_batch_can_merge(@arrivals.size + 1, @batch_room, @coded.bits, @coded.greatest)
+  offset = u64(i128(number) - @plan.lowest)
+  @arrivals.push(edit @ring, offset)
+  proof codes_are_undisturbed(@coded, @ring.contents(), before, @arrivals.words())
+  prove @coded.offsets + @arrivals.offsets(@ring.contents()) == held + [offset]
+  proof one_more_number(@plan.lowest, held, offset, @added)
+  @size += 1
+  @added = proof_only(@added + [number])
+}
+
+// Merges any arrivals, and returns a reader of all the numbers.
+fn Sorter.read_all(edit self) -> Reader {
+  claim result.can_read(@ring.contents()),
+    numbers_at(@plan.lowest, result.ahead) == in_order(@added)
+  claim every offset in result.ahead { @plan.lowest + offset <= Int.max_value() }
+  claim @added == old @added, identical(@plan, old @plan)
+
+  if @arrivals.size > 0 { @merge_arrivals() }
+  prove @coded.offsets + @arrivals.offsets(@ring.contents()) == @coded.offsets
+  proof has_one_order(numbers_at(@plan.lowest, @coded.offsets), @added)
+  @coded.reader(@ring)
+}
+
 fn Sorter.merge_arrivals(edit self) {
+  proved require @arrivals.size > 0
+  claim @arrivals.size == 0, @merges == old @merges + 1
+
+  spec before = @ring.contents()
+  spec held = @coded.offsets + @arrivals.offsets(before)
+  proof @plan.smaller_batch_can_merge(@arrivals.size, @batch_room, @coded.bits, @coded.greatest)
+  proof zeros_are_high_bits(gap_between(@coded.greatest, @plan.span()), @coded.low_bits)
   @arrivals.sort(edit @ring)
+  proof codes_are_undisturbed(@coded, @ring.contents(), before, @arrivals.words())
   @coded = merge(edit @ring, @coded, @arrivals, proof_only(@plan.span()))
+  prove is_permutation(@coded.offsets, held)
+  proof same_numbers(@plan.lowest, @coded.offsets, held, @added)
   @arrivals.clear()
+  prove @coded.offsets + @arrivals.offsets(@ring.contents()) == @coded.offsets
+  proof codes_are_bounded(@coded.offsets, 0, @coded.low_bits)
+  proof zeros_are_high_bits(@coded.greatest, @coded.low_bits)
   @batch_room = @plan.batch_room(@size, @coded.bits, @coded.greatest)
   @merges += 1
 }
 
 // Decodes the numbers one at a time, from the buffer that it took over from the sorter.
 pub unique type Numbers { ring: Ring, reader: Reader, lowest: Int }
+  claim @reader.can_read(@ring.contents())
+  claim every offset in @reader.ahead { @lowest + offset <= Int.max_value() }
+
+// The numbers that it has yet to give.
+pub spec fn Numbers.remaining(self) -> [Int] { numbers_at(@lowest, @reader.ahead) }
 
 pub Numbers is Iterator {
   fn next(edit self) -> Int? {
+    claim if result is some(number) {
+      (old self).remaining() == [number] + @remaining()
+    } else {
+      (old self).remaining().size == 0 and @remaining().size == 0
+    }
+
     claim never allocates
 
     if @reader.advance(@ring) { number_at(@lowest, @reader.offset) } else { none }
   }
 }
 
-fn number_at(lowest: Int, offset: u64) -> Int { Int(i128(lowest) + i128(offset)) }
+spec fn numbers_at(lowest: Int, offsets: [u64]) -> [Int] {
+  opaque
+
+  claim result.size == offsets.size
+  claim every index in 0..result.size { result[index] == lowest + offsets[index] }
+
+  offsets.map(offset => lowest + offset)
+}
+
+fn number_at(lowest: Int, offset: u64) -> Int {
+  proved require lowest + offset <= Int.max_value()
+  claim result == lowest + offset
+
+  Int(i128(lowest) + i128(offset))
+}

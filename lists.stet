@@ -47,3 +47,22 @@ pub spec fn last_or(offsets: [u64], otherwise: u64) -> u64 {
 pub spec fn rises_from(offsets: [u64], low: u64) -> Bool {
   is_ascending(offsets) and every offset in offsets { low <= offset }
 }
+
+// The same numbers, lowest first.
+pub spec fn in_order(numbers: [Int]) -> [Int] {
+  opaque
+
+  claim is_ascending(result), is_permutation(result, numbers), result.size == numbers.size
+
+  last = numbers.last() else return []
+  others = in_order(numbers[..numbers.size - 1])
+  at = others.find_where(other => other > last) else others.size
+  others[..at] + [last] + others[at..]
+}
+
+pub proof fn has_one_order(ascending: [Int], numbers: [Int]) {
+  require is_ascending(ascending), is_permutation(ascending, numbers)
+  claim ascending == in_order(numbers)
+
+  permutation_sorted(ascending, in_order(numbers), (a, b) => a < b)
+}

@@ -43,6 +43,10 @@ pub type Plan {
       + min(@count, 1) * @arrival_bits()
       + padding_words * 64
 
+  // Its sizes fit in an Int.
+  claim @words * 8 <= Int.max_value()
+  claim longest_codes(@count, @highest - @lowest, @low_bits) <= @count * 64 + 1
+
 // The most bits that the codes of `count` offsets up to `greatest` can take.
 internal spec fn longest_codes(count: Int, greatest: Int, low_bits: LowBits) -> Int {
   count * (low_bits + 1) + (greatest >> low_bits)
@@ -90,9 +94,21 @@ pub fn Plan.with_bytes(self, budget: Int) -> Plan fails PlanError {
   Plan { ..self, words: budget / 8 }
 }
 
-internal fn Plan.span(self) -> u64 { distance(@lowest, @highest) }
+internal fn Plan.span(self) -> u64 {
+  claim result == @highest - @lowest
+
+  distance(@lowest, @highest)
+}
 
 internal fn Plan.arrival_bits(self) -> ArrivalBits { arrival_bits(@span()) }
+
+// How many arrivals fit beside the longest codes.
+pub spec fn Plan.least_batch(self) -> Int {
+  claim result >= min(@count, 1)
+
+  ((@words - padding_words) * 64 - longest_codes(@count, @highest - @lowest, @low_bits))
+    / @arrival_bits()
+}
 
 // Returns how many arrivals can wait beside the codes of `stored` offsets, which take `code_bits`
 // and end at `greatest`, and still leave the merge's writer far enough behind its reader.
@@ -105,18 +121,37 @@ internal fn Plan.batch_room(self, stored: Size, code_bits: Int, greatest: u64) -
   // There's always room for one more, up to the declared count.
   claim result >= min(@count - stored, 1)
 
-  // An arrival splits a gap in two, which adds a one and some low bits but never a zero. Only
-  // arrivals above `greatest` add zeros, and those can't reach past the span.
-  claim every batch in 0..=result {
-    @headroom(batch, code_bits)
-      >= 64 + longest_codes(batch, @highest - @lowest - greatest, @low_bits)
-  }
+  claim result >= min(@count - stored, @least_batch())
+  claim @can_merge(result, code_bits, greatest)
 
+  proof zeros_add_up(greatest, @span(), @low_bits)
   new_zeros = Int((@span() - greatest) >> @low_bits)
 
   // One word is for the end of the arrivals, and one keeps the writer out of the reader's word.
   free_bits = (@words - code_bits.ceil_div(64) - 2) * 64 - new_zeros
   free_bits / (@arrival_bits() + @low_bits + 1)
+}
+
+// An arrival splits a gap in two, which adds a one and some low bits but never a zero. Only
+// arrivals above `greatest` add zeros, and those can't reach past the span.
+internal spec fn Plan.can_merge(self, batch: Int, code_bits: Int, greatest: u64) -> Bool {
+  @headroom(batch, code_bits) >= 64 + longest_codes(batch, @highest - @lowest - greatest, @low_bits)
+}
+
+internal proof fn Plan.smaller_batch_can_merge(
+  self,
+  batch: Int,
+  room: Int,
+  code_bits: Int,
+  greatest: u64,
+) {
+  require 0 <= batch <= room, @can_merge(room, code_bits, greatest)
+  claim @can_merge(batch, code_bits, greatest)
+}
+
+proof fn zeros_add_up(greatest: u64, span: u64, low_bits: LowBits) {
+  require greatest <= span
+  claim (greatest >> low_bits) + ((span - greatest) >> low_bits) <= span >> low_bits
 }
 
 // The bits between a batch of arrivals and the codes, each of which takes whole words.
@@ -149,6 +184,8 @@ fn best_low_bits(count: Size, span: u64) -> LowBits {
 }
 
 fn arrival_bits(span: u64) -> ArrivalBits {
+  claim span < 1 << result
+
   var bits: ArrivalBits = 1
   while bits < span.bit_width() { bits *= 2 }
   bits

@@ -121,7 +121,8 @@ pub fn Arrivals.sort(self, edit ring: Ring) {
   @sort_part(edit ring, 0, @size, 64, edit scratch)
 }
 
-// The part's offsets are less than `1 << width` apart.
+// The part's offsets are less than `1 << width` apart. That's a digit less at each level, so the
+// recursion is at most 8 deep.
 fn Arrivals.sort_part(
   self,
   edit ring: Ring,
@@ -137,7 +138,6 @@ fn Arrivals.sort_part(
   claim is_sorted_between(@offsets(ring.contents()), start, end)
   claim is_rearranged(@offsets(ring.contents()), @offsets(before), start, end)
   claim differ_only_in(ring.contents(), before, 0, @words())
-  claim terminates
   decreases width
 
   if end - start <= short_part {
@@ -161,10 +161,8 @@ fn Arrivals.sort_part(
 
     spec unsorted = @offsets(ring.contents())
     bucket_end = @bucket_end(ring, bucket_start, end, digit)
-    proof bucket_is_narrow(digit, unsorted, bucket_start, bucket_end)
-
-    // allow(deep-input): `width` is a digit less at each level, so it's at most 8 deep.
-    @sort_part(edit ring, bucket_start, bucket_end, digit.shift, edit scratch)
+    proof bucket_is_narrow(digit, unsorted, bucket_start, bucket_end, width - digit_bits)
+    @sort_part(edit ring, bucket_start, bucket_end, width - digit_bits, edit scratch)
     proof bucket_is_sorted(
       digit,
       @offsets(ring.contents()),

@@ -6,6 +6,9 @@
 
 pub module
 
+must not panic
+must terminate
+
 part proofs/sorter
 
 import ./arrivals { Arrivals }

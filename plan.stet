@@ -193,6 +193,8 @@ fn arrival_bits(span: u64) -> ArrivalBits {
 
 // Returns the words for the longest that the codes can be, with a batch waiting beside them.
 fn words_needed(count: Size, span: u64, low_bits: LowBits, batch: Size) -> Int {
+  proved require longest_codes(count, span, low_bits) <= count * 64 + 1, batch <= count / 2 + 1
+
   bits = count * (low_bits + 1) + Int(span >> low_bits) + batch * arrival_bits(span)
   bits.ceil_div(64) + padding_words
 }

@@ -373,10 +373,10 @@ spec fn is_sorted_up_to(digit: Digit, offsets: [u64], start: Int, done: Int, end
       or digit.bucket(offsets[done - 1]) < digit.bucket(offsets[done]))
 }
 
-proof fn bucket_is_narrow(digit: Digit, offsets: [u64], from: Int, to: Int) {
-  require 0 <= from < to <= offsets.size
+proof fn bucket_is_narrow(digit: Digit, offsets: [u64], from: Int, to: Int, width: Width) {
+  require 0 <= from < to <= offsets.size, digit.shift <= width
   require every i in from..to { digit.bucket(offsets[i]) == digit.bucket(offsets[from]) }
-  claim are_within(offsets, from, to, digit.shift)
+  claim are_within(offsets, from, to, width)
 
   prove every i in from..to {
     every j in from..to { offsets[i] - offsets[j] < 1 << digit.shift }

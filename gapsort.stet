@@ -77,6 +77,7 @@ pub spec fn Sorter.waiting(self) -> Int { @arrivals.size }
 // Allocates `plan.bytes()`, which is all that the sorter will ever allocate.
 pub fn Sorter.new(plan: Plan) -> Sorter {
   claim identical(result.plan, plan), result.added.size == 0
+  claim result.merges == 0, result.waiting() == 0
 
   ring = Ring.new(plan.words)
   proof unfold holds_codes(ring.contents(), plan.words * 64, plan.words * 64, [], 0, plan.low_bits)
@@ -98,6 +99,15 @@ pub fn Sorter.add(edit self, number: Int) fails Refusal {
   claim identical(@plan, old @plan)
   claim never allocates
 
+  // It only merges a full batch.
+  claim if succeeds {
+    if @merges == old @merges {
+      @waiting() == (old self).waiting() + 1
+    } else {
+      @merges == old @merges + 1 and (old self).waiting() >= @plan.least_batch() and @waiting() == 1
+    }
+  }
+
   if number < @plan.lowest or number > @plan.highest { fail :out_of_range(number) }
   if @size >= @plan.count { fail :full(@plan.count) }
 
@@ -114,6 +124,7 @@ pub fn Sorter.each_sorted<E>(edit self, visit: fn(Int) fails E) fails E {
 
   claim if succeeds { visit_number.calls.size == @size }
   claim @added == old @added, identical(@plan, old @plan)
+  claim @waiting() == 0, @merges == old @merges + Int((old self).waiting() > 0)
 
   var reader = @read_all()
   spec numbers = in_order(@added)
@@ -163,6 +174,7 @@ fn Sorter.read_all(edit self) -> Reader {
     numbers_at(@plan.lowest, result.ahead) == in_order(@added)
   claim every offset in result.ahead { @plan.lowest + offset <= Int.max_value() }
   claim @added == old @added, identical(@plan, old @plan)
+  claim @waiting() == 0, @merges == old @merges + Int((old self).waiting() > 0)
 
   if @arrivals.size > 0 { @merge_arrivals() }
   prove @coded.offsets + @arrivals.offsets(@ring.contents()) == @coded.offsets

@@ -59,6 +59,8 @@ pub fn Plan.new(count: Size, lowest: Int, highest: Int) -> Plan fails PlanError 
     result.count == count and result.lowest == lowest and result.highest == highest
   }
 
+  claim if succeeds { result.least_batch() * default_batches >= count }
+
   // No other Rice code has a shorter worst case.
   claim if succeeds {
     every other: LowBits {

@@ -31,6 +31,25 @@ pub fn sorts_every_list(plan: Plan, numbers: [Int]) -> List<Int> {
   found
 }
 
+// The default budget takes in any list in at most 256 merges, counting the one before it's read.
+pub fn merges_to_sort(count: Size, lowest: Int, highest: Int, numbers: [Int]) -> Size {
+  claim if succeeds { result <= 256 }
+
+  plan = Plan.new(count, lowest, highest)
+  var sorter = Sorter.new(plan)
+  for number in numbers {
+    invariant identical(sorter.plan, plan)
+    invariant sorter.merges * plan.least_batch() + sorter.waiting() <= sorter.size
+    invariant sorter.merges == 0 or sorter.waiting() > 0
+
+    sorter.add(number)
+  }
+
+  prove sorter.merges < 256
+  sorter.each_sorted(_ => {})
+  sorter.merges
+}
+
 // `each_sorted` can't claim this itself, since its caller's closure may allocate.
 pub fn reading_never_allocates(edit sorter: Sorter) {
   claim never allocates

@@ -4,6 +4,7 @@
 part proofs/arrivals, proofs/radix
 
 import sorted
+import ./bits { masked_bit, same_bits_are_equal, shifted_bit }
 import ./lists {
   differ_only_in, is_ascending, is_rearranged, part_is_permuted, part_keeps_its_items,
 }

@@ -175,10 +175,39 @@ pub proof fn width_is_enough(word: u64, count: Int) {
   claim fits_in(word, word.bit_width()) by bits
 }
 
+proof fn halving_drops_a_bit(word: u64) {
+  claim word.count_ones() == (word >> 1).count_ones() + Int(word & 1) by bits
+}
+
+proof fn shift_drops_a_bit(word: u64, shift: Int) {
+  require 0 <= shift < 63
+  claim (word >> (shift + 1)).count_ones()
+    == (word >> shift).count_ones() - Int(has_bit(word, shift))
+
+  prove word >> (shift + 1) == word >> shift >> 1 by bits
+
+  halving_drops_a_bit(word >> shift)
+}
+
+proof fn shift_drops_zeros(word: u64, shift: Int) {
+  require 0 <= shift < 64, every bit in 0..shift { not has_bit(word, bit) }
+  claim (word >> shift).count_ones() == word.count_ones()
+  decreases shift
+
+  if shift > 0 {
+    shift_drops_zeros(word, shift - 1)
+    shift_drops_a_bit(word, shift - 1)
+  }
+}
+
 pub proof fn after_lowest_one(word: u64, zeros: Int) {
   require 0 <= zeros < 63, zeros == word.trailing_zeros()
   claim (word >> (zeros + 1)).bit_width() == word.bit_width() - zeros - 1 by bits
-  claim (word >> (zeros + 1)).count_ones() == word.count_ones() - 1 by { cases zeros }
+  claim (word >> (zeros + 1)).count_ones() == word.count_ones() - 1 by {
+    lowest_one(word)
+    shift_drops_zeros(word, zeros)
+    shift_drops_a_bit(word, zeros)
+  }
 }
 
 // Turning a ring moves the bits before word `index` to its end.

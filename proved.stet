@@ -27,8 +27,15 @@ pub fn sorts_every_list(plan: Plan, numbers: [Int]) -> List<Int> {
     found.push(number)
   }
 
-  proof has_one_order(numbers.sorted(), numbers)
+  prove found == in_order(numbers)
+  proof in_order_is_sorted(numbers)
   found
+}
+
+proof fn in_order_is_sorted(numbers: [Int]) {
+  claim numbers.sorted() == in_order(numbers)
+
+  has_one_order(numbers.sorted(), numbers)
 }
 
 // The default budget takes in any list in at most 256 merges, counting the one before it's read.

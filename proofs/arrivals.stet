@@ -16,6 +16,18 @@ spec fn with_field(word: u64, shift: Int, bits: ArrivalBits, value: u64) -> u64 
   (word & ~(low_mask(bits) <<% shift)) | (value <<% shift)
 }
 
+proof fn replaced_bit(word: u64, shift: Int, mask: u64, value: u64, bit: Int) {
+  require 0 <= shift < 64, 0 <= bit < 64
+  claim has_bit((word & ~(mask <<% shift)) | (value <<% shift), bit)
+    == (has_bit(word, bit) and not has_bit(mask, bit - shift)
+      or has_bit(value, bit - shift)) by bits
+}
+
+proof fn small_value_bit(value: u64, bits: ArrivalBits, bit: Int) {
+  require value <= low_mask(bits), 0 <= bit < 64
+  claim bit < bits or not has_bit(value, bit) by bits
+}
+
 proof fn field_in_word(word: u64, shift: Int, other: Int, bits: ArrivalBits, value: u64) {
   spec mask = low_mask(bits)
 
@@ -23,7 +35,25 @@ proof fn field_in_word(word: u64, shift: Int, other: Int, bits: ArrivalBits, val
   require shift == other or shift + bits <= other or other + bits <= shift
 
   claim (with_field(word, shift, bits, value) >> other) & mask
-    == if shift == other { value } else { (word >> other) & mask } by bits
+    == if shift == other { value } else { (word >> other) & mask }
+
+  changed = with_field(word, shift, bits, value)
+  expected = if shift == other { value } else { (word >> other) & mask }
+  prove every bit in 0..64 {
+    has_bit((changed >> other) & mask, bit) == has_bit(expected, bit)
+  } by {
+    masked_bit(changed >> other, mask, bit)
+    masked_bit(word >> other, mask, bit)
+    shifted_bit(changed, other, bit)
+    shifted_bit(word, other, bit)
+    small_value_bit(value, bits, bit)
+    if bit < bits {
+      replaced_bit(word, shift, mask, value, other + bit)
+      if other + bit >= shift { small_value_bit(value, bits, other + bit - shift) }
+    }
+  }
+
+  same_bits_are_equal((changed >> other) & mask, expected)
 }
 
 proof fn field_is_replaced(words: [u64], at: Int, other: Int, bits: ArrivalBits, value: u64) {

@@ -392,13 +392,16 @@ fn Arrivals.distribute(
   ends = scratch.ends
   var unsettled = end - start
   proof nothing_is_settled(digit, @offsets(before), start, end, next, ends)
-  while unsettled > 0 {
+
+  // Each round settles at least one offset, and most settle far more.
+  for round in start..end {
     invariant differ_only_in(ring.contents(), before, 0, @words())
     invariant is_rearranged(@offsets(ring.contents()), @offsets(before), start, end)
     invariant is_settling(digit, @offsets(ring.contents()), start, end, next, ends)
     invariant unsettled == places_left(next, ends, buckets)
-    decreases unsettled
+    invariant unsettled <= end - round
 
+    if unsettled <= 0 { break }
     spec at_first = unsettled
     for bucket in 0..buckets {
       invariant differ_only_in(ring.contents(), before, 0, @words())

@@ -7,7 +7,6 @@
 pub module
 
 must not panic
-must terminate
 
 part proofs/sorter
 
@@ -78,6 +77,7 @@ pub spec fn Sorter.waiting(self) -> Int { @arrivals.size }
 pub fn Sorter.new(plan: Plan) -> Sorter {
   claim identical(result.plan, plan), result.added.size == 0
   claim result.merges == 0, result.waiting() == 0
+  claim terminates
 
   ring = Ring.new(plan.words)
   proof unfold holds_codes(ring.contents(), plan.words * 64, plan.words * 64, [], 0, plan.low_bits)
@@ -98,6 +98,7 @@ pub fn Sorter.add(edit self, number: Int) fails Refusal {
   claim if succeeds { @added == old @added + [number] }
   claim identical(@plan, old @plan)
   claim never allocates
+  claim terminates
 
   // It only merges a full batch.
   claim if succeeds {
@@ -145,6 +146,7 @@ inline fn visit_number<E>(number: Int, visit: fn(Int) fails E) fails E { visit(n
 pub fn Sorter.into_sorted(take self) -> Numbers {
   claim result.remaining() == in_order(@added)
   claim never allocates
+  claim terminates
 
   reader = @read_all()
   Numbers { reader, lowest: @plan.lowest, ring: take @ring }
@@ -220,6 +222,7 @@ pub Numbers is Iterator {
     }
 
     claim never allocates
+    claim terminates
 
     if @reader.advance(@ring) { number_at(@lowest, @reader.offset) } else { none }
   }

@@ -90,6 +90,7 @@ pub fn Plan.with_bytes(self, budget: Int) -> Plan fails PlanError {
   claim fails == (budget < @least_bytes())
   claim if succeeds { budget - 8 < result.bytes() <= budget }
   claim if succeeds { identical(result, Plan { ..self, words: result.words }) }
+  claim terminates
 
   least = @least_bytes()
   if budget < least { fail :too_few_bytes(least) }

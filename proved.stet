@@ -11,6 +11,7 @@ pub fn sorts_every_list(plan: Plan, numbers: [Int]) -> List<Int> {
 
   claim succeeds == is_declared
   claim if succeeds { result == numbers.sorted() }
+  claim terminates
 
   var sorter = Sorter.new(plan)
   for done, number in numbers {
@@ -41,6 +42,7 @@ proof fn in_order_is_sorted(numbers: [Int]) {
 // The default budget takes in any list in at most 256 merges, counting the one before it's read.
 pub fn merges_to_sort(count: Size, lowest: Int, highest: Int, numbers: [Int]) -> Size {
   claim if succeeds { result <= 256 }
+  claim terminates
 
   plan = Plan.new(count, lowest, highest)
   var sorter = Sorter.new(plan)
@@ -57,9 +59,10 @@ pub fn merges_to_sort(count: Size, lowest: Int, highest: Int, numbers: [Int]) ->
   sorter.merges
 }
 
-// `each_sorted` can't claim this itself, since its caller's closure may allocate.
-pub fn reading_never_allocates(edit sorter: Sorter) {
+// `each_sorted` can't claim these itself, since its caller's closure may allocate or never end.
+pub fn reading_ends_without_allocating(edit sorter: Sorter) {
   claim never allocates
+  claim terminates
 
   sorter.each_sorted(_ => {})
 }

@@ -1,7 +1,4 @@
 // Lets measure.c hold a sorter, so that it can see the memory that each call takes.
-
-must terminate
-
 import gapsort { Plan, Sorter }
 
 pub unique type Held { sorter: Sorter }

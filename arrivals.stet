@@ -4,7 +4,7 @@
 part proofs/arrivals, proofs/radix
 
 import sorted
-import ./bits { masked_bit, same_bits_are_equal, shifted_bit }
+import ./bits { same_bits_are_equal }
 import ./lists {
   differ_only_in, is_ascending, is_rearranged, part_is_permuted, part_keeps_its_items,
 }
@@ -94,8 +94,6 @@ inline fn Arrivals.set(self, edit ring: Ring, index: Int, offset: u64) {
     field_at(ring.contents(), other * @bits, @bits)
       == if other == index { offset } else { field_at(before, other * @bits, @bits) }
   } by {
-    field_is_in_one_word(other, @size, @bits)
-    fields_are_apart(index, other, @bits)
     field_is_replaced(before, position, other * @bits, @bits, offset)
   }
 }
@@ -156,8 +154,9 @@ fn Arrivals.sort_part(
     spec offsets = @offsets(ring.contents())
 
     invariant start <= bucket_start <= end
-    invariant differ_only_in(ring.contents(), before, 0, @words())
     invariant is_rearranged(offsets, by_digit, start, bucket_start)
+
+    // The buckets so far are sorted, and the rest are still in order of their digit.
     invariant is_sorted_up_to(digit, offsets, start, bucket_start, end)
 
     spec unsorted = @offsets(ring.contents())
@@ -191,31 +190,15 @@ inline fn Arrivals.sort_short_part(
   claim is_rearranged(@offsets(ring.contents()), @offsets(before), start, end)
   claim differ_only_in(ring.contents(), before, 0, @words())
 
-  for index in start..end {
-    invariant every i in 0..index - start { part[i] == @offsets(before)[start + i] }
-
-    part[index - start] = @get(ring, index)
-  }
+  for index in start..end { part[index - start] = @get(ring, index) }
 
   prove part[..end - start] == @offsets(before)[start..end]
   sort_slice(edit part[..end - start])
   prove is_permutation(part[..end - start], @offsets(before)[start..end])
-  prove is_ascending(part[..end - start])
   prove every offset in part[..end - start] { offset <= low_mask(@bits) }
-  for index in start..end {
-    invariant differ_only_in(ring.contents(), before, 0, @words())
-    invariant differ_only_in(@offsets(ring.contents()), @offsets(before), start, end)
-    invariant every i in start..index { @offsets(ring.contents())[i] == part[i - start] }
-
-    @set(edit ring, index, part[index - start])
-  }
+  for index in start..end { @set(edit ring, index, part[index - start]) }
 
   prove @offsets(ring.contents())[start..end] == part[..end - start]
-  prove every j in start..end {
-    every i in start..j { part[i - start] <= part[j - start] }
-  } by {
-    prove part[..end - start][i - start] <= part[..end - start][j - start]
-  }
 
   proof part_is_permuted(@offsets(ring.contents()), @offsets(before), start, end)
 }
@@ -233,11 +216,8 @@ fn insertion_sort(edit offsets: [u64]) {
   claim is_ascending(offsets), is_permutation(offsets, old offsets)
 
   for done in 0..offsets.size {
-    invariant is_sorted_between(offsets, 0, done), is_permutation(offsets, old offsets)
-
     var at = done
     while at > 0 and offsets[at - 1] > offsets[at] {
-      invariant 0 <= at <= done, is_permutation(offsets, old offsets)
       invariant every j in 0..done + 1 {
         every i in 0..j { j == at or offsets[i] <= offsets[j] }
       }
@@ -268,7 +248,6 @@ fn Arrivals.top_digit(self, ring: Ring, start: Int, end: Int, width: Width) -> D
 
   var least = u64.max_value(), greatest = u64(0)
   for index in start..end {
-    invariant every i in start..index { least <= offsets[i] <= greatest }
     invariant if index == start {
       least == u64.max_value() and greatest == 0
     } else {
@@ -281,8 +260,6 @@ fn Arrivals.top_digit(self, ring: Ring, start: Int, end: Int, width: Width) -> D
     greatest = max(greatest, offset)
   }
 
-  prove least <= offsets[start] <= greatest
-  proof width_is_least(greatest - least, width)
   digit = Digit { least, shift: max((greatest - least).bit_width() - digit_bits, 0) }
   prove every i in start..end { 0 <= digit.bucket(offsets[i]) < buckets } by {
     top_digit_fits(digit, offsets[i], greatest)
@@ -304,11 +281,7 @@ inline fn Arrivals.bucket_end(self, ring: Ring, start: Int, end: Int, digit: Dig
 
   bucket = digit.of(@get(ring, start))
   var index = start + 1
-  while index < end and digit.of(@get(ring, index)) == bucket {
-    invariant every i in start..index { digit.bucket(offsets[i]) == bucket }
-
-    index += 1
-  }
+  while index < end and digit.of(@get(ring, index)) == bucket { index += 1 }
 
   index
 }
@@ -336,19 +309,9 @@ inline fn Arrivals.find_buckets(
   edit next = scratch.next
   edit ends = scratch.ends
   ends.fill(0)
-  for index in start..end {
-    invariant every b in 0..buckets { ends[b] == digit.count_in(offsets[start..index], b) }
-
-    prove every b in 0..buckets {
-      digit.count_in(offsets[start..index + 1], b)
-        == digit.count_in(offsets[start..index], b) + Int(digit.bucket(offsets[index]) == b)
-    }
-
-    ends[digit.of(@get(ring, index))] += 1
-  }
+  for index in start..end { ends[digit.of(@get(ring, index))] += 1 }
 
   var total = start
-  proof buckets_cover(digit, offsets, start, end)
   for bucket in 0..buckets {
     invariant total == start + digit.count_below(part, bucket)
     invariant every b in bucket..buckets { ends[b] == digit.count_in(part, b) }
@@ -395,19 +358,12 @@ fn Arrivals.distribute(
 
   // Each round settles at least one offset, and most settle far more.
   for round in start..end {
-    invariant differ_only_in(ring.contents(), before, 0, @words())
-    invariant is_rearranged(@offsets(ring.contents()), @offsets(before), start, end)
-    invariant is_settling(digit, @offsets(ring.contents()), start, end, next, ends)
     invariant unsettled == places_left(next, ends, buckets)
     invariant unsettled <= end - round
 
     if unsettled <= 0 { break }
     spec at_first = unsettled
     for bucket in 0..buckets {
-      invariant differ_only_in(ring.contents(), before, 0, @words())
-      invariant is_rearranged(@offsets(ring.contents()), @offsets(before), start, end)
-      invariant is_settling(digit, @offsets(ring.contents()), start, end, next, ends)
-      invariant unsettled == places_left(next, ends, buckets)
       invariant unsettled < at_first
         or unsettled == at_first and places_left(next, ends, bucket) == 0
 
@@ -452,13 +408,10 @@ inline fn Arrivals.sweep(
   proof bucket_is_in_part(digit, @offsets(before), start, end, next, ends, bucket)
   first = next[bucket]
   for index in first..ends[bucket] {
-    invariant differ_only_in(ring.contents(), before, 0, @words())
+    // No swap unsettles an offset, and the one at `index` isn't settled yet.
+    invariant is_settling(digit, @offsets(ring.contents()), start, end, next, ends),
+      next[bucket] <= index
     invariant is_rearranged(@offsets(ring.contents()), @offsets(before), start, end)
-    invariant is_settling(digit, @offsets(ring.contents()), start, end, next, ends)
-    invariant places_left(next, ends, buckets)
-      == places_left(old next, ends, buckets) - (index - first)
-    invariant next[bucket] <= index
-    invariant if index == first { next == old next }
 
     spec offsets = @offsets(ring.contents())
     proof swap_settles_one(digit, offsets, start, end, next, ends, bucket, index)

@@ -1,16 +1,12 @@
 // Writes and reads a sorted list of offsets in a ring, as Rice codes for the gaps between them.
 // rice.stet defines the format. The first gap is measured from 0.
 
-import ./bits {
-  bits_are_appended, bits_between, bits_split, first_bits, fits_in, is_window, window_is_cut,
-  later_bits_stay, window_moves, word_is_appended,
-}
+import ./bits { bits_are_appended, bits_between, first_bits, fits_in, is_window }
 import ./lists { differ_only_in, is_ascending, last_or }
 import ./plan { LowBits }
 import ./rice {
-  code_in_window, dense_run, more_codes, run_is_codes, code_of, code_size, encoded, end_of_code,
-  finds_the_gap, finds_the_one, first_code, gap_between, holds_codes, one_more_code,
-  zeros_are_high_bits, zeros_in, zeros_of_code,
+  code_in_window, code_of, code_size, dense_run, encoded, end_of_code, finds_the_gap, finds_the_one,
+  first_code, gap_between, holds_codes, more_codes, one_more_code, run_is_codes, zeros_in,
 }
 import ./ring { Ring, low_mask }
 
@@ -30,8 +26,6 @@ pub spec fn Reader.can_read(self, words: [u64]) -> Bool {
 pub proof fn Reader.is_undisturbed(self, after: [u64], before: [u64], first_word: Int) {
   require @can_read(before), differ_only_in(after, before, first_word, @position / 64)
   claim @can_read(after)
-
-  later_bits_stay(after, before, first_word, @position / 64, @position, @end)
 }
 
 // Reads the codes of `offsets`, from bit `start` up to bit `end`.
@@ -67,10 +61,8 @@ pub inline fn Reader.advance(edit self, ring: Ring) -> Bool {
   var window = ring.bits_at(@position)
   proof finds_the_one(window, words, start, min(64, words.size * 64 - start), start, gap, @low_bits)
   while window == 0 {
-    invariant start <= @position <= start + zeros_in(gap, @low_bits)
     invariant is_window(window, words, @position, min(64, words.size * 64 - @position))
     invariant window.trailing_zeros() == min(64, start + zeros_in(gap, @low_bits) - @position)
-    invariant (window.trailing_zeros() == 64) == (window == 0)
     decreases @end - @position
 
     @position += 64
@@ -87,9 +79,6 @@ pub inline fn Reader.advance(edit self, ring: Ring) -> Bool {
   }
 
   skip = window.trailing_zeros()
-  spec known = min(64, words.size * 64 - @position)
-  proof window_moves(window, words, @position, known, skip)
-  proof window_moves(window >> skip, words, @position + skip, known - skip, 1)
   @position += skip + 1
   zeros = @position - 1 - start
 
@@ -123,7 +112,6 @@ inline fn Reader.read_run(edit self, ring: Ring, limit: u64) -> Run {
   available = min(@end - @position, 63)
   next_bits = ring.bits_at(@position)
   window = next_bits & low_mask(available)
-  proof window_is_cut(next_bits, low_mask(available), words, @position, available)
 
   // Dense lists have no low bits and up to 63 codes in a window, which can be added up at once.
   if @low_bits == 0 {
@@ -145,8 +133,9 @@ inline fn Reader.read_run(edit self, ring: Ring, limit: u64) -> Run {
   var rest = window, bits_left = available, distance_left = limit - @offset, is_at_limit = false
   spec var taken = 0
   loop {
-    invariant 0 <= bits_left <= available, 0 <= taken <= @ahead.size
     invariant limit - distance_left == last_or(@ahead[..taken], @offset)
+
+    // The bits that are left start with the code after the ones that were taken.
     invariant is_window(rest, words, @position + available - bits_left, bits_left)
     invariant holds_codes(
       words,
@@ -172,14 +161,11 @@ inline fn Reader.read_run(edit self, ring: Ring, limit: u64) -> Run {
       @low_bits,
     )
     gap = (u64(zeros) <<% @low_bits) | ((rest >> zeros >> 1) & mask)
-    prove limit - distance_left + gap == @ahead[taken]
     if gap > distance_left {
       is_at_limit = true
       break
     }
 
-    proof window_moves(rest, words, @position + available - bits_left, bits_left, size_of_code)
-    prove @ahead[taken..][1..] == @ahead[taken + 1..]
     rest >>= size_of_code
     bits_left -= size_of_code
     distance_left -= gap
@@ -188,7 +174,6 @@ inline fn Reader.read_run(edit self, ring: Ring, limit: u64) -> Run {
 
   size = available - bits_left
   bits = window & low_mask(size)
-  proof window_is_cut(window, low_mask(size), words, @position, size)
   proof run_is_codes(bits, words, @position, size, @end, @ahead, taken, @offset, @low_bits)
   run = Run {
     bits,
@@ -252,18 +237,13 @@ pub inline fn Writer.write(edit self, edit ring: Ring, offset: u64, reader: Read
   spec earlier = @output(before)
   gap = offset - @offset
   spec whole = code_of(gap, @low_bits)
-  proof zeros_are_high_bits(gap, @low_bits)
 
   var zeros = Int(gap >> @low_bits)
   while zeros + @low_bits >= 64 {
-    invariant 0 <= zeros <= zeros_in(gap, @low_bits)
-    invariant @position == old @position + zeros_in(gap, @low_bits) - zeros
     invariant @output(ring.contents()) == earlier + whole[..zeros_in(gap, @low_bits) - zeros]
-    invariant differ_only_in(ring.contents(), before, @start / 64, reader.position / 64)
     decreases zeros
 
     run = min(zeros, 64)
-    proof zeros_of_code(gap, @low_bits, zeros_in(gap, @low_bits) - zeros, run)
     @put(edit ring, 0, run, reader)
     zeros -= run
   }
@@ -299,13 +279,10 @@ pub inline fn Writer.copy_up_to(edit self, edit ring: Ring, edit reader: Reader,
   claim differ_only_in(ring.contents(), before, @start / 64, reader.position / 64)
 
   loop {
-    invariant @has_written(ring.contents()), reader.can_read(ring.contents())
     invariant @written + reader.ahead == old @written + old reader.ahead
-    invariant last_or(reader.ahead, reader.offset) == last_or(old reader.ahead, old reader.offset)
     invariant @offset == reader.offset, @offset <= limit
     invariant reader.position - @position == old reader.position - old @position,
       @position >= old @position
-    invariant reader.low_bits == @low_bits, reader.end == old reader.end
     invariant differ_only_in(ring.contents(), before, @start / 64, reader.position / 64)
     decreases reader.end - reader.position
 
@@ -327,9 +304,6 @@ pub inline fn Writer.finish(edit self, edit ring: Ring, reader: Reader) {
   claim identical(self, old self), ring.size() == (old ring).size()
 
   @put(edit ring, 0, 0, reader)
-  prove bits_between(ring.contents(), @position - @position % 64, @position)
-    == first_bits(@pending, @position % 64)
-  proof bits_split(ring.contents(), @start, @position - @position % 64, @position)
 }
 
 // Appends `count` bits, up to 64. This is the only store that a merge makes.
@@ -353,7 +327,6 @@ inline fn Writer.put(edit self, edit ring: Ring, bits: u64, count: Int, reader: 
   ring.set_word(@position >> 6, word)
   spilled = bits >> 1 >> (63 - shift)
   proof bits_are_appended(word, spilled, @pending, shift, bits, count)
-  proof word_is_appended(before, @start, @position / 64, word)
   @pending = if shift + count >= 64 { spilled } else { word }
   @position += count
 }

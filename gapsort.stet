@@ -13,10 +13,9 @@ part proofs/sorter
 import ./arrivals { Arrivals }
 import ./codes { Reader }
 import ./lists { differ_only_in, has_one_order, in_order }
-import ./bits { later_bits_stay }
-import ./rice { codes_are_bounded, gap_between, holds_codes, zeros_are_high_bits }
 import ./merge { Coded, merge }
 import ./plan
+import ./rice { codes_are_bounded, gap_between, zeros_are_high_bits }
 import ./ring { Ring }
 
 pub type Plan = plan.Plan
@@ -80,7 +79,6 @@ pub fn Sorter.new(plan: Plan) -> Sorter {
   claim terminates
 
   ring = Ring.new(plan.words)
-  proof unfold holds_codes(ring.contents(), plan.words * 64, plan.words * 64, [], 0, plan.low_bits)
   Sorter {
     plan,
     ring,
@@ -130,7 +128,6 @@ pub fn Sorter.each_sorted<E>(edit self, visit: fn(Int) fails E) fails E {
   var reader = @read_all()
   spec numbers = in_order(@added)
   while reader.advance(@ring) {
-    invariant reader.can_read(@ring.contents()), visit_number.calls.size <= numbers.size
     invariant numbers_at(@plan.lowest, reader.ahead) == numbers[visit_number.calls.size..]
     invariant every offset in reader.ahead { @plan.lowest + offset <= Int.max_value() }
     decreases reader.end - reader.position
@@ -164,7 +161,6 @@ inline fn Sorter.store(edit self, number: Int) {
   offset = u64(i128(number) - @plan.lowest)
   @arrivals.push(edit @ring, offset)
   proof codes_are_undisturbed(@coded, @ring.contents(), before, @arrivals.words())
-  prove @coded.offsets + @arrivals.offsets(@ring.contents()) == held + [offset]
   proof one_more_number(@plan.lowest, held, offset, @added)
   @size += 1
   @added = proof_only(@added + [number])
@@ -179,7 +175,6 @@ fn Sorter.read_all(edit self) -> Reader {
   claim @waiting() == 0, @merges == old @merges + Int((old self).waiting() > 0)
 
   if @arrivals.size > 0 { @merge_arrivals() }
-  prove @coded.offsets + @arrivals.offsets(@ring.contents()) == @coded.offsets
   proof has_one_order(numbers_at(@plan.lowest, @coded.offsets), @added)
   @coded.reader(@ring)
 }

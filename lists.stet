@@ -20,7 +20,6 @@ pub proof fn part_is_permuted(a: [u64], b: [u64], start: Int, end: Int) {
   require 0 <= start <= end <= a.size, differ_only_in(a, b, start, end)
   claim is_permutation(a, b) == is_permutation(a[start..end], b[start..end])
 
-  prove a == a[..start] + a[start..end] + a[end..]
   prove b == a[..start] + b[start..end] + a[end..]
 }
 
@@ -31,12 +30,6 @@ pub proof fn part_keeps_its_items(a: [u64], b: [u64], start: Int, end: Int) {
   }
 
   part_is_permuted(a, b, start, end)
-  permutation_has_same_items(a[start..end], b[start..end])
-  prove every i in start..end {
-    any j in start..end { a[i] == b[j] }
-  } by {
-    prove a[start..end][i - start] == a[i]
-  }
 }
 
 pub spec fn last_or(offsets: [u64], otherwise: u64) -> u64 {

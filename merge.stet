@@ -152,10 +152,6 @@ inline fn Chase.move_old_up_to(edit self, edit ring: Ring, limit: u64, coded: Pr
   claim differ_only_in(ring.contents(), before, @writer.start / 64, before.size)
 
   while @has_old and @reader.offset <= limit {
-    invariant @is_sound(ring.contents(), coded), @offsets() == (old self).offsets()
-    invariant @spare_bits(coded) == (old self).spare_bits(coded)
-    invariant @writer.offset <= max(limit, old @writer.offset), @writer.start == old @writer.start
-    invariant differ_only_in(ring.contents(), before, @writer.start / 64, before.size)
     decreases @reader.end - @reader.position + Int(@has_old)
 
     @move_run(edit ring, limit, coded)
@@ -180,8 +176,6 @@ inline fn Chase.move_run(edit self, edit ring: Ring, limit: u64, coded: ProofOnl
   @writer.write(edit ring, @reader.offset, @reader)
   proof @reader.is_undisturbed(ring.contents(), before, @writer.start / 64)
   @writer.copy_up_to(edit ring, edit @reader, limit)
-  prove @writer.written + @reader.ahead == (old self).offsets()
-  prove every offset in @reader.ahead { offset <= coded.greatest }
   @has_old = @reader.advance(ring)
 }
 
@@ -220,14 +214,6 @@ inline fn Chase.finish(edit self, edit ring: Ring, coded: Coded, first_word: Siz
   @writer.finish(edit ring, @reader)
   end_word = @writer.position.ceil_div(64)
   proof bits_move_to_end(ring.contents(), end_word, @writer.start, @writer.position)
-  proof unfold holds_codes(
-    ring.contents(),
-    @writer.start,
-    @writer.position,
-    @writer.written,
-    0,
-    coded.low_bits,
-  )
   ring.turn(end_word)
   Coded {
     ..coded,

@@ -3,11 +3,11 @@
 // The code for a gap is `gap >> low_bits` zeros, a one, and then the gap's low bits, lowest first.
 
 import ./bits {
-  after_lowest_one, width_is_enough, bit_at, bits_between, bits_split, first_bits, fits_in,
-  is_window, lowest_one, window_moves,
+  after_lowest_one, bit_at, bits_between, first_bits, fits_in, is_window, lowest_one,
+  width_is_enough,
 }
 import ./lists { is_ascending, last_or, rises_from }
-import ./plan { LowBits, longest_codes }
+import ./plan { LowBits }
 import ./ring { low_mask }
 
 pub spec fn zeros_in(gap: u64, low_bits: LowBits) -> Int {
@@ -82,10 +82,7 @@ pub proof fn codes_join(a: [u64], b: [u64], previous: u64, low_bits: LowBits) {
     == encoded(a, previous, low_bits) + encoded(b, last_or(a, previous), low_bits)
   decreases a.size
 
-  if a.size > 0 {
-    codes_join(a[1..], b, a[0], low_bits)
-    prove (a + b)[1..] == a[1..] + b
-  }
+  if a.size > 0 { codes_join(a[1..], b, a[0], low_bits) }
 }
 
 pub proof fn splitting_adds_no_zeros(a: u64, b: u64, both: u64, low_bits: LowBits) {
@@ -132,18 +129,6 @@ pub proof fn first_code(
 
   claim previous <= offsets[0], has_code_at(words, start, gap, low_bits)
   claim holds_codes(words, next, end, offsets[1..], offsets[0], low_bits)
-
-  unfold holds_codes(words, start, end, offsets, previous, low_bits)
-  unfold encoded(offsets, previous, low_bits)
-  bits_split(words, start, next, end)
-  prove bits_between(words, start, next) == code_of(gap, low_bits)
-  prove bits_between(words, next, end) == encoded(offsets[1..], offsets[0], low_bits)
-  prove every position in start..next {
-    bit_at(words, position) == code_bit(gap, low_bits, position - start)
-  } by {
-    prove bits_between(words, start, next)[position - start]
-      == code_of(gap, low_bits)[position - start]
-  }
 }
 
 // A window that starts among a code's zeros has its lowest one where the code does.
@@ -169,18 +154,7 @@ pub proof fn finds_the_one(
 
   claim (window.trailing_zeros() == 64) == (window == 0)
 
-  unfold has_code_at(words, start, gap, low_bits)
-  lowest_one(window)
   prove if zeros_left < count { has_bit(window, zeros_left) }
-  prove every bit in 0..min(zeros_left, count) { not has_bit(window, bit) }
-}
-
-proof fn gap_has_two_parts(gap: u64, rest: u64, low_bits: LowBits) {
-  require every bit in 0..64 {
-    if bit < low_bits { has_bit(rest, bit) == has_bit(gap, bit) }
-  }
-
-  claim ((gap >> low_bits) <<% low_bits) | (rest & low_mask(low_bits)) == gap by bits
 }
 
 // A code's zeros, and a window that starts after its one, give its gap.
@@ -202,12 +176,6 @@ pub proof fn finds_the_gap(
     and (u64(zeros) <<% low_bits) | (rest & low_mask(low_bits)) == gap
 
   unfold has_code_at(words, start, gap, low_bits)
-  unfold zeros_in(gap, low_bits)
-  prove every bit in 0..low_bits { has_bit(rest, bit) == has_bit(gap, bit) } by {
-    prove bit_at(words, start + zeros + 1 + bit) == code_bit(gap, low_bits, zeros + 1 + bit)
-  }
-
-  gap_has_two_parts(gap, rest, low_bits)
 }
 
 // ---- Reading a run of codes ----
@@ -237,8 +205,6 @@ pub proof fn code_in_window(
   gap = gap_between(previous, offsets[0])
   first_code(words, start, end, offsets, previous, low_bits)
   finds_the_one(window, words, start, count, start, gap, low_bits)
-  window_moves(window, words, start, count, zeros)
-  window_moves(window >> zeros, words, start + zeros, count - zeros, 1)
   finds_the_gap(window >> zeros >> 1, words, low_bits, start, gap, low_bits)
 }
 
@@ -282,11 +248,8 @@ pub proof fn dense_run(
     lowest_one(window)
     after_lowest_one(window, zeros)
     code_in_window(window, words, start, count, end, offsets, previous, 0)
-    window_moves(window, words, start, count, zeros + 1)
     width_is_enough(rest, count - zeros - 1)
     dense_run(rest, words, start + zeros + 1, count - zeros - 1, end, offsets[1..], offsets[0])
-    prove offsets[1..][ones - 1..] == offsets[ones..]
-    prove last_or(offsets[1..][..ones - 1], offsets[0]) == last_or(offsets[..ones], previous)
   }
 }
 
@@ -310,39 +273,13 @@ pub proof fn run_is_codes(
 
   claim first_bits(bits, size) == encoded(offsets[..count], previous, low_bits)
 
-  unfold holds_codes(words, start, end, offsets, previous, low_bits)
-  prove offsets == offsets[..count] + offsets[count..]
   codes_join(offsets[..count], offsets[count..], previous, low_bits)
-  bits_split(words, start, start + size, end)
-  prove bits_between(words, start, start + size) == encoded(offsets[..count], previous, low_bits)
-  prove bits_between(words, start, start + size) == first_bits(bits, size)
 }
 
 // ---- Writing ----
 
 pub proof fn zeros_are_high_bits(gap: u64, low_bits: LowBits) {
   claim zeros_in(gap, low_bits) == gap >> low_bits
-}
-
-pub proof fn zeros_of_code(gap: u64, low_bits: LowBits, done: Int, run: Int) {
-  spec whole = code_of(gap, low_bits)
-
-  require 0 <= done, 0 <= run <= 64, done + run <= zeros_in(gap, low_bits)
-
-  claim whole[..done + run] == whole[..done] + first_bits(0, run), fits_in(0, run)
-
-  zero_has_no_bits()
-}
-
-proof fn bit_of_code(word: u64, gap: u64, low_bits: LowBits, zeros: Int, bit: Int) {
-  require 0 <= zeros < 64 - low_bits, 0 <= bit < 64
-  require word == (((gap & low_mask(low_bits)) <<% 1) | 1) <<% zeros
-  claim has_bit(word, bit)
-    == if bit <= zeros {
-      bit == zeros
-    } else {
-      bit <= zeros + low_bits and has_bit(gap, bit - zeros - 1)
-    } by bits
 }
 
 // A code's last few zeros, its one and its low bits go in one word.
@@ -354,13 +291,6 @@ pub proof fn end_of_code(word: u64, gap: u64, low_bits: LowBits, zeros: Int) {
 
   claim first_bits(word, size) == code_of(gap, low_bits)[zeros_in(gap, low_bits) - zeros..]
   claim fits_in(word, size)
-
-  prove every bit in 0..64 {
-    has_bit(word, bit)
-      == (bit < size and code_bit(gap, low_bits, zeros_in(gap, low_bits) - zeros + bit))
-  } by {
-    bit_of_code(word, gap, low_bits, zeros, bit)
-  }
 }
 
 pub proof fn one_more_code(offsets: [u64], offset: u64, low_bits: LowBits) {
@@ -371,8 +301,6 @@ pub proof fn one_more_code(offsets: [u64], offset: u64, low_bits: LowBits) {
   claim is_ascending(offsets + [offset])
   claim encoded(offsets + [offset], 0, low_bits)
     == encoded(offsets, 0, low_bits) + code_of(gap_between(previous, offset), low_bits)
-
-  codes_join(offsets, [offset], 0, low_bits)
 }
 
 pub proof fn more_codes(offsets: [u64], more: [u64], later: [u64], low_bits: LowBits) {
@@ -385,6 +313,4 @@ pub proof fn more_codes(offsets: [u64], more: [u64], later: [u64], low_bits: Low
     == encoded(offsets, 0, low_bits) + encoded(more, previous, low_bits)
 
   codes_join(offsets, more, 0, low_bits)
-  prove more == (more + later)[..more.size]
-  prove rises_from(more, previous)
 }

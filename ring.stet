@@ -3,7 +3,7 @@
 // Words and bits are numbered from the ring's origin, so other modules see a straight line, and
 // only this one knows where the memory wraps. A word's lowest bit comes first.
 
-import ./bits { bit_at, is_window, joined_bit }
+import ./bits { is_window }
 
 pub type Ring { words: List<u64>, origin: Size } where origin < words.size
 
@@ -48,11 +48,6 @@ pub inline fn Ring.bits_at(self, position: Int) -> u64 {
   next = if place + 1 == @words.size { 0 } else { place + 1 }
   shift = position & 63
   window = (@words[place] >> shift) | ((@words[next] <<% 1) <<% (63 - shift))
-  prove every bit in 0..min(64, @size() * 64 - position) {
-    has_bit(window, bit) == bit_at(@contents(), position + bit)
-  } by {
-    joined_bit(@words[place], @words[next], shift, bit)
-  }
 
   window
 }

@@ -3,24 +3,13 @@ part of arrivals
 proof fn field_is_in_one_word(index: Int, size: Int, bits: ArrivalBits) {
   require 0 <= index < size
   claim 0 <= index * bits, index * bits + bits <= size * bits
-  claim (index * bits) % 64 + bits <= 64 by { cases bits }
-}
-
-proof fn fields_are_apart(a: Int, b: Int, bits: ArrivalBits) {
-  claim a == b or a * bits + bits <= b * bits or b * bits + bits <= a * bits
+  claim (index * bits) % 64 + bits <= 64
 }
 
 spec fn with_field(word: u64, shift: Int, bits: ArrivalBits, value: u64) -> u64 {
   require 0 <= shift < 64
 
   (word & ~(low_mask(bits) <<% shift)) | (value <<% shift)
-}
-
-proof fn replaced_bit(word: u64, shift: Int, mask: u64, value: u64, bit: Int) {
-  require 0 <= shift < 64, 0 <= bit < 64
-  claim has_bit((word & ~(mask <<% shift)) | (value <<% shift), bit)
-    == (has_bit(word, bit) and not has_bit(mask, bit - shift)
-      or has_bit(value, bit - shift)) by bits
 }
 
 proof fn small_value_bit(value: u64, bits: ArrivalBits, bit: Int) {
@@ -42,13 +31,8 @@ proof fn field_in_word(word: u64, shift: Int, other: Int, bits: ArrivalBits, val
   prove every bit in 0..64 {
     has_bit((changed >> other) & mask, bit) == has_bit(expected, bit)
   } by {
-    masked_bit(changed >> other, mask, bit)
-    masked_bit(word >> other, mask, bit)
-    shifted_bit(changed, other, bit)
-    shifted_bit(word, other, bit)
     small_value_bit(value, bits, bit)
     if bit < bits {
-      replaced_bit(word, shift, mask, value, other + bit)
       if other + bit >= shift { small_value_bit(value, bits, other + bit - shift) }
     }
   }
@@ -75,10 +59,4 @@ proof fn field_is_replaced(words: [u64], at: Int, other: Int, bits: ArrivalBits,
 pub proof fn Arrivals.are_undisturbed(self, after: [u64], before: [u64]) {
   require differ_only_in(after, before, @words(), before.size)
   claim @offsets(after) == @offsets(before)
-
-  prove every index in 0..@size {
-    field_at(after, index * @bits, @bits) == field_at(before, index * @bits, @bits)
-  } by {
-    field_is_in_one_word(index, @size, @bits)
-  }
 }

@@ -31,20 +31,10 @@ spec fn Digit.orders(self, offsets: [u64], start: Int, end: Int) -> Bool {
   }
 }
 
-proof fn width_is_least(spread: u64, width: Width) {
-  require spread < 1 << width
-  claim spread.bit_width() <= width
-}
-
 proof fn top_digit_fits(digit: Digit, offset: u64, greatest: u64) {
   require digit.least <= offset <= greatest
   require (greatest - digit.least).bit_width() <= digit.shift + digit_bits
   claim 0 <= digit.bucket(offset) < buckets
-}
-
-proof fn buckets_compare(digit: Digit, a: u64, b: u64) {
-  claim if digit.bucket(a) < digit.bucket(b) { a < b }
-  claim if digit.bucket(a) == digit.bucket(b) { a - b < 1 << digit.shift }
 }
 
 // ---- Counting the buckets ----
@@ -82,19 +72,6 @@ proof fn next_bucket(digit: Digit, part: [u64], bucket: Int) {
     == digit.count_below(part, bucket) + digit.count_in(part, bucket)
 }
 
-proof fn later_buckets(digit: Digit, part: [u64], a: Int, b: Int) {
-  require a <= b
-  claim digit.count_below(part, a) <= digit.count_below(part, b)
-}
-
-proof fn buckets_cover(digit: Digit, offsets: [u64], start: Int, end: Int) {
-  require digit.covers(offsets, start, end)
-  claim digit.count_below(offsets[start..end], 0) == 0
-  claim digit.count_below(offsets[start..end], buckets) == end - start
-
-  prove every offset in offsets[start..end] { 0 <= digit.bucket(offset) < buckets }
-}
-
 proof fn counts_give_ends(digit: Digit, offsets: [u64], start: Int, end: Int, ends: [Int]) {
   spec part = offsets[start..end]
 
@@ -103,17 +80,8 @@ proof fn counts_give_ends(digit: Digit, offsets: [u64], start: Int, end: Int, en
 
   claim are_bucket_ends(digit, offsets, start, end, ends)
 
-  buckets_cover(digit, offsets, start, end)
   prove every b in 0..buckets {
     ends[b] - bucket_start(start, ends, b) == digit.count_in(part, b)
-  } by {
-    next_bucket(digit, part, b)
-  }
-
-  prove every j in 0..buckets {
-    every i in 0..j { ends[i] <= ends[j] }
-  } by {
-    later_buckets(digit, part, i + 1, j + 1)
   }
 }
 
@@ -197,7 +165,6 @@ proof fn nothing_is_settled(
   claim is_settling(digit, offsets, start, end, next, ends)
   claim places_left(next, ends, buckets) == end - start
 
-  unfold are_bucket_ends(digit, offsets, start, end, ends)
   all_places_are_left(start, next, ends, buckets)
 }
 
@@ -214,10 +181,6 @@ proof fn bucket_is_in_part(
   require is_settling(digit, offsets, start, end, next, ends)
   claim start <= next[bucket] <= ends[bucket] <= end
   claim places_left(next, ends, buckets) >= 0
-
-  unfold is_settling(digit, offsets, start, end, next, ends)
-  unfold are_bucket_ends(digit, offsets, start, end, ends)
-  places_add_up(next, ends, buckets)
 }
 
 // A run of one bucket's offsets, and one more elsewhere, are all counted.
@@ -227,16 +190,7 @@ proof fn stray_is_counted(digit: Digit, part: [u64], from: Int, to: Int, stray: 
     every i in from..to { digit.bucket(part[i]) == bucket }
   claim digit.count_in(part, bucket) > to - from
 
-  prove part == part[..from] + part[from..to] + part[to..]
   prove digit.count_in(part[from..to], bucket) == to - from
-
-  if stray < from {
-    prove part[..from][stray] == part[stray]
-    prove digit.count_in(part[..from], bucket) > 0
-  } else {
-    prove part[to..][stray - to] == part[stray]
-    prove digit.count_in(part[to..], bucket) > 0
-  }
 }
 
 proof fn swap_keeps_ends(
@@ -257,14 +211,7 @@ proof fn swap_keeps_ends(
   claim are_bucket_ends(digit, swapped, start, end, ends)
   claim is_rearranged(swapped, offsets, start, end)
 
-  unfold are_bucket_ends(digit, offsets, start, end, ends)
-  permutation_swapped(offsets, i, j)
   part_is_permuted(swapped, offsets, start, end)
-  prove every b in 0..buckets {
-    digit.count_in(swapped[start..end], b) == digit.count_in(offsets[start..end], b)
-  }
-
-  prove digit.covers(swapped, start, end)
 }
 
 // An unsettled offset's own bucket still has a place for it, and swapping it there unsettles no
@@ -295,13 +242,6 @@ proof fn swap_settles_one(
     and is_rearranged(swapped, offsets, start, end)
     and places_left(advanced, ends, buckets) == places_left(next, ends, buckets) - 1
 
-  unfold is_settling(digit, offsets, start, end, next, ends)
-  unfold are_bucket_ends(digit, offsets, start, end, ends)
-  prove 0 <= home < buckets
-  prove every b in 0..buckets { index < bucket_start(start, ends, b) or next[b] <= index } by {
-    cases b < bucket, b == bucket
-  }
-
   stray_is_counted(
     digit,
     offsets[start..end],
@@ -310,18 +250,9 @@ proof fn swap_settles_one(
     index - start,
     home,
   )
-  prove next[home] < ends[home]
-  prove every b in 0..buckets {
-    next[home] < bucket_start(start, ends, b) or next[b] <= next[home]
-  } by {
-    cases b < home, b == home
-  }
 
   swap_keeps_ends(digit, offsets, start, end, ends, index, next[home])
   one_place_is_filled(next, ends, home, buckets)
-  prove every b in 0..buckets {
-    every i in bucket_start(start, ends, b)..advanced[b] { digit.bucket(swapped[i]) == b }
-  }
 }
 
 // The bucket whose places include `index`, among the first `count`.
@@ -351,8 +282,6 @@ proof fn all_are_settled(
   require places_left(next, ends, buckets) <= 0
   claim digit.orders(offsets, start, end)
 
-  unfold is_settling(digit, offsets, start, end, next, ends)
-  unfold are_bucket_ends(digit, offsets, start, end, ends)
   places_add_up(next, ends, buckets)
   prove every i in start..end {
     bucket_start(start, ends, digit.bucket(offsets[i])) <= i < ends[digit.bucket(offsets[i])]
@@ -377,12 +306,6 @@ proof fn bucket_is_narrow(digit: Digit, offsets: [u64], from: Int, to: Int, widt
   require 0 <= from < to <= offsets.size, digit.shift <= width
   require every i in from..to { digit.bucket(offsets[i]) == digit.bucket(offsets[from]) }
   claim are_within(offsets, from, to, width)
-
-  prove every i in from..to {
-    every j in from..to { offsets[i] - offsets[j] < 1 << digit.shift }
-  } by {
-    buckets_compare(digit, offsets[i], offsets[j])
-  }
 }
 
 proof fn bucket_is_sorted(
@@ -402,6 +325,4 @@ proof fn bucket_is_sorted(
 
   part_keeps_its_items(after, before, from, to)
   prove every i in start..end { digit.bucket(after[i]) == digit.bucket(before[i]) }
-  if from > start { buckets_compare(digit, after[from - 1], after[from]) }
-  prove is_sorted_between(after, start, to)
 }

@@ -6,21 +6,14 @@ proof fn codes_are_undisturbed(coded: Coded, after: [u64], before: [u64], words:
     differ_only_in(after, before, 0, words),
     words <= coded.first_word(before)
   claim coded.is_in(after)
-
-  start = coded.first_word(before) * 64
-  later_bits_stay(after, before, 0, words, start, start + coded.bits)
 }
 
 proof fn one_more_number(lowest: Int, offsets: [u64], offset: u64, numbers: [Int]) {
   require is_permutation(numbers_at(lowest, offsets), numbers)
   claim is_permutation(numbers_at(lowest, offsets + [offset]), numbers + [lowest + offset])
-
-  prove numbers_at(lowest, offsets + [offset]) == numbers_at(lowest, offsets) + [lowest + offset]
 }
 
 proof fn same_numbers(lowest: Int, after: [u64], before: [u64], numbers: [Int]) {
   require is_permutation(after, before), is_permutation(numbers_at(lowest, before), numbers)
   claim is_permutation(numbers_at(lowest, after), numbers), after.size == before.size
-
-  permutation_map(after, before, offset => lowest + offset)
 }

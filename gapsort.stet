@@ -93,6 +93,14 @@ pub fn Sorter.new(plan: Plan) -> Sorter {
 pub fn Sorter.add(edit self, number: Int) fails Refusal {
   claim succeeds == (@plan.lowest <= number <= @plan.highest and old @size < @plan.count)
   claim if fails { identical(self, old self) } else { @size == old @size + 1 }
+  claim if fails :out_of_range(refused) {
+    refused == number and not (@plan.lowest <= number <= @plan.highest)
+  }
+
+  claim if fails :full(count) {
+    count == @plan.count and @plan.lowest <= number <= @plan.highest
+  }
+
   claim if succeeds { @added == old @added + [number] }
   claim identical(@plan, old @plan)
   claim never allocates

@@ -17,6 +17,7 @@
 - The count is a maximum. A sorter can be read with fewer numbers, or none.
 - A number that's both out of range and past the count is refused as out of range.
 - A budget is rounded down to a multiple of 8 bytes.
-- The default budget takes in any list in at most 256 merges. Reading after an `add` costs one more.
+- The default budget takes in any list in at most 256 merges, counting the one when it's read at the
+  end. Each earlier read that follows an `add` can cost one more.
 - A plan only states its memory. If the machine hasn't that much, `Sorter.new` stops the program.
 - A buffer has 24 to 32 bytes of padding, so a list of a few numbers is smaller as a plain array.

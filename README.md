@@ -49,12 +49,27 @@ The sorted numbers are kept as Rice codes for the gaps between them (codes.stet)
 The merges and times are for the default budget, on one core, from test/million.stet. Its slowest case, eight-digit numbers with the longest codes in the least budget, takes 240 ms.
 
 ## What's proved
-- No other Rice code has a smaller bound on its size than the one that a plan chooses.
+These are proved of the code that runs, for every count, range, budget and list.
+- **Every number comes back in order, as many times as it was added,** from `into_sorted` and from `each_sorted`, however adding and reading are mixed. That covers the radix sort, the codes, the merge with its copied runs and its last store, and the ring. `sorts_every_list` in proved.stet says it in one place.
+- **Any list within the count and range fits.** `add` refuses a number exactly when it's out of range or past the count, says which, and then changes nothing.
+- **A merge never overwrites a bit that it has yet to read,** in the old codes or the arrivals. Storing and sorting arrivals never change the codes.
+- **A sorter's buffer has exactly `plan.bytes()`.** Adding and reading numbers never allocate.
+- **No call panics, and every call ends.** The sort's recursion has a bounded depth.
+- The default budget takes in any list in at most 256 merges, if it's read once at the end.
 - `with_bytes` accepts exactly the budgets from `least_bytes()` up, and never goes over one.
-- A sorter's buffer has exactly `plan.bytes()`. Adding and reading numbers never allocate.
-- `add` refuses a number exactly when it's out of range or past the count, and a refusal changes nothing.
-- The codes of any list within the count and range fit in the buffer, with room for another arrival until the count is reached. No batch that the plan has room for lets the writer come within 64 bits of the reader. These two are proved of the real plan, but of a model of the codes' sizes and the merge's positions (proved.stet), and not of the code that moves the bits.
+- No other Rice code has a smaller bound on its size than the one that a plan chooses.
 
-## What's only checked or tested
-- **Checked as it runs:** before each store, the writer checks that it's behind the reader's word. After each merge, the size of the codes is checked against the plan's bound. A failure of either would be a panic, as would an index or a sum out of range.
-- **Tested:** that every number comes back in order with its duplicates, and that the real merge passes those checks. The tests compare the sorter with a plain sort, for every width of range, for lists built to need the most bits, in the least budget, and with a million numbers. The codes are compared with a version that works a bit at a time.
+The claims on `Sorter` in gapsort.stet say what its buffer holds between calls, and rice.stet defines the codes. That file, bits.stet, lists.stet and proofs/ are only for proofs, and `ProofOnly` values are never worked out.
+
+### Where the proofs stop
+- They suppose that the machine has the buffer and the stack to give. `Sorter.new` stops the program if it can't allocate.
+- They say nothing of what your `visit` does, so it may allocate, panic or never end. `each_sorted` is proved to hand each number to a one-line helper. That the helper calls `visit`, and that a failure there stops the rest, are only tested.
+- The library's `sort_unstable` is only relied on to keep a part's numbers. An insertion sort after it makes sure of their order.
+- A program that adds the package is told of no unproved guards or loops, and its first `stet prove` proves the claims that those rest on. But if that program itself says `must not panic`, Stet still rejects its calls of a `Sorter`.
+
+## What's only measured or tested
+- **Memory beside the buffer.** test/footprint.sh measures the record, the heap, and the stack of a sort at its full depth, in a C library on the machine that runs it. It fails if they're over what this page promises, and is skipped if there's no C compiler.
+- **The sizes and merges in the table.** Tests work out the eight-digit sizes by hand, and test/million.stet prints the rest. Nothing checks the times.
+- **The demo** is only tested.
+
+The tests also compare the sorter with a plain sort, for every width of range, for lists built to need the most bits, in the least budget, and with a million numbers. They compare the codes with a version that works a bit at a time. The writer still checks before each store that it's behind the reader's word, though that's proved never to fail.

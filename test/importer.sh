@@ -1,15 +1,35 @@
 #!/bin/sh
-# Adds the package to a new project, and releases a program that calls it. A user's release checks
-# things that the package's own doesn't, such as its copy of each generic function.
+# Adds the package to a new project, and releases a program that calls all of it. A user's release
+# checks things that the package's own doesn't, such as its copy of each generic function.
 set -eu
 
 package=$PWD
+program=$package/test/importer/main.stet
+
+for name in $(sed -En 's/^pub (inline |simd )?fn ([A-Za-z]+\.)?([a-z_0-9]+).*/\3/p' gapsort.stet plan.stet); do
+  grep -q "\.$name(" "$program" || { echo "$program has to call $name"; exit 1; }
+done
+
 project=$(mktemp -d)
 trap 'rm -rf "$project"' EXIT
 cd "$project"
-
 stet new . tool empty
-stet add "$package" club/gapsort
-sed 's,^import gapsort,import club/gapsort,' "$package/test/importer/main.stet" >src/main.stet
+
+# A user mustn't be warned of any guard or loop that isn't proved.
+stet add "$package" club/gapsort >added.txt 2>&1 || { cat added.txt; exit 1; }
+if grep -E 'guard|loop' added.txt; then exit 1; fi
+
+sed 's,^import gapsort,import club/gapsort,' "$program" >src/main.stet
 stet release
-test "$(out/main | tr '\n' ' ')" = "7 42 42 "
+out/main >printed.txt
+diff - printed.txt <<END
+32 bytes
+visited 7
+visited 42
+visited 42
+found 42
+lowest -10
+then 7
+then 42
+then 42
+END

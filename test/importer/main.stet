@@ -1,8 +1,28 @@
-// A program of a user's, for test/importer.sh to release.
+// A program of a user's, for test/importer.sh to release. It has to call every public function.
 import gapsort { Plan, Sorter }
 
+type Found { number: Int }
+
+fn first_above(edit sorter: Sorter, limit: Int) -> Int? {
+  sorter.each_sorted(number => if number > limit { fail Found { number } }) catch found {
+    return found.number
+  }
+
+  none
+}
+
 fn main() {
-  var sorter = Sorter.new(Plan.new(3, 0, 99))
+  usual = Plan.new(4, -10, 100)
+  plan = usual.with_bytes(usual.least_bytes())
+  Console.print("{plan.bytes()} bytes")
+
+  var sorter = Sorter.new(plan)
   for number in [42, 7, 42] { sorter.add(number) }
-  sorter.each_sorted(number => Console.print("{number}"))
+  sorter.each_sorted(number => Console.print("visited {number}"))
+  if first_above(edit sorter, 7) is some(number) { Console.print("found {number}") }
+
+  sorter.add(-10)
+  var numbers = sorter.into_sorted()
+  if numbers.next() is some(number) { Console.print("lowest {number}") }
+  for number in take numbers { Console.print("then {number}") }
 }

@@ -135,13 +135,25 @@ pub fn Sorter.each_sorted<E>(edit self, visit: fn(Int) fails E) fails E {
 
   var reader = @read_all()
   spec numbers = in_order(@added)
-  while reader.advance(@ring) {
-    invariant numbers_at(@plan.lowest, reader.ahead) == numbers[visit_number.calls.size..]
+  for done in 0..@size {
+    invariant visit_number.calls.size == done
+    invariant numbers_at(@plan.lowest, reader.ahead) == numbers[done..]
     invariant every offset in reader.ahead { @plan.lowest + offset <= Int.max_value() }
-    decreases reader.end - reader.position
 
-    visit_number(number_at(@plan.lowest, reader.offset), visit)
+    visit_number(read_number(edit reader, @ring, @plan.lowest), visit)
   }
+}
+
+// This mustn't be `inline`. A user's program has its own copy of `each_sorted`, and can't be
+// released with a guard there that only this package's claims rule out.
+fn read_number(edit reader: Reader, ring: Ring, lowest: Int) -> Int {
+  proved require reader.can_read(ring.contents()), reader.ahead.size > 0
+  proved require lowest + reader.ahead[0] <= Int.max_value()
+  claim reader.can_read(ring.contents()), reader.ahead == (old reader.ahead)[1..]
+  claim result == lowest + (old reader.ahead)[0]
+
+  _ = reader.advance(ring)
+  number_at(lowest, reader.offset)
 }
 
 // Claims can't count the calls of a closure, but they can count these.

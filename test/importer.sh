@@ -4,7 +4,7 @@
 set -eu
 
 package=$PWD
-program=$package/test/importer/main.stet
+program=$package/examples/every_call.stet
 
 for name in $(sed -En 's/^pub (inline |simd )?fn ([A-Za-z]+\.)?([a-z_0-9]+).*/\3/p' gapsort.stet plan.stet); do
   grep -q "\.$name(" "$program" || { echo "$program has to call $name"; exit 1; }

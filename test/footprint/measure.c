@@ -1,5 +1,6 @@
 // Measures what a sorter takes, and fails if that's more than README.md promises.
 #include "probe.h"
+#include <alloca.h>
 #include <pthread.h>
 #include <stdio.h>
 #include <stdlib.h>
@@ -8,8 +9,11 @@
 enum { record_limit = 200, stack_limit = 10 * 1024, count = 100000, paint = 0xa5 };
 
 static size_t blocks, heap_bytes;
+
+// The thread's stack is the upper half, so running over its end is measured too.
 static _Alignas(4096) unsigned char stack[1 << 20];
-static unsigned char *stack_in_use;
+static unsigned char *const stack_end = stack + sizeof stack / 2;
+static unsigned char *volatile stack_in_use;
 
 static void *note(size_t size, void *block) {
   blocks += 1;
@@ -30,7 +34,8 @@ static uint64_t next_random(void) {
 
 // Clusters inside clusters take the radix sort to its full depth.
 static void *sort_clusters(void *sorter) {
-  stack_in_use = __builtin_frame_address(0);
+  // This leaves only the promised stack, since a call may ask for more than it then writes to.
+  stack_in_use = alloca((unsigned char *)__builtin_frame_address(0) - stack_end - stack_limit);
   for (int added = 0; added < count; added++) {
     uint64_t offset = next_random() >> next_random() % 64;
     probe_Held_add(sorter, (int64_t)(offset ^ (uint64_t)INT64_MIN));
@@ -45,7 +50,7 @@ static size_t stack_bytes_of(void *(*job)(void *), void *argument) {
   pthread_attr_t attributes;
   pthread_t thread;
   memset(stack, paint, sizeof stack);
-  if (pthread_attr_init(&attributes) || pthread_attr_setstack(&attributes, stack, sizeof stack)) abort();
+  if (pthread_attr_init(&attributes) || pthread_attr_setstack(&attributes, stack_end, sizeof stack / 2)) abort();
   if (pthread_create(&thread, &attributes, job, argument) || pthread_join(thread, NULL)) abort();
 
   unsigned char *deepest = stack;

@@ -6,6 +6,8 @@
 
 pub module
 
+// This line would allow a recursion of a proved depth, which needs far more stack than it uses. The
+// `claim never panics` on each call rules that out too.
 must not panic
 
 part proofs/sorter
@@ -76,6 +78,7 @@ pub spec fn Sorter.waiting(self) -> Int { @arrivals.size }
 pub fn Sorter.new(plan: Plan) -> Sorter {
   claim identical(result.plan, plan), result.added.size == 0
   claim result.merges == 0, result.waiting() == 0
+  claim never panics
   claim terminates
 
   ring = Ring.new(plan.words)
@@ -104,6 +107,7 @@ pub fn Sorter.add(edit self, number: Int) fails Refusal {
   claim if succeeds { @added == old @added + [number] }
   claim identical(@plan, old @plan)
   claim never allocates
+  claim never panics
   claim terminates
 
   // It only merges a full batch.
@@ -163,6 +167,7 @@ inline fn visit_number<E>(number: Int, visit: fn(Int) fails E) fails E { visit(n
 pub fn Sorter.into_sorted(take self) -> Numbers {
   claim result.remaining() == in_order(@added)
   claim never allocates
+  claim never panics
   claim terminates
 
   reader = @read_all()
@@ -237,6 +242,7 @@ pub Numbers is Iterator {
     }
 
     claim never allocates
+    claim never panics
     claim terminates
 
     if @reader.advance(@ring) { number_at(@lowest, @reader.offset) } else { none }

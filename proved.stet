@@ -54,9 +54,10 @@ pub fn merges_to_sort(count: Size, lowest: Int, highest: Int, numbers: [Int]) ->
   sorter.merges
 }
 
-// `each_sorted` can't claim these itself, since its caller's closure may allocate or never end.
+// `each_sorted` can't claim these itself, since its caller's closure may allocate, panic or hang.
 pub fn reading_ends_without_allocating(edit sorter: Sorter) {
   claim never allocates
+  claim never panics
   claim terminates
 
   sorter.each_sorted(_ => {})

@@ -27,7 +27,7 @@ fn main() {
 | `sorter.each_sorted(visit)` | Visits the numbers so far, lowest first. You can then add more. |
 | `sorter.into_sorted()` | Turns the sorter into an iterator over its numbers, lowest first. |
 
-You can also read `plan.low_bits`, `sorter.size` and `sorter.merges`. Besides the buffer, a sorter is a record of under 200 bytes, and sorting a batch takes 6 KB of stack and a few small frames, under 10 KB in all.
+You can also read `plan.low_bits`, `sorter.size` and `sorter.merges`. Besides the buffer, a sorter is a record of under 200 bytes, and 10 KB of stack is enough to sort a batch, which takes 6 KB of tables and a few small frames.
 
 ## The demo
 It sorts the lines of its input, given a count, a lowest and a highest.
@@ -54,7 +54,7 @@ These are proved of the code that runs, for every count, range, budget and list.
 - **Any list within the count and range fits.** `add` refuses a number exactly when it's out of range or past the count, says which, and then changes nothing.
 - **A merge never overwrites a bit that it has yet to read,** in the old codes or the arrivals. Storing and sorting arrivals never change the codes.
 - **A sorter's buffer has exactly `plan.bytes()`.** Adding and reading numbers never allocate.
-- **No call panics, and every call ends.** The sort's recursion has a bounded depth.
+- **No call panics, and every call ends.** Adding and reading numbers never recurse.
 - The default budget takes in any list in at most 256 merges, if it's read once at the end.
 - `with_bytes` accepts exactly the budgets from `least_bytes()` up, and never goes over one.
 - No other Rice code has a smaller bound on its size than the one that a plan chooses.
@@ -68,7 +68,7 @@ The claims on `Sorter` in gapsort.stet say what its buffer holds between calls, 
 - A program that adds the package is told of no unproved guards or loops, and its first `stet prove` proves the claims that those rest on. But if that program itself says `must not panic`, Stet still rejects its calls of a `Sorter`.
 
 ## What's only measured or tested
-- **Memory beside the buffer.** test/footprint.sh measures the record, the heap, and the stack of a sort at its full depth, in a C library on the machine that runs it. It fails if they're over what this page promises, and is skipped if there's no C compiler.
+- **Memory beside the buffer.** test/footprint.sh measures the record and the heap, and runs a sort at its full depth with only 10 KB of stack left, in a C library on the machine that runs it. It fails if they need more than this page promises, and is skipped if there's no C compiler.
 - **The sizes and merges in the table.** Tests work out the eight-digit sizes by hand, and test/million.stet prints the rest. Nothing checks the times.
 - **The demo** is only tested.
 

@@ -98,7 +98,7 @@ inline fn Arrivals.set(self, edit ring: Ring, index: Int, offset: u64) {
   }
 }
 
-// All the working space of a sort, which is 6 KB of stack however deep the recursion goes.
+// The working space for sorting one part, which is 6 KB of stack.
 type Scratch {
   part: [u64; short_part] = [0; short_part],
 
@@ -107,7 +107,15 @@ type Scratch {
   ends: [Int; buckets] = [0; buckets],
 }
 
+// A part that's in order of a digit, and whose buckets up to `end` have yet to be sorted.
+type Level { digit: Digit = Digit { least: 0, shift: 0 }, end: Int = 0 }
+
+// Each level takes a digit off the width of its buckets, and the last digit leaves none to sort.
+const max_levels = 64 / digit_bits - 1
+
 // This is a radix sort from the highest digit down, so no order of arrival can make it slow.
+//
+// It keeps its own levels, since Stet stops a recursion unless the stack has over 64 KB to spare.
 pub fn Arrivals.sort(self, edit ring: Ring) {
   spec before = (old ring).contents()
 
@@ -116,64 +124,85 @@ pub fn Arrivals.sort(self, edit ring: Ring) {
   claim is_permutation(@offsets(ring.contents()), @offsets(before))
   claim differ_only_in(ring.contents(), before, 0, @words())
 
-  var scratch = Scratch {}
-  @sort_part(edit ring, 0, @size, 64, edit scratch)
+  var scratch = Scratch {}, levels = [Level {}; max_levels], depth = 0
+  var start = 0, end: Int = @size
+  loop {
+    spec offsets = @offsets(ring.contents())
+
+    invariant 0 <= depth <= max_levels, 0 <= start <= end <= @size
+    invariant is_permutation(offsets, @offsets(before))
+    invariant differ_only_in(ring.contents(), before, 0, @words())
+    invariant depth == 0 or start < end
+
+    // What's before the part is in its final place, and what's after it is in the levels.
+    invariant is_sorted_between(offsets, 0, start), is_divided_at(offsets, start)
+    invariant are_within(offsets, start, end, 64 - depth * digit_bits)
+    invariant are_in_levels(offsets, end, levels[..depth])
+    decreases (@size - start, max_levels - depth)
+
+    spec unsorted = @offsets(ring.contents())
+    found = @sort_part(edit ring, start, end, proof_only(64 - depth * digit_bits), edit scratch)
+    spec after = @offsets(ring.contents())
+    proof levels_are_undisturbed(after, unsorted, start, end, end, levels[..depth])
+    proof division_is_kept(after, unsorted, start, end, start)
+    if found is some(digit) {
+      spec outer = levels[..depth]
+      levels[depth] = Level { digit, end }
+      depth += 1
+      prove levels[..depth][..depth - 1] == outer
+      prove are_in_levels(after, start, levels[..depth])
+    } else {
+      start = end
+      prove is_sorted_between(after, 0, start)
+      while depth > 0 and levels[depth - 1].end == start {
+        invariant 0 <= depth <= max_levels, are_in_levels(after, start, levels[..depth])
+
+        depth -= 1
+      }
+
+      if depth == 0 { break }
+    }
+
+    level = levels[depth - 1]
+    end = @bucket_end(ring, start, level.end, level.digit)
+    proof bucket_is_taken(after, start, end, levels[..depth])
+  }
 }
 
-// The part's offsets are less than `1 << width` apart. That's a digit less at each level, so the
-// recursion is at most 8 deep.
+// Sorts a part whose offsets are less than `1 << width` apart. Or it puts the part in order of one
+// digit, and returns that, if the buckets still need sorting.
 fn Arrivals.sort_part(
   self,
   edit ring: Ring,
   start: Int,
   end: Int,
-  width: Width,
+  width: ProofOnly<Width>,
   edit scratch: Scratch,
-) {
+) -> Digit? {
   spec before = (old ring).contents()
 
   proved require @words() <= ring.size(), 0 <= start <= end <= @size
   proved require are_within(@offsets(before), start, end, width)
-  claim is_sorted_between(@offsets(ring.contents()), start, end)
+  claim if result is some(digit) {
+    start < end
+      and digit.orders(@offsets(ring.contents()), start, end)
+      and 0 < digit.shift <= width - digit_bits
+  } else {
+    is_sorted_between(@offsets(ring.contents()), start, end)
+  }
+
   claim is_rearranged(@offsets(ring.contents()), @offsets(before), start, end)
   claim differ_only_in(ring.contents(), before, 0, @words())
-  decreases width
 
   if end - start <= short_part {
-    return @sort_short_part(edit ring, start, end, edit scratch.part)
+    @sort_short_part(edit ring, start, end, edit scratch.part)
+    return none
   }
 
   digit = @top_digit(ring, start, end, width)
   @find_buckets(ring, start, end, digit, edit scratch)
   @distribute(edit ring, start, end, digit, edit scratch)
-  spec by_digit = @offsets(ring.contents())
-  if digit.shift == 0 { return }
-
-  var bucket_start = start
-  while bucket_start < end {
-    spec offsets = @offsets(ring.contents())
-
-    invariant start <= bucket_start <= end
-    invariant is_rearranged(offsets, by_digit, start, bucket_start)
-
-    // The buckets so far are sorted, and the rest are still in order of their digit.
-    invariant is_sorted_up_to(digit, offsets, start, bucket_start, end)
-
-    spec unsorted = @offsets(ring.contents())
-    bucket_end = @bucket_end(ring, bucket_start, end, digit)
-    proof bucket_is_narrow(digit, unsorted, bucket_start, bucket_end, width - digit_bits)
-    @sort_part(edit ring, bucket_start, bucket_end, width - digit_bits, edit scratch)
-    proof bucket_is_sorted(
-      digit,
-      @offsets(ring.contents()),
-      unsorted,
-      start,
-      bucket_start,
-      bucket_end,
-      end,
-    )
-    bucket_start = bucket_end
-  }
+  if digit.shift > 0 { digit } else { none }
 }
 
 inline fn Arrivals.sort_short_part(
@@ -238,7 +267,7 @@ inline fn Digit.of(self, offset: u64) -> u8 {
   u8((offset - @least) >> @shift)
 }
 
-fn Arrivals.top_digit(self, ring: Ring, start: Int, end: Int, width: Width) -> Digit {
+fn Arrivals.top_digit(self, ring: Ring, start: Int, end: Int, width: ProofOnly<Width>) -> Digit {
   spec offsets = @offsets(ring.contents())
 
   proved require @words() <= ring.size(), 0 <= start < end <= @size

@@ -36,6 +36,15 @@ test "clusters inside clusters take the sort to its full depth" {
   expect_sorts(List.filled_by(5000, _ => ~(rng.next() >> rng.below(64))), 64)
 }
 
+// Each outlier adds a level. Mirrored, the cluster is the last bucket of them all.
+test "a cluster is sorted under any number of levels, at either end of them" {
+  levels = each(0..=max_levels)
+  var offsets = List.filled_by(600, index => u64(index * 37 % buckets))
+  for level in 1..=levels { offsets.push(u64(0xff) << (level * digit_bits)) }
+  expect_sorts(offsets, 64)
+  expect_sorts(offsets.map(offset => ~offset), 64)
+}
+
 test "equal, rising and falling batches are sorted" {
   expect_sorts(List.filled(1000, u64.max_value()), 64)
   expect_sorts(List.filled_by(1000, index => u64(index * 7)), 16)

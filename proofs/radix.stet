@@ -292,14 +292,51 @@ proof fn all_are_settled(
 
 // ---- Sorting each bucket ----
 
-// Whether the part is in order of its digit, and the whole buckets before `done` are sorted.
-spec fn is_sorted_up_to(digit: Digit, offsets: [u64], start: Int, done: Int, end: Int) -> Bool {
-  start <= done <= end
-    and digit.orders(offsets, start, end)
-    and is_sorted_between(offsets, start, done)
-    and (done == start
-      or done == end
-      or digit.bucket(offsets[done - 1]) < digit.bucket(offsets[done]))
+// Whether no offset before `at` is above one from there on.
+spec fn is_divided_at(offsets: [u64], at: Int) -> Bool {
+  0 <= at <= offsets.size and every j in at..offsets.size {
+    every i in 0..at { offsets[i] <= offsets[j] }
+  }
+}
+
+// Whether the offsets from `start` on are those of the levels, with the innermost first.
+spec fn are_in_levels(offsets: [u64], start: Int, levels: [Level]) -> Bool {
+  claim if result { is_divided_at(offsets, start) }
+  decreases levels.size
+
+  if levels.size == 0 { return start == offsets.size }
+  level = levels[levels.size - 1]
+  is_divided_at(offsets, start)
+    and level.digit.orders(offsets, start, level.end)
+    and level.digit.shift <= 64 - levels.size * digit_bits
+    and are_in_levels(offsets, level.end, levels[..levels.size - 1])
+}
+
+proof fn division_is_kept(after: [u64], before: [u64], start: Int, end: Int, at: Int) {
+  require 0 <= start <= end <= before.size, is_rearranged(after, before, start, end)
+  require at <= start or end <= at, is_divided_at(before, at)
+  claim is_divided_at(after, at)
+
+  part_keeps_its_items(after, before, start, end)
+}
+
+proof fn levels_are_undisturbed(
+  after: [u64],
+  before: [u64],
+  start: Int,
+  end: Int,
+  from: Int,
+  levels: [Level],
+) {
+  require 0 <= start <= end <= from <= before.size, is_rearranged(after, before, start, end)
+  require are_in_levels(before, from, levels)
+  claim are_in_levels(after, from, levels)
+  decreases levels.size
+
+  division_is_kept(after, before, start, end, from)
+  if levels.last() is some(level) {
+    levels_are_undisturbed(after, before, start, end, level.end, levels[..levels.size - 1])
+  }
 }
 
 proof fn bucket_is_narrow(digit: Digit, offsets: [u64], from: Int, to: Int, width: Width) {
@@ -308,21 +345,20 @@ proof fn bucket_is_narrow(digit: Digit, offsets: [u64], from: Int, to: Int, widt
   claim are_within(offsets, from, to, width)
 }
 
-proof fn bucket_is_sorted(
-  digit: Digit,
-  after: [u64],
-  before: [u64],
-  start: Int,
-  from: Int,
-  to: Int,
-  end: Int,
-) {
-  require is_sorted_up_to(digit, before, start, from, end), from < to <= end
-  require every i in from..to { digit.bucket(before[i]) == digit.bucket(before[from]) }
-  require to == end or digit.bucket(before[to]) != digit.bucket(before[from])
-  require is_rearranged(after, before, from, to), is_sorted_between(after, from, to)
-  claim is_sorted_up_to(digit, after, start, to, end)
+// The innermost level's first bucket can be sorted by itself.
+proof fn bucket_is_taken(offsets: [u64], from: Int, to: Int, levels: [Level]) {
+  spec level = levels[levels.size - 1]
+  spec digit = level.digit
 
-  part_keeps_its_items(after, before, from, to)
-  prove every i in start..end { digit.bucket(after[i]) == digit.bucket(before[i]) }
+  require 0 < levels.size <= max_levels, are_in_levels(offsets, from, levels)
+  require 0 <= from < to <= level.end <= offsets.size
+  require every i in from..to { digit.bucket(offsets[i]) == digit.bucket(offsets[from]) }
+  require to == level.end or digit.bucket(offsets[to]) != digit.bucket(offsets[from])
+
+  claim are_within(offsets, from, to, 64 - levels.size * digit_bits)
+  claim are_in_levels(offsets, to, levels)
+
+  bucket_is_narrow(digit, offsets, from, to, 64 - levels.size * digit_bits)
+  prove is_divided_at(offsets, level.end)
+  prove is_divided_at(offsets, to)
 }

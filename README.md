@@ -65,11 +65,12 @@ The claims on `Sorter` in gapsort.stet say what its buffer holds between calls, 
 - They suppose that the machine has the buffer and the stack to give. `Sorter.new` stops the program if it can't allocate.
 - They say nothing of what your `visit` does, so it may allocate, panic or never end. `each_sorted` is proved to hand each number to a one-line helper. That the helper calls `visit`, and that a failure there stops the rest, are only tested.
 - The library's `sort_unstable` is only relied on to keep a part's numbers. An insertion sort after it makes sure of their order.
-- A program that adds the package is told of no unproved guards or loops, and its first `stet prove` proves the claims that those rest on. But if that program itself says `must not panic`, Stet still rejects its calls of a `Sorter`.
+- A program that adds the package is told of no unproved guards or loops. But if that program itself says `must not panic`, Stet rejects its calls of a `Sorter`. It can put `claim never panics` on its `main` instead, which proves much of the package again.
 
 ## What's only measured or tested
 - **Memory beside the buffer.** test/footprint.sh measures the record and the heap, and runs a sort at its full depth with only 10 KB of stack left, in a C library on the machine that runs it. It fails if they need more than this page promises, and is skipped if there's no C compiler.
 - **The sizes and merges in the table.** Tests work out the eight-digit sizes by hand, and test/million.stet prints the rest. Nothing checks the times.
+- **Use from another project.** test/importer.sh adds the package to one, and releases examples/every_call.stet there.
 - **The demo** is only tested.
 
 The tests also compare the sorter with a plain sort, for every width of range, for lists built to need the most bits, in the least budget, and with a million numbers. They compare the codes with a version that works a bit at a time. The writer still checks before each store that it's behind the reader's word, though that's proved never to fail.

@@ -20,7 +20,7 @@ const short_part = 256
 // A number of bits in a word.
 type Width = Int where 0 <= it <= 64
 
-pub type Arrivals { pub readonly bits: ArrivalBits, mask: u64, pub readonly size: Size = 0 }
+internal type Arrivals { pub readonly bits: ArrivalBits, mask: u64, pub readonly size: Size = 0 }
   claim @mask == low_mask(@bits)
 
 // The number in the `bits` bits at a position, which have to be in one word.
@@ -33,7 +33,7 @@ spec fn field_at(words: [u64], position: Int, bits: ArrivalBits) -> u64 {
 }
 
 // The offsets that are waiting in a ring with these words.
-pub spec fn Arrivals.offsets(self, words: [u64]) -> [u64] {
+internal spec fn Arrivals.offsets(self, words: [u64]) -> [u64] {
   opaque
 
   claim result.size == @size
@@ -42,20 +42,20 @@ pub spec fn Arrivals.offsets(self, words: [u64]) -> [u64] {
   range_list(0, @size).map(index => field_at(words, index * @bits, @bits))
 }
 
-pub fn Arrivals.new(bits: ArrivalBits) -> Arrivals {
+internal fn Arrivals.new(bits: ArrivalBits) -> Arrivals {
   claim result.bits == bits, result.size == 0
 
   Arrivals { bits, mask: low_mask(bits) }
 }
 
 // How many of the ring's words they take.
-pub fn Arrivals.words(self) -> Int {
+internal fn Arrivals.words(self) -> Int {
   claim result == (@size * @bits + 63) / 64, 0 <= result <= @size
 
   (@size * @bits).ceil_div(64)
 }
 
-pub inline fn Arrivals.push(edit self, edit ring: Ring, offset: u64) {
+internal inline fn Arrivals.push(edit self, edit ring: Ring, offset: u64) {
   spec before = (old ring).contents()
 
   require offset <= @mask
@@ -68,9 +68,9 @@ pub inline fn Arrivals.push(edit self, edit ring: Ring, offset: u64) {
   @set(edit ring, @size - 1, offset)
 }
 
-pub fn Arrivals.clear(edit self) { @size = 0 }
+internal fn Arrivals.clear(edit self) { @size = 0 }
 
-pub inline fn Arrivals.get(self, ring: Ring, index: Int) -> u64 {
+internal inline fn Arrivals.get(self, ring: Ring, index: Int) -> u64 {
   proved require 0 <= index < @size, @words() <= ring.size()
   claim result == @offsets(ring.contents())[index], result <= low_mask(@bits)
 
@@ -116,7 +116,7 @@ const max_levels = 64 / digit_bits - 1
 // This is a radix sort from the highest digit down, so no order of arrival can make it slow.
 //
 // It keeps its own levels, since Stet stops a recursion unless the stack has over 64 KB to spare.
-pub fn Arrivals.sort(self, edit ring: Ring) {
+internal fn Arrivals.sort(self, edit ring: Ring) {
   spec before = (old ring).contents()
 
   proved require @words() <= ring.size()

@@ -10,7 +10,7 @@ import ./rice {
 }
 import ./ring { Ring, low_mask }
 
-pub type Reader {
+internal type Reader {
   pub readonly low_bits: LowBits,
   pub readonly end: Int,
   pub readonly position: Int,                // This is the first bit that hasn't been read.
@@ -19,17 +19,17 @@ pub type Reader {
 }
 
 // Whether a ring with these words still holds all that the reader has yet to read.
-pub spec fn Reader.can_read(self, words: [u64]) -> Bool {
+internal spec fn Reader.can_read(self, words: [u64]) -> Bool {
   holds_codes(words, @position, @end, @ahead, @offset, @low_bits)
 }
 
-pub proof fn Reader.is_undisturbed(self, after: [u64], before: [u64], first_word: Int) {
+internal proof fn Reader.is_undisturbed(self, after: [u64], before: [u64], first_word: Int) {
   require @can_read(before), differ_only_in(after, before, first_word, @position / 64)
   claim @can_read(after)
 }
 
 // Reads the codes of `offsets`, from bit `start` up to bit `end`.
-pub fn Reader.new(
+internal fn Reader.new(
   low_bits: LowBits,
   start: Int,
   end: Int,
@@ -39,7 +39,7 @@ pub fn Reader.new(
 }
 
 // Moves `offset` on to the next in the list, or returns false if there are no more.
-pub inline fn Reader.advance(edit self, ring: Ring) -> Bool {
+internal inline fn Reader.advance(edit self, ring: Ring) -> Bool {
   spec words = ring.contents()
 
   proved require @can_read(words)
@@ -190,7 +190,7 @@ inline fn Reader.read_run(edit self, ring: Ring, limit: u64) -> Run {
 
 // Each method is given the reader that the writer is chasing, and panics rather than touch the word
 // that it has reached.
-pub type Writer {
+internal type Writer {
   pub readonly low_bits: LowBits,
   pub readonly position: Int,
   pub readonly offset: u64 = 0,        // This is the last offset that was written.
@@ -206,18 +206,18 @@ spec fn Writer.output(self, words: [u64]) -> [Bool] {
 }
 
 // Whether the output so far is exactly the codes of `written`, which is sorted.
-pub spec fn Writer.has_written(self, words: [u64]) -> Bool {
+internal spec fn Writer.has_written(self, words: [u64]) -> Bool {
   is_ascending(@written)
     and @offset == last_or(@written, 0)
     and @output(words) == encoded(@written, 0, @low_bits)
 }
 
 // Whether the writer can put `count` more bits, and still be a whole word behind the reader.
-pub spec fn Writer.has_room(self, count: Int, reader: Reader, words: [u64]) -> Bool {
+internal spec fn Writer.has_room(self, count: Int, reader: Reader, words: [u64]) -> Bool {
   @position + count + 64 <= reader.position <= words.size * 64
 }
 
-pub fn Writer.new(low_bits: LowBits, first_word: Size) -> Writer {
+internal fn Writer.new(low_bits: LowBits, first_word: Size) -> Writer {
   claim result.low_bits == low_bits, result.offset == 0, result.written.size == 0
   claim result.position == first_word * 64, result.start == result.position
 
@@ -225,7 +225,7 @@ pub fn Writer.new(low_bits: LowBits, first_word: Size) -> Writer {
 }
 
 // Writes the next offset in the list, which can't be less than the last.
-pub inline fn Writer.write(edit self, edit ring: Ring, offset: u64, reader: Reader) {
+internal inline fn Writer.write(edit self, edit ring: Ring, offset: u64, reader: Reader) {
   spec before = (old ring).contents()
   spec size = code_size(gap_between(old @offset, offset), old @low_bits)
 
@@ -259,7 +259,7 @@ pub inline fn Writer.write(edit self, edit ring: Ring, offset: u64, reader: Read
 
 // Copies codes from the reader unchanged, which is quicker than writing them anew. It stops before
 // an offset above `limit`, or a code of 64 bits or more.
-pub inline fn Writer.copy_up_to(edit self, edit ring: Ring, edit reader: Reader, limit: u64) {
+internal inline fn Writer.copy_up_to(edit self, edit ring: Ring, edit reader: Reader, limit: u64) {
   spec before = (old ring).contents()
 
   // A code only means the same to both if they measure its gap from the same offset.
@@ -298,7 +298,7 @@ pub inline fn Writer.copy_up_to(edit self, edit ring: Ring, edit reader: Reader,
 }
 
 // Stores the last few bits, if they spilled over into a new word.
-pub inline fn Writer.finish(edit self, edit ring: Ring, reader: Reader) {
+internal inline fn Writer.finish(edit self, edit ring: Ring, reader: Reader) {
   proved require @has_written(ring.contents()), @has_room(0, reader, ring.contents())
   claim holds_codes(ring.contents(), @start, @position, @written, 0, @low_bits)
   claim identical(self, old self), ring.size() == (old ring).size()

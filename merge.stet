@@ -17,23 +17,23 @@ import ./rice { code_size, gap_between, holds_codes, splitting_adds_no_zeros, ze
 import ./ring { Ring }
 
 // The coded list. It starts at the beginning of a word, and ends in the ring's last word.
-pub data Coded {
+internal data Coded {
   low_bits: LowBits,
   bits: Int = 0,
   greatest: u64 = 0,
   offsets: ProofOnly<List<u64>> = proof_only([]),
 }
 
-pub spec fn Coded.first_word(self, words: [u64]) -> Int { words.size - (@bits + 63) / 64 }
+internal spec fn Coded.first_word(self, words: [u64]) -> Int { words.size - (@bits + 63) / 64 }
 
 // Whether a ring with these words holds the list.
-pub spec fn Coded.is_in(self, words: [u64]) -> Bool {
+internal spec fn Coded.is_in(self, words: [u64]) -> Bool {
   start = @first_word(words) * 64
   holds_codes(words, start, start + @bits, @offsets, 0, @low_bits)
     and @greatest == last_or(@offsets, 0)
 }
 
-pub fn Coded.reader(self, ring: Ring) -> Reader {
+internal fn Coded.reader(self, ring: Ring) -> Reader {
   proved require @is_in(ring.contents())
   claim result.can_read(ring.contents()), result.ahead == @offsets, result.offset == 0
   claim result.low_bits == @low_bits, result.position == @first_word(ring.contents()) * 64
@@ -43,7 +43,7 @@ pub fn Coded.reader(self, ring: Ring) -> Reader {
 }
 
 // Returns the new list. The arrivals' words are then free. No offset may be above `span`.
-pub simd fn merge(
+internal simd fn merge(
   edit ring: Ring,
   coded: Coded,
   arrivals: Arrivals,

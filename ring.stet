@@ -5,10 +5,10 @@
 
 import ./bits { is_window }
 
-pub type Ring { words: List<u64>, origin: Size } where origin < words.size
+internal type Ring { words: List<u64>, origin: Size } where origin < words.size
 
 // The words as other modules see them.
-pub spec fn Ring.contents(self) -> [u64] {
+internal spec fn Ring.contents(self) -> [u64] {
   opaque
 
   claim result.size == @size(), 1 <= result.size <= 1 << 48
@@ -16,23 +16,23 @@ pub spec fn Ring.contents(self) -> [u64] {
   @words[@origin..] + @words[..@origin]
 }
 
-pub fn Ring.new(size: Int) -> Ring {
+internal fn Ring.new(size: Int) -> Ring {
   require size >= 1
   claim result.size() == size
 
   Ring { words: List.filled(size, u64(0)), origin: 0 }
 }
 
-pub fn Ring.size(self) -> Size { @words.size }
+internal fn Ring.size(self) -> Size { @words.size }
 
-pub inline fn Ring.word(self, index: Int) -> u64 {
+internal inline fn Ring.word(self, index: Int) -> u64 {
   proved require 0 <= index < @size()
   claim result == @contents()[index]
 
   @words[@place(index)]
 }
 
-pub inline fn Ring.set_word(edit self, index: Int, word: u64) {
+internal inline fn Ring.set_word(edit self, index: Int, word: u64) {
   proved require 0 <= index < @size()
   claim @contents() == (old self).contents().with_item_at(index, word)
 
@@ -40,7 +40,7 @@ pub inline fn Ring.set_word(edit self, index: Int, word: u64) {
 }
 
 // Returns the 64 bits that start at a bit's position. Any that are past the end mean nothing.
-pub inline fn Ring.bits_at(self, position: Int) -> u64 {
+internal inline fn Ring.bits_at(self, position: Int) -> u64 {
   proved require 0 <= position <= @size() * 64
   claim is_window(result, @contents(), position, min(64, @size() * 64 - position))
 
@@ -53,7 +53,7 @@ pub inline fn Ring.bits_at(self, position: Int) -> u64 {
 }
 
 // Makes word `index` the first, so that the words before it become the last. No word is moved.
-pub fn Ring.turn(edit self, index: Int) {
+internal fn Ring.turn(edit self, index: Int) {
   proved require 0 <= index <= @size()
   spec before = (old self).contents()
   claim @contents() == before[index..] + before[..index]
@@ -67,7 +67,7 @@ inline fn Ring.place(self, index: Int) -> Int {
 }
 
 // Returns a word whose lowest `count` bits are ones.
-pub inline fn low_mask(count: Int) -> u64 {
+internal inline fn low_mask(count: Int) -> u64 {
   require 0 <= count <= 64
   claim result == (1 << count) - 1
   claim every bit in 0..64 { has_bit(result, bit) == (bit < count) }

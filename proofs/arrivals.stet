@@ -56,7 +56,7 @@ proof fn field_is_replaced(words: [u64], at: Int, other: Int, bits: ArrivalBits,
 }
 
 // The arrivals stay as they are if the words that change all come after them.
-pub proof fn Arrivals.are_undisturbed(self, after: [u64], before: [u64]) {
+internal proof fn Arrivals.are_undisturbed(self, after: [u64], before: [u64]) {
   require differ_only_in(after, before, @words(), before.size)
   claim @offsets(after) == @offsets(before)
 }

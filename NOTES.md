@@ -12,6 +12,7 @@
 3. The sorter takes the bytes that it promised at the start, and never any more.
 4. A merge never overwrites a bit that it has yet to read.
 5. A number outside my range, or past my count, is refused, and spoils nothing that I put in.
+6. A list of 100 numbers or more takes fewer bytes, by default, than it would as a plain array.
 
 ## Other rules
 - The count is a maximum. A sorter can be read with fewer numbers, or none.
@@ -20,4 +21,5 @@
 - The default budget takes in any list in at most 256 merges, counting the one when it's read at the
   end. Each earlier read that follows an `add` can cost one more.
 - A plan only states its memory. If the machine hasn't that much, `Sorter.new` stops the program.
-- A buffer has 24 to 32 bytes of padding, so a list of a few numbers is smaller as a plain array.
+- A buffer has 24 to 32 bytes of padding, so a list of fewer than 100 numbers may be smaller as a
+  plain array.

@@ -56,7 +56,9 @@ These are proved of the code that runs, for every count, range, budget and list.
 - **A sorter's buffer has exactly `plan.bytes()`.** Adding and reading numbers never allocate.
 - **No call panics, and every call ends.** Adding and reading numbers never recurse.
 - The default budget takes in any list in at most 256 merges, if it's read once at the end.
-- `with_bytes` accepts exactly the budgets from `least_bytes()` up, and never goes over one.
+- From 100 numbers up, the default budget is smaller than a plain array of the narrowest of 8, 16, 32 and 64 bits that holds the range.
+- The default budget is under 32 bytes more than the bound on the codes' size and a batch of 1/256 of the count, rounded up. `least_bytes()` is the same with a batch of one.
+- `with_bytes` accepts exactly the budgets from `least_bytes()` up, and never goes over one. A refusal gives that least budget.
 - No other Rice code has a smaller bound on its size than the one that a plan chooses.
 
 The claims on `Sorter` in gapsort.stet say what its buffer holds between calls, and rice.stet defines the codes. That file, bits.stet, lists.stet and proofs/ are only for proofs, and `ProofOnly` values are never worked out.

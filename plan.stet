@@ -52,14 +52,32 @@ internal spec fn longest_codes(count: Int, greatest: Int, low_bits: LowBits) -> 
   count * (low_bits + 1) + (greatest >> low_bits)
 }
 
+// The size of a plain array of `count` offsets up to `greatest`, in the narrowest integer type.
+spec fn array_bytes(count: Int, greatest: Int) -> Int {
+  if greatest <= 0xff { return count }
+  if greatest <= 0xffff { return count * 2 }
+  if greatest <= 0xffff_ffff { count * 4 } else { count * 8 }
+}
+
 // Plans for up to `count` numbers, each from `lowest` to `highest` inclusive.
 pub fn Plan.new(count: Size, lowest: Int, highest: Int) -> Plan fails PlanError {
-  claim fails == (lowest > highest)
+  claim if lowest > highest { fails :empty_range } else { succeeds }
   claim if succeeds {
     result.count == count and result.lowest == lowest and result.highest == highest
   }
 
   claim if succeeds { result.least_batch() * default_batches >= count }
+
+  // From 100 numbers up, it's smaller than an array of any integer type that can hold the range.
+  claim if succeeds and count >= 100 { result.bytes() < array_bytes(count, highest - lowest) }
+
+  // It asks for no more than the longest codes, one batch, and 32 bytes.
+  claim if succeeds {
+    result.bytes() * 8
+      < longest_codes(count, highest - lowest, result.low_bits)
+        + (count + 255) / 256 * result.arrival_bits()
+        + 32 * 8
+  }
 
   // No other Rice code has a shorter worst case.
   claim if succeeds {
@@ -72,6 +90,11 @@ pub fn Plan.new(count: Size, lowest: Int, highest: Int) -> Plan fails PlanError 
   if lowest > highest { fail :empty_range }
   span = distance(lowest, highest)
   low_bits = best_low_bits(count, span)
+
+  // Some code takes 5 bits less for each number than the array does, and this one is no longer.
+  spec longest = longest_codes(count, span, low_bits)
+  prove longest <= longest_codes(count, span, 2), longest <= longest_codes(count, span, 10)
+  prove longest <= longest_codes(count, span, 26), longest <= longest_codes(count, span, 58)
   words = words_needed(count, span, low_bits, count.ceil_div(default_batches))
   Plan { count, lowest, highest, low_bits, words }
 }
@@ -81,6 +104,9 @@ pub fn Plan.bytes(self) -> Int { @words * 8 }
 
 // The smallest budget that `with_bytes` accepts. It leaves room for one arrival at a time.
 pub fn Plan.least_bytes(self) -> Int {
+  claim result <= @bytes()
+  claim result * 8 < longest_codes(@count, @highest - @lowest, @low_bits) + @arrival_bits() + 32 * 8
+
   words_needed(@count, @span(), @low_bits, min(@count, 1)) * 8
 }
 
@@ -88,6 +114,7 @@ pub fn Plan.least_bytes(self) -> Int {
 // buffer takes larger batches, and so needs fewer merges.
 pub fn Plan.with_bytes(self, budget: Int) -> Plan fails PlanError {
   claim fails == (budget < @least_bytes())
+  claim if fails { fails :too_few_bytes(least) and least == @least_bytes() }
   claim if succeeds { budget - 8 < result.bytes() <= budget }
   claim if succeeds { identical(result, Plan { ..self, words: result.words }) }
   claim terminates
@@ -188,6 +215,7 @@ fn best_low_bits(count: Size, span: u64) -> LowBits {
 
 fn arrival_bits(span: u64) -> ArrivalBits {
   claim span < 1 << result
+  claim result == 1 or span >= 1 << (result / 2)
 
   var bits: ArrivalBits = 1
   while bits < span.bit_width() { bits *= 2 }

@@ -65,7 +65,7 @@ The claims on `Sorter` in gapsort.stet say what its buffer holds between calls, 
 
 ### Where the proofs stop
 - They suppose that the machine has the buffer and the stack to give. `Sorter.new` stops the program if it can't allocate.
-- They say nothing of what your `visit` does, so it may allocate, panic or never end. `each_sorted` is proved to hand each number to a one-line helper. That the helper calls `visit`, and that a failure there stops the rest, are only tested.
+- They say nothing of what your `visit` does, so it may allocate, panic or never end. That `each_sorted` calls it with each number, and stops when it fails, is proved for a `visit` that records its numbers and fails at any one of them (`visits_until_failure` in proved.stet).
 - The library's `sort_unstable` is only relied on to keep a part's numbers. An insertion sort after it makes sure of their order.
 - A program that adds the package is told of no unproved guards or loops. But if that program itself says `must not panic`, Stet rejects its calls of a `Sorter`. It can put `claim never panics` on its `main` instead, which proves much of the package again.
 

@@ -3,13 +3,14 @@
 import ./gapsort { Plan, Sorter }
 import ./lists { in_order }
 
+spec fn is_declared(count: Size, lowest: Int, highest: Int, numbers: [Int]) -> Bool {
+  numbers.size <= count and every number in numbers { lowest <= number <= highest }
+}
+
 // Any list within the count and range fits in any budget that a plan accepts, and comes back in
 // order, with its duplicates.
 pub fn sorts_every_list(plan: Plan, numbers: [Int]) -> List<Int> {
-  spec is_declared = numbers.size <= plan.count
-    and every number in numbers { plan.lowest <= number <= plan.highest }
-
-  claim succeeds == is_declared
+  claim succeeds == is_declared(plan.count, plan.lowest, plan.highest, numbers)
   claim if succeeds { result == numbers.sorted() }
   claim terminates
 
@@ -35,14 +36,37 @@ pub fn sorts_every_list(plan: Plan, numbers: [Int]) -> List<Int> {
 
 proof fn in_order_is_sorted(numbers: [Int]) { claim numbers.sorted() == in_order(numbers) }
 
+pub type Enough {}
+
+// `each_sorted` hands the numbers to the closure itself, in order. When that fails, here at the
+// `wanted`th number, it passes the failure on and visits no more. The sorter loses nothing.
+pub fn visits_until_failure(edit sorter: Sorter, wanted: Int, edit seen: List<Int>) fails Enough {
+  spec numbers = in_order(old sorter.added)
+
+  require seen.is_empty()
+  claim fails == (1 <= wanted <= numbers.size)
+  claim seen == if fails { numbers[..wanted] } else { numbers }
+  claim sorter.added == old sorter.added
+
+  sorter.each_sorted(number => {
+    invariant seen.size <= numbers.size, seen == numbers[..seen.size]
+    invariant not (1 <= wanted <= seen.size)
+
+    seen.push(number)
+    if seen.size == wanted { fail Enough {} }
+  })
+}
+
 // The default budget takes in any list in at most 256 merges, counting the one before it's read.
 pub fn merges_to_sort(count: Size, lowest: Int, highest: Int, numbers: [Int]) -> Size {
-  claim if succeeds { result <= 256 }
+  claim succeeds == (lowest <= highest and is_declared(count, lowest, highest, numbers))
+  claim if succeeds { min(numbers.size, 1) <= result <= 256 }
   claim terminates
 
   plan = Plan.new(count, lowest, highest)
   var sorter = Sorter.new(plan)
-  for number in numbers {
+  for done, number in numbers {
+    invariant sorter.size == done, identical(sorter.plan, plan)
     invariant sorter.merges * plan.least_batch() + sorter.waiting() <= sorter.size
     invariant sorter.merges == 0 or sorter.waiting() > 0
 

@@ -129,15 +129,14 @@ internal fn Arrivals.sort(self, edit ring: Ring) {
   loop {
     spec offsets = @offsets(ring.contents())
 
-    invariant 0 <= depth <= max_levels, 0 <= start <= end <= @size
     invariant is_permutation(offsets, @offsets(before))
-    invariant differ_only_in(ring.contents(), before, 0, @words())
-    invariant depth == 0 or start < end
 
-    // What's before the part is in its final place, and what's after it is in the levels.
+    // What's before the part is in its final place.
     invariant is_sorted_between(offsets, 0, start), is_divided_at(offsets, start)
-    invariant are_within(offsets, start, end, 64 - depth * digit_bits)
-    invariant are_in_levels(offsets, end, levels[..depth])
+
+    // Each level narrows the part by a digit, and what's after the part is in the levels.
+    invariant are_within(offsets, start, end, 64 - depth * digit_bits),
+      are_in_levels(offsets, end, levels[..depth])
     decreases (@size - start, max_levels - depth)
 
     spec unsorted = @offsets(ring.contents())
@@ -146,11 +145,8 @@ internal fn Arrivals.sort(self, edit ring: Ring) {
     proof levels_are_undisturbed(after, unsorted, start, end, end, levels[..depth])
     proof division_is_kept(after, unsorted, start, end, start)
     if found is some(digit) {
-      spec outer = levels[..depth]
       levels[depth] = Level { digit, end }
       depth += 1
-      prove levels[..depth][..depth - 1] == outer
-      prove are_in_levels(after, start, levels[..depth])
     } else {
       start = end
       prove is_sorted_between(after, 0, start)

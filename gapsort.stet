@@ -138,11 +138,11 @@ pub fn Sorter.each_sorted<E>(edit self, visit: fn(Int) fails E) fails E {
   claim @waiting() == 0, @merges == old @merges + Int((old self).waiting() > 0)
 
   var reader = @read_all()
-  spec numbers = in_order(@added)
   for done in 0..@size {
     invariant visit_number.calls.size == done
-    invariant numbers_at(@plan.lowest, reader.ahead) == numbers[done..]
-    invariant every offset in reader.ahead { @plan.lowest + offset <= Int.max_value() }
+
+    // The reader holds the numbers that haven't been visited.
+    invariant numbers_at(@plan.lowest, reader.ahead) == in_order(@added)[done..]
 
     visit_number(read_number(edit reader, @ring, @plan.lowest), visit)
   }

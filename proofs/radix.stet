@@ -339,12 +339,6 @@ proof fn levels_are_undisturbed(
   }
 }
 
-proof fn bucket_is_narrow(digit: Digit, offsets: [u64], from: Int, to: Int, width: Width) {
-  require 0 <= from < to <= offsets.size, digit.shift <= width
-  require every i in from..to { digit.bucket(offsets[i]) == digit.bucket(offsets[from]) }
-  claim are_within(offsets, from, to, width)
-}
-
 // The innermost level's first bucket can be sorted by itself.
 proof fn bucket_is_taken(offsets: [u64], from: Int, to: Int, levels: [Level]) {
   spec level = levels[levels.size - 1]
@@ -357,8 +351,4 @@ proof fn bucket_is_taken(offsets: [u64], from: Int, to: Int, levels: [Level]) {
 
   claim are_within(offsets, from, to, 64 - levels.size * digit_bits)
   claim are_in_levels(offsets, to, levels)
-
-  bucket_is_narrow(digit, offsets, from, to, 64 - levels.size * digit_bits)
-  prove is_divided_at(offsets, level.end)
-  prove is_divided_at(offsets, to)
 }

@@ -20,6 +20,9 @@
 - A budget is rounded down to a multiple of 8 bytes.
 - The default budget takes in any list in at most 256 merges, counting the one when it's read at the
   end. Each earlier read that follows an `add` can cost one more.
-- A plan only states its memory. If the machine hasn't that much, `Sorter.new` stops the program.
+- A plan only states its memory. If the system refuses that much, `Sorter.new` stops the program.
+  One that only supplies pages as they're used, as Linux does, may run out later instead.
+- The demo puts no limit on COUNT, `--bytes` or the length of a line. It holds a whole line in
+  memory, and the bytes that it reports are just the sorter's buffer.
 - A buffer has 24 to 32 bytes of padding, so a list of fewer than 100 numbers may be smaller as a
   plain array.

@@ -1,22 +1,29 @@
 # Notes
 
 ## Open questions
-- SPEC.md names no size to get under. The well-known puzzle asks for a million eight-digit numbers
-  in 1 MiB. That takes arithmetic coding, where a gap has no code of its own, and SPEC.md asks for a
-  variable-length code for each gap. So this package uses Rice codes, and needs a few percent more
-  than 1 MiB for that list. Does the club need the puzzle's exact limit?
+None.
 
 ## Rules that must always hold
 1. Every number that I put in comes back, in order, as many times as I put it in.
 2. Any list within the count and range that I declared fits, whatever its values and their order.
+   That goes for any budget that a plan accepts, even a tight plan's least.
 3. The sorter takes the bytes that it promised at the start, and never any more.
 4. A merge never overwrites a bit that it has yet to read.
 5. A number outside my range, or past my count, is refused, and spoils nothing that I put in.
 6. A list of 100 numbers or more takes fewer bytes, by default, than it would as a plain array.
+7. Up to a billion numbers, a tight plan's least budget is at most 1.01 times the floor, plus 256
+   bytes. The floor is log2 C(count + span, count) / 8, where span = highest − lowest.
 
 ## Other rules
 - The count is a maximum. A sorter can be read with fewer numbers, or none.
 - A number that's both out of range and past the count is refused as out of range.
+- A tight plan gives the same answers and refusals as an ordinary one, apart from its code, its sizes
+  and its merges. Its gaps needn't have codes of their own, or take whole bits.
+- Neither budget of a tight plan is larger than the ordinary plan's. Where no tighter code would
+  save anything, it is the ordinary plan.
+- Beside its buffer, a tight sorter uses at most 10,500 bytes, counting its record, stack and tables.
+- A tight plan for a million numbers sorts them and reads them once in under ten seconds in its
+  default budget, and under a minute in its least, whatever their range and values.
 - A budget is rounded down to a multiple of 8 bytes.
 - The default budget takes in any list in at most 256 merges, counting the one when it's read at the
   end. Each earlier read that follows an `add` can cost one more.

@@ -1,0 +1,84 @@
+// Chooses an arithmetic code, which is what a tight plan uses in place of a Rice code.
+//
+// An item is still `item >> low_bits` zeros, a one, and its low bits. But a zero may cost a small
+// part of a bit, and a one several bits to make up for it. These costs are fixed, and are counted
+// in ticks, so the size of a list is as easy to bound as it is with a Rice code.
+
+import ./plan { LowBits }
+
+internal const ticks_per_bit = 256
+
+// A cheaper zero would save under half a percent, and the decoder takes a step for each one.
+const cheapest_zero = 8
+const dearest_one = 8 * ticks_per_bit
+
+// This is 2^15 times 2^(index / 256), and the only table that a sorter reads.
+const mantissas = powers_of_two()
+
+fn powers_of_two() -> [u16; ticks_per_bit] {
+  var table = [u16(0); ticks_per_bit]
+  for index in 0..ticks_per_bit {
+    power = F64(2).pow(15.0 + F64(index) / F64(ticks_per_bit))
+    table[index] = u16(power.round().to_int_clamped(1, 0xffff))
+  }
+
+  table
+}
+
+// How many values a code may have once it has cost this many ticks. Each bit doubles it.
+internal inline fn weight(ticks: Int) -> i128 {
+  require 0 <= ticks < 64 * ticks_per_bit
+
+  i128(mantissas[ticks % ticks_per_bit]) << (ticks / ticks_per_bit)
+}
+
+// What a zero and a one cost, in ticks.
+pub type Costs { pub readonly zero: u16, pub readonly one: u16 }
+  where cheapest_zero <= zero <= ticks_per_bit <= one <= dearest_one
+
+// Whether the codes that end in a zero and those that end in a one always fit side by side.
+fn can_tell_apart(zero: Int, one: Int) -> Bool {
+  require 0 <= zero <= one <= dearest_one
+
+  for ticks in 0..ticks_per_bit {
+    if weight(ticks) > weight(ticks + zero) { return false }
+    if weight(ticks) + weight(ticks + one - zero) > weight(ticks + one) { return false }
+  }
+
+  true
+}
+
+// Each cost of a zero, with the cheapest one that goes with it.
+internal const all_costs = cheapest_costs()
+
+fn cheapest_costs() -> List<Costs> {
+  var found = List<Costs>(), zero = ticks_per_bit
+  for one in ticks_per_bit..=dearest_one {
+    while zero >= cheapest_zero and can_tell_apart(zero, one) {
+      found.push(Costs { zero: u16(zero), one: u16(one) })
+      zero -= 1
+    }
+  }
+
+  found
+}
+
+internal data Code { low_bits: LowBits, costs: Costs }
+
+// The most ticks that `size` items can cost, if they add up to `total`.
+internal fn Code.most_ticks(self, size: Size, total: u64) -> i128 {
+  i128(size) * (@costs.one + @low_bits * ticks_per_bit) + i128(total >> @low_bits) * @costs.zero
+}
+
+// The code with the shortest worst case for such a list.
+internal fn best_code(size: Size, total: u64) -> Code {
+  var best = Code { low_bits: 0, costs: all_costs[0] }
+  for low_bits in 0..64 {
+    for costs in all_costs {
+      code = Code { low_bits, costs }
+      if code.most_ticks(size, total) < best.most_ticks(size, total) { best = code }
+    }
+  }
+
+  best
+}

@@ -61,6 +61,15 @@ internal fn Ring.turn(edit self, index: Int) {
   @origin = @place(index)
 }
 
+// Puts the words from `start` up to `end` in the opposite order.
+internal fn Ring.reverse(edit self, start: Size, end: Size) {
+  for step in 0..(end - start) / 2 {
+    first = @word(start + step)
+    @set_word(start + step, @word(end - 1 - step))
+    @set_word(end - 1 - step, first)
+  }
+}
+
 inline fn Ring.place(self, index: Int) -> Int {
   place = @origin + index
   if place >= @words.size { place - @words.size } else { place }

@@ -8,11 +8,11 @@ import ./plan { LowBits }
 
 internal const ticks_per_bit = 256
 
-// A cheaper zero would save under half a percent, and the decoder takes a step for each one.
+// Low bits take over where a zero would be cheaper than this, which wastes under half a percent.
 const cheapest_zero = 8
 const dearest_one = 8 * ticks_per_bit
 
-// This is 2^15 times 2^(index / 256), and the only table that a sorter reads.
+// This is 2^15 times 2^(index / 256).
 const mantissas = powers_of_two()
 
 fn powers_of_two() -> [u16; ticks_per_bit] {
@@ -30,6 +30,27 @@ internal inline fn weight(ticks: Int) -> i128 {
   require 0 <= ticks < 64 * ticks_per_bit
 
   i128(mantissas[ticks % ticks_per_bit]) << (ticks / ticks_per_bit)
+}
+
+// For the 8 bits after a number's highest, the last mantissa that such a number can reach.
+const logarithms = last_mantissas()
+
+fn last_mantissas() -> [u8; 256] {
+  var table = [u8(0); 256]
+  for index in 0..ticks_per_bit {
+    for bits in 0..256 {
+      if mantissas[index] >> 7 <= 256 + bits { table[bits] = u8(index) }
+    }
+  }
+
+  table
+}
+
+// Guesses the fewest ticks whose weight is above a number. It may be a tick or two too many.
+internal inline fn ticks_above(number: i128) -> Size {
+  width = u64(number >> 15).bit_width()
+  if width == 0 { return 0 }
+  (width - 1) * ticks_per_bit + logarithms[u8.wrap(number >> (width + 6))] + 1
 }
 
 // What a zero and a one cost, in ticks.

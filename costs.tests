@@ -6,6 +6,13 @@ test weight {
   16_256 => 0x5a82_8000_0000_0000_0000
 }
 
+test "a guess is never too low, and never more than two ticks too high" {
+  for ticks in 0..64 * 256 - 3 {
+    expect ticks <= ticks_above(weight(ticks) - 1) <= ticks + 2
+    expect ticks + 1 <= ticks_above(weight(ticks)) <= ticks + 3
+  }
+}
+
 test "each cost of a zero has a one within two ticks of the ideal" {
   expect all_costs.map(costs => Int(costs.zero)) == List.filled_by(249, index => 256 - index)
   for costs in all_costs {

@@ -4,7 +4,7 @@
 // zero leaves the number alone, a one adds a weight to it, and each lets it grow by what it cost.
 // So no carry ever reaches a word that has been stored, but the last item in is the first one out.
 
-import ./costs { Code, ticks_per_bit, weight }
+import ./costs { Code, ticks_above, ticks_per_bit, weight }
 import ./ring { Ring, low_mask }
 
 const ticks_per_word = 64 * ticks_per_bit
@@ -21,9 +21,10 @@ internal fn Stack.is_empty(self) -> Bool { @words == 0 and @ticks == 0 }
 
 internal inline fn Stack.pop(edit self, ring: Ring, code: Code) -> u64 {
   var zeros = u64(0)
-  @refund(ring, code.costs.zero)
-  while @top < weight(@ticks) {
+  loop {
+    zeros += @skip_zeros(code.costs.zero)
     @refund(ring, code.costs.zero)
+    if @top >= weight(@ticks) { break }
     zeros += 1
   }
 
@@ -33,6 +34,16 @@ internal inline fn Stack.pop(edit self, ring: Ring, code: Code) -> u64 {
   half = code.low_bits / 2
   upper = @pop_bits(ring, zeros, code.low_bits - half)
   @pop_bits(ring, upper, half)
+}
+
+// Takes off as many zeros as a guess shows to be there, which is nearly always all of them.
+inline fn Stack.skip_zeros(edit self, cost: Int) -> u32 {
+  guess = ticks_above(@top)
+  if guess > @ticks or @top >= weight(guess) { return 0 }
+
+  zeros = u32(@ticks - guess) / u32(cost)
+  @ticks -= zeros * cost
+  zeros
 }
 
 // Returns `upper` with `count` more bits below it.

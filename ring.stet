@@ -63,7 +63,21 @@ internal fn Ring.turn(edit self, index: Int) {
 
 // Puts the words from `start` up to `end` in the opposite order.
 internal fn Ring.reverse(edit self, start: Size, end: Size) {
+  spec before = (old self).contents()
+
+  proved require start <= end <= @size()
+  claim @size() == before.size
+  claim every index in 0..before.size {
+    @contents()[index] == before[if start <= index < end { start + end - 1 - index } else { index }]
+  }
+
   for step in 0..(end - start) / 2 {
+    invariant @size() == before.size
+    invariant every index in 0..before.size {
+      is_moved = start <= index < start + step or end - step <= index < end
+      @contents()[index] == before[if is_moved { start + end - 1 - index } else { index }]
+    }
+
     first = @word(start + step)
     @set_word(start + step, @word(end - 1 - step))
     @set_word(end - 1 - step, first)

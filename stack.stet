@@ -1,61 +1,211 @@
-// Keeps a list of items in an arithmetic code, at the end of a ring.
+// Keeps a list of items in an arithmetic code, at the end of a ring. arithmetic.stet defines the
+// format.
 //
 // The code is one long number. Its top is held in a record, and the rest in the ring's words. A
 // zero leaves the number alone, a one adds a weight to it, and each lets it grow by what it cost.
 // So no carry ever reaches a word that has been stored, but the last item in is the first one out.
 
-import ./costs { Code, ticks_above, ticks_per_bit, weight }
+import ./arithmetic {
+  State, a_one_fits, bits_are_valid, bits_come_back, codes_are_valid, encoded, guess_is_safe,
+  pushing_is_valid, settled, spending_adds_up, zeros_are_valid,
+}
+import ./costs {
+  Code, Costs, ticks_above, ticks_per_bit, ticks_per_word, weight, weight_is_bounded,
+}
+import ./lists { differ_only_in }
 import ./ring { Ring, low_mask }
-
-const ticks_per_word = 64 * ticks_per_bit
 
 // What a code has cost since it last filled a word.
 type Ticks = Int where 0 <= it < ticks_per_word
 
+// The part of a code that isn't in the ring, and how many words are.
+data Head { top: i128 = 0, ticks: Ticks = 0, words: Size = 0 }
+
 // Popping never changes the ring, so a copy of a stack reads the list and leaves it there.
-internal type Stack { top: i128 = 0, ticks: Ticks = 0, pub readonly words: Size = 0 }
+internal type Stack {
+  pub readonly code: Code,
+  head: Head = Head {},
+  pub readonly items: ProofOnly<List<u64>> = proof_only([]),  // The first is the next one out.
+}
 
-internal fn Stack.new() -> Stack { Stack {} }
+// Whether a ring with these words ends with the rest of that code.
+spec fn Head.reads(self, state: State, words: [u64]) -> Bool {
+  @words <= words.size
+    and @top == state.top
+    and @ticks == state.ticks
+    and words[words.size - @words..] == state.words
+}
 
-internal fn Stack.is_empty(self) -> Bool { @words == 0 and @ticks == 0 }
+// Whether a ring with these words holds the items.
+internal spec fn Stack.is_in(self, words: [u64]) -> Bool {
+  opaque
 
-internal inline fn Stack.pop(edit self, ring: Ring, code: Code) -> u64 {
+  claim if result { @words() <= words.size }
+
+  @head.reads(encoded(@items, @code), words)
+}
+
+internal spec fn Stack.size(self) -> Int { @items.size }
+
+internal spec fn Stack.words(self) -> Int { @head.words }
+
+internal proof fn Stack.is_undisturbed(self, after: [u64], before: [u64], start: Int, end: Int) {
+  require @is_in(before), differ_only_in(after, before, start, end), end <= before.size - @words()
+  claim @is_in(after)
+
+  prove after[after.size - @words()..] == before[before.size - @words()..]
+}
+
+internal proof fn Stack.is_bounded(self, words: [u64]) {
+  require @is_in(words)
+  claim @words() * ticks_per_word <= @code.longest(@items.size, @items.sum())
+
+  codes_are_valid(@items, @code)
+}
+
+internal fn Stack.new(code: Code) -> Stack {
+  claim result.code == code, result.items.size == 0, result.words() == 0
+  claim every words: List<u64> { result.is_in(words) }
+
+  Stack { code }
+}
+
+internal fn Stack.is_empty(self, ring: Ring) -> Bool {
+  proved require @is_in(ring.contents())
+  claim result == (@items.size == 0)
+
+  proof codes_are_valid(@items, @code)
+  @head.words == 0 and @head.ticks == 0
+}
+
+internal inline fn Stack.pop(edit self, ring: Ring) -> u64 {
+  proved require @is_in(ring.contents()), @items.size > 0
+  claim @is_in(ring.contents()), old @items == [result] + @items, @code == old @code
+
+  spec item = @items[0]
+  spec before = encoded(@items[1..], @code)
+  half = @code.low_bits / 2
+  proof codes_are_valid(@items[1..], @code)
+  proof pushing_is_valid(before, item, @code)
+  proof bits_are_valid(before, item, half)
+  prove @head.reads(before.pushed(item, @code), ring.contents())
+  zeros = @head.pop_zeros(
+    ring,
+    @code.costs,
+    proof_only(before.with_low_bits(item, @code)),
+    proof_only(item >> @code.low_bits),
+  )
+  prove zeros == item >> half >> (@code.low_bits - half)
+  upper = @head.pop_bits(
+    ring,
+    zeros,
+    @code.low_bits - half,
+    proof_only(before.with_bits(item, half)),
+    proof_only(item >> half),
+  )
+  whole = @head.pop_bits(ring, upper, half, proof_only(before), proof_only(item))
+  @items = proof_only(@items[1..])
+  whole
+}
+
+// Takes off some zeros and the one that's under them, and returns how many there were.
+inline fn Head.pop_zeros(
+  edit self,
+  ring: Ring,
+  costs: Costs,
+  before: ProofOnly<State>,
+  count: ProofOnly<u64>,
+) -> u64 {
+  spec marked = before.marked(costs)
+
+  proved require before.is_valid(), @reads(marked.spent((count + 1) * costs.zero), ring.contents())
+  claim result == count, @reads(before, ring.contents())
+
+  proof a_one_fits(before, costs)
+  spec all_zeros: u64 = count
   var zeros = u64(0)
   loop {
-    zeros += @skip_zeros(code.costs.zero)
-    @refund(ring, code.costs.zero)
+    invariant zeros <= count,
+      @reads(marked.spent((count - zeros + 1) * costs.zero), ring.contents())
+    decreases all_zeros - zeros
+
+    zeros += @skip_zeros(ring, costs, proof_only(marked), proof_only(count - zeros))
+    spec left = (count - zeros) * costs.zero
+    proof spending_adds_up(marked.top, marked.ticks + left, marked.words, costs.zero)
+    proof if zeros < count { zeros_are_valid(marked, costs, left) }
+    proof weight_is_bounded(marked.spent(left).ticks)
+    @refund(ring, costs.zero, proof_only(marked.spent(left)))
     if @top >= weight(@ticks) { break }
     zeros += 1
   }
 
   @top -= weight(@ticks)
-  @refund(ring, code.costs.one - code.costs.zero)
-
-  half = code.low_bits / 2
-  upper = @pop_bits(ring, zeros, code.low_bits - half)
-  @pop_bits(ring, upper, half)
+  proof weight_is_bounded(before.ticks)
+  @refund(ring, costs.one - costs.zero, before)
+  zeros
 }
 
 // Takes off as many zeros as a guess shows to be there, which is nearly always all of them.
-inline fn Stack.skip_zeros(edit self, cost: Int) -> u32 {
+inline fn Head.skip_zeros(
+  edit self,
+  ring: Ring,
+  costs: Costs,
+  marked: ProofOnly<State>,
+  count: ProofOnly<u64>,
+) -> u32 {
+  spec cost = (count + 1) * costs.zero
+
+  proved require marked.is_marked(costs), @reads(marked.spent(cost), ring.contents())
+  claim result <= count, @reads(marked.spent((count - result + 1) * costs.zero), ring.contents())
+
+  proof zeros_are_valid(marked, costs, cost)
+  proof weight_is_bounded(@ticks)
   guess = ticks_above(@top)
   if guess > @ticks or @top >= weight(guess) { return 0 }
 
-  zeros = u32(@ticks - guess) / u32(cost)
-  @ticks -= zeros * cost
+  zeros = u32(@ticks - guess) / costs.zero
+  proof guess_is_safe(marked, costs, cost, guess)
+  proof spending_adds_up(
+    marked.top,
+    marked.ticks + cost - zeros * costs.zero,
+    marked.words,
+    zeros * costs.zero,
+  )
+  @ticks -= zeros * costs.zero
   zeros
 }
 
 // Returns `upper` with `count` more bits below it.
-inline fn Stack.pop_bits(edit self, ring: Ring, upper: u64, count: Int) -> u64 {
-  @refund(ring, count * ticks_per_bit)
+inline fn Head.pop_bits(
+  edit self,
+  ring: Ring,
+  upper: u64,
+  count: Int,
+  before: ProofOnly<State>,
+  number: ProofOnly<u64>,
+) -> u64 {
+  proved require 0 <= count <= 32, before.is_valid(), upper == number >> count
+  proved require @reads(before.with_bits(number, count), ring.contents())
+  claim result == number, @reads(before, ring.contents())
+
+  proof bits_are_valid(before, number, count)
+  @refund(
+    ring,
+    count * ticks_per_bit,
+    proof_only(State { ..before, top: before.top * (1 << count) + number % (1 << count) }),
+  )
   bits = u64.wrap(@top) & low_mask(count)
+  proof bits_come_back(before.top, @top, number, count)
   @top >>= count
-  (upper << count) | bits
+  (upper << count) + bits
 }
 
 // Undoes `Writer.spend`.
-inline fn Stack.refund(edit self, ring: Ring, ticks: Int) {
+inline fn Head.refund(edit self, ring: Ring, ticks: Int, before: ProofOnly<State>) {
+  proved require 0 <= before.ticks < ticks_per_word, 0 <= before.top < 1 << 111
+  proved require 0 <= ticks <= ticks_per_word, @reads(before.spent(ticks), ring.contents())
+  claim @reads(before, ring.contents())
+
   if ticks <= @ticks {
     @ticks -= ticks
   } else {
@@ -66,51 +216,216 @@ inline fn Stack.refund(edit self, ring: Ring, ticks: Int) {
 }
 
 // Builds a new stack in the free words, from `start` on.
-internal type Writer { top: i128 = 0, ticks: Ticks = 0, start: Size, end: Size }
+internal type Writer {
+  pub readonly code: Code,
+  pub readonly start: Size,
+  head: Head = Head {},
+  pub readonly written: ProofOnly<List<u64>> = proof_only([]),
+}
 
-internal fn Writer.new(start: Size) -> Writer { Writer { start, end: start } }
+// Whether the ring has the rest of that code from word `start` on, with its latest word last.
+spec fn Head.wrote(self, state: State, words: [u64], start: Int) -> Bool {
+  0 <= start
+    and start + @words <= words.size
+    and @top == state.top
+    and @ticks == state.ticks
+    and state.words.size == @words
+    and every index in 0..@words { state.words[index] == words[start + @words - 1 - index] }
+}
 
-internal inline fn Writer.push(edit self, edit ring: Ring, code: Code, item: u64) {
+internal spec fn Writer.has_written(self, words: [u64]) -> Bool {
+  opaque
+
+  @head.wrote(encoded(@written.reversed(), @code), words, @start)
+}
+
+internal fn Writer.new(code: Code, start: Size, ring: Ring) -> Writer {
+  proved require start <= ring.size()
+  claim result.code == code, result.start == start, result.written.size == 0
+  claim result.has_written(ring.contents())
+
+  Writer { code, start }
+}
+
+// Adds an item, where the writer is chasing the reader of another stack.
+internal inline fn Writer.push(edit self, edit ring: Ring, item: u64, unread: ProofOnly<Stack>) {
+  spec before = (old ring).contents()
+
+  proved require @has_written(before), unread.is_in(before), unread.code == @code
+
+  // There's room for the longest code of all that's written and all that's unread.
+  proved require @code.longest(
+    @written.size + 1 + unread.items.size,
+    @written.sum() + item + unread.items.sum(),
+  ) <= (before.size - @start) * ticks_per_word
+
+  claim @has_written(ring.contents()), @written == old @written + [item]
+  claim @code == old @code, @start == old @start
+
+  // It changes no word that the reader has yet to read, and none before its own.
+  claim differ_only_in(ring.contents(), before, @start, before.size - unread.words())
+  claim unread.is_in(ring.contents())
+
+  spec state = encoded(@written.reversed(), @code)
+  spec end = before.size - unread.words()
+  proof codes_are_valid(@written.reversed(), @code)
+  proof pushing_is_valid(state, item, @code)
+  proof unread.is_bounded(before)
+  prove @written.reversed().sum() == @written.sum()
+  proof @code.bounds_add_up(@written.size, @written.sum(), 1, item)
+  proof @code.bounds_add_up(
+    @written.size + 1,
+    @written.sum() + item,
+    unread.items.size,
+    unread.items.sum(),
+  )
+  @head.push(edit ring, @start, @code, item, proof_only(state), proof_only(end))
+  prove (@written + [item]).reversed() == [item] + @written.reversed()
+  prove encoded([item] + @written.reversed(), @code) == state.pushed(item, @code)
+  @written = proof_only(@written + [item])
+  proof unread.is_undisturbed(ring.contents(), before, @start, end)
+}
+
+// Whether a code fits from word `start` up to word `end`.
+spec fn fits(state: State, start: Int, end: Int) -> Bool {
+  start + state.cost() / ticks_per_word <= end
+}
+
+inline fn Head.push(
+  edit self,
+  edit ring: Ring,
+  start: Size,
+  code: Code,
+  item: u64,
+  state: ProofOnly<State>,
+  end: ProofOnly<Int>,
+) {
+  spec before = (old ring).contents()
+
+  proved require state.is_valid(), @wrote(state, before, start)
+  proved require fits(state.pushed(item, code), start, end), end <= before.size
+  claim @wrote(state.pushed(item, code), ring.contents(), start)
+  claim differ_only_in(ring.contents(), before, start, end)
+
   // The top only has room for 32 more bits at a time.
   half = code.low_bits / 2
-  upper = @push_bits(edit ring, item, half)
-  zeros = @push_bits(edit ring, upper, code.low_bits - half)
+  spec with_low = state.with_low_bits(item, code)
+  proof bits_are_valid(state, item, half)
+  proof pushing_is_valid(state, item, code)
+  proof a_one_fits(with_low, code.costs)
+  prove ((item >> code.low_bits) + 1) * code.costs.zero >= 0
+  upper = @push_bits(edit ring, start, item, half, state, end)
+  zeros = @push_bits(
+    edit ring,
+    start,
+    upper,
+    code.low_bits - half,
+    proof_only(state.with_bits(item, half)),
+    end,
+  )
+  prove zeros == item >> code.low_bits
 
-  @spend(edit ring, code.costs.one - code.costs.zero)
+  @spend(edit ring, start, code.costs.one - code.costs.zero, proof_only(with_low), end)
+  proof weight_is_bounded(@ticks)
   @top += weight(@ticks)
-  @spend(edit ring, Int(zeros + 1) * code.costs.zero)
+  @spend(
+    edit ring,
+    start,
+    Int(zeros + 1) * code.costs.zero,
+    proof_only(with_low.marked(code.costs)),
+    end,
+  )
 }
 
 // Pushes the lowest `count` bits of a number, and returns the others.
-inline fn Writer.push_bits(edit self, edit ring: Ring, number: u64, count: Int) -> u64 {
+inline fn Head.push_bits(
+  edit self,
+  edit ring: Ring,
+  start: Size,
+  number: u64,
+  count: Int,
+  state: ProofOnly<State>,
+  end: ProofOnly<Int>,
+) -> u64 {
+  spec before = (old ring).contents()
+
+  proved require 0 <= count <= 32, state.is_valid(), @wrote(state, before, start)
+  proved require fits(state.with_bits(number, count), start, end), end <= before.size
+  claim @wrote(state.with_bits(number, count), ring.contents(), start), result == number >> count
+  claim differ_only_in(ring.contents(), before, start, end)
+
+  proof bits_are_valid(state, number, count)
   @top = (@top << count) + (number & low_mask(count))
-  @spend(edit ring, count * ticks_per_bit)
+  prove @top == state.top * (1 << count) + number % (1 << count)
+  @spend(edit ring, start, count * ticks_per_bit, proof_only(State { ..state, top: @top }), end)
   number >> count
 }
 
-// Moves the top's lowest word into the ring for each word that's been paid for.
-inline fn Writer.spend(edit self, edit ring: Ring, ticks: Int) {
+// Moves the top's lowest word into the ring for each word that's been paid for. This is the only
+// store that a merge makes while there's anything left to read.
+inline fn Head.spend(
+  edit self,
+  edit ring: Ring,
+  start: Size,
+  ticks: Int,
+  state: ProofOnly<State>,
+  end: ProofOnly<Int>,
+) {
+  spec before = (old ring).contents()
+
+  proved require ticks >= 0, state.top >= 0, @wrote(state, before, start)
+  proved require fits(state.spent(ticks), start, end), end <= before.size
+  claim @wrote(state.spent(ticks), ring.contents(), start)
+  claim differ_only_in(ring.contents(), before, start, end)
+
   var unstored = @ticks + ticks
+  spec var stored = state.words
   while unstored >= ticks_per_word {
-    ring.set_word(@end, u64.wrap(@top))
+    invariant settled(@top, unstored, stored) == state.spent(ticks), @top >= 0, unstored >= 0
+    invariant @wrote(State { top: @top, ticks: @ticks, words: stored }, ring.contents(), start)
+    invariant differ_only_in(ring.contents(), before, start, end)
+    decreases unstored
+
+    ring.set_word(start + @words, u64.wrap(@top))
+    spec stored = [u64.wrap(@top)] + stored
     @top >>= 64
-    @end += 1
+    @words += 1
     unstored -= ticks_per_word
   }
 
   @ticks = unstored
 }
 
-// Puts the last word first, and turns the ring so that the new stack is at its end.
+// Puts the latest word first, and turns the ring so that the new stack is at its end.
 internal fn Writer.finish(self, edit ring: Ring) -> Stack {
-  ring.reverse(@start, @end)
-  ring.turn(@end)
-  Stack { top: @top, ticks: @ticks, words: @end - @start }
+  proved require @has_written(ring.contents())
+  claim result.is_in(ring.contents()), result.items == @written.reversed(), result.code == @code
+  claim ring.size() == (old ring).size()
+
+  end = @start + @head.words
+  ring.reverse(@start, end)
+  ring.turn(end)
+  prove ring.contents()[ring.size() - @head.words..] == encoded(@written.reversed(), @code).words
+  Stack { code: @code, head: @head, items: proof_only(@written.reversed()) }
 }
 
 // Returns the same items in the opposite order. All the words before the stack have to be free.
-internal fn Stack.turned_over(self, edit ring: Ring, code: Code) -> Stack {
-  var rest = self, writer = Writer.new(0)
-  while not rest.is_empty() { writer.push(edit ring, code, rest.pop(ring, code)) }
+internal simd fn Stack.turned_over(self, edit ring: Ring) -> Stack {
+  proved require @is_in(ring.contents())
+  proved require @code.longest(@items.size, @items.sum()) <= ring.size() * ticks_per_word
+  claim result.is_in(ring.contents()), result.items == @items.reversed(), result.code == @code
+  claim ring.size() == (old ring).size()
+
+  var rest = self, writer = Writer.new(@code, 0, ring)
+  while not rest.is_empty(ring) {
+    invariant rest.is_in(ring.contents()), writer.has_written(ring.contents())
+    invariant writer.written + rest.items == @items, ring.size() == (old ring).size()
+    invariant rest.code == @code, writer.code == @code, writer.start == 0
+    decreases rest.size()
+
+    item = rest.pop(ring)
+    writer.push(edit ring, item, proof_only(rest))
+  }
+
   writer.finish(edit ring)
 }

@@ -1,9 +1,9 @@
 import ./costs { all_costs, best_code }
 import ./plan { LowBits }
 
-fn items_in(stack: Stack, ring: Ring, code: Code) -> List<u64> {
+fn items_in(stack: Stack, ring: Ring) -> List<u64> {
   var rest = stack, items = List<u64>()
-  while not rest.is_empty() { items.push(rest.pop(ring, code)) }
+  while not rest.is_empty(ring) { items.push(rest.pop(ring)) }
   items
 }
 
@@ -14,22 +14,23 @@ fn expect_round_trip(items: [u64], code: Code) {
   for index in 0..ring.size() { ring.set_word(index, u64.max_value()) }
   ring.turn(ring.size() / 2)
 
-  var writer = Writer.new(1)
-  for item in items { writer.push(edit ring, code, item) }
+  var writer = Writer.new(code, 1, ring)
+  for item in items { writer.push(edit ring, item, proof_only(Stack.new(code))) }
   stack = writer.finish(edit ring)
-  expect stack.words * ticks_per_word + stack.ticks == ticks
-  expect items_in(stack, ring, code) == items.reversed()
+  expect stack.head.words * ticks_per_word + stack.head.ticks == ticks
+  expect items_in(stack, ring) == items.reversed()
 
-  turned = stack.turned_over(edit ring, code)
-  expect items_in(turned, ring, code) == items
+  turned = stack.turned_over(edit ring)
+  expect items_in(turned, ring) == items
 }
 
 test "the format, worked by hand" {
   // A zero and a one each cost a bit, and a one adds 2^15 for each bit before it.
   code = Code { low_bits: 0, costs: best_code(1, 1).costs }
-  var ring = Ring.new(1), writer = Writer.new(0)
-  for item in [u64(2), 0, 1] { writer.push(edit ring, code, item) }
-  expect writer.top == 0b011_001 << 15 and writer.ticks == 6 * 256
+  var ring = Ring.new(1)
+  var writer = Writer.new(code, 0, ring)
+  for item in [u64(2), 0, 1] { writer.push(edit ring, item, proof_only(Stack.new(code))) }
+  expect writer.head.top == 0b011_001 << 15 and writer.head.ticks == 6 * 256
 }
 
 test "items come back, and cost just what the code says" (

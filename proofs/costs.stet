@@ -1,0 +1,63 @@
+part of costs
+
+internal proof fn bits_double_the_weight(ticks: Int, bits: Int) {
+  require ticks >= 0, bits >= 0
+  claim weight_at(ticks + bits * ticks_per_bit) == weight_at(ticks) * (1 << bits)
+
+  shift_of_sum(ticks / ticks_per_bit, bits)
+  prove (ticks + bits * ticks_per_bit) / ticks_per_bit == ticks / ticks_per_bit + bits
+  prove (ticks + bits * ticks_per_bit) % ticks_per_bit == ticks % ticks_per_bit
+}
+
+proof fn next_weight_is_no_less(ticks: Int) {
+  require ticks >= 0
+  claim weight_at(ticks) <= weight_at(ticks + 1)
+
+  part = ticks % ticks_per_bit
+  prove weight_at(part) <= weight_at(part + 1)
+  bits_double_the_weight(part, ticks / ticks_per_bit)
+  bits_double_the_weight(part + 1, ticks / ticks_per_bit)
+}
+
+internal proof fn weights_rise(low: Int, high: Int) {
+  require 0 <= low <= high
+  claim weight_at(low) <= weight_at(high)
+  decreases high - low
+
+  if low < high {
+    next_weight_is_no_less(low)
+    weights_rise(low + 1, high)
+  }
+}
+
+internal proof fn weight_is_bounded(ticks: Int) {
+  require 0 <= ticks < ticks_per_word
+  claim weight_at(ticks) < 1 << 79
+}
+
+internal proof fn Costs.always_leave_room(self, ticks: Int) {
+  require ticks >= 0
+  claim leaves_room(ticks, @zero, @one)
+
+  part = ticks % ticks_per_bit
+  bits = ticks / ticks_per_bit
+  prove leaves_room(part, @zero, @one)
+  bits_double_the_weight(part, bits)
+  bits_double_the_weight(part + @one - @zero, bits)
+  bits_double_the_weight(part + @one, bits)
+}
+
+internal proof fn Code.bounds_add_up(self, size: Int, total: Int, more: Int, more_total: Int) {
+  require total >= 0, more_total >= 0
+  claim @longest(size, total) + @longest(more, more_total)
+    <= @longest(size + more, total + more_total)
+
+  prove (total >> @low_bits) + (more_total >> @low_bits) <= (total + more_total) >> @low_bits
+}
+
+internal proof fn Code.bound_grows(self, size: Int, total: Int, larger: Int, greater: Int) {
+  require 0 <= size <= larger, 0 <= total <= greater
+  claim size <= @longest(size, total) <= @longest(larger, greater)
+
+  prove 0 <= total >> @low_bits <= greater >> @low_bits
+}

@@ -1,0 +1,156 @@
+// Keeps a sorted list of offsets on a stack, as how many there are of 0, of 1, and so on up to the
+// greatest. That suits a crowded range, where most gaps would be 0.
+//
+// A merge goes as it does in gaps.stet, but takes a step for each value and not for each number.
+
+import ./arrivals { Arrivals }
+import ./costs { ticks_per_word }
+import ./lists { differ_only_in, is_ascending }
+import ./ring { Ring }
+import ./stack { Stack, Writer }
+
+internal spec fn copies(offset: Int, count: Int) -> [Int] {
+  opaque
+
+  claim result.size == max(count, 0), every each in result { each == offset }
+
+  range_list(0, count).map(_ => offset)
+}
+
+// The offsets that have these counts, from `first` up.
+internal spec fn offsets_of(counts: [u64], first: Int) -> [Int] {
+  opaque
+
+  claim result.size == counts.sum(), is_ascending(result)
+  claim every offset in result { first <= offset < first + counts.size }
+
+  if counts.size == 0 { return [] }
+  copies(first, counts[0]) + offsets_of(counts[1..], first + 1)
+}
+
+proof fn one_more_count(counts: [u64], count: u64, first: Int) {
+  claim offsets_of(counts + [count], first)
+    == offsets_of(counts, first) + copies(first + counts.size, count)
+  decreases counts.size
+
+  if counts.size > 0 {
+    one_more_count(counts[1..], count, first + 1)
+    prove (counts + [count])[1..] == counts[1..] + [count]
+  }
+}
+
+// It has popped `popped` counts, and has `left` of the last one's offsets still to give.
+internal data Reader { stack: Stack, popped: u64 = 0, left: u64 = 0 }
+
+// The offsets that haven't been read.
+internal spec fn Reader.ahead(self) -> [Int] {
+  copies(@popped - 1, @left) + offsets_of(@stack.items, @popped)
+}
+
+internal spec fn Reader.can_read(self, words: [u64]) -> Bool {
+  @stack.is_in(words) and @popped + @stack.size() <= u64.max_value() and (@left == 0 or @popped > 0)
+}
+
+// Returns the next offset in the list, if there is one.
+internal inline fn Reader.next(edit self, ring: Ring) -> u64? {
+  proved require @can_read(ring.contents())
+  claim @can_read(ring.contents())
+  claim if result is some(offset) {
+    (old self).ahead() == [offset] + @ahead()
+  } else {
+    (old self).ahead().size == 0 and @ahead().size == 0
+  }
+
+  while @left == 0 {
+    invariant @can_read(ring.contents()), @ahead() == (old self).ahead()
+    decreases @stack.size()
+
+    if @stack.is_empty(ring) { return none }
+    @left = @stack.pop(ring)
+    @popped += 1
+  }
+
+  prove copies(@popped - 1, @left) == [@popped - 1] + copies(@popped - 1, @left - 1)
+  @left -= 1
+  @popped - 1
+}
+
+// Returns the new list. The arrivals' words are then free. Every offset has to be below `values`.
+internal simd fn merge(
+  edit ring: Ring,
+  stack: Stack,
+  arrivals: Arrivals,
+  values: ProofOnly<Size>,
+) -> Stack {
+  spec before = (old ring).contents()
+  spec batch = arrivals.offsets(before)
+  spec held = offsets_of(stack.items, 0)
+
+  proved require stack.is_in(before), stack.size() <= values, held.size <= 1 << 56
+  proved require is_ascending(batch), every offset in batch { offset < values }
+
+  // The longest that the new list can be fits beside the arrivals.
+  proved require stack.code.longest(values, held.size + batch.size)
+    <= (before.size - arrivals.words()) * ticks_per_word
+
+  claim result.is_in(ring.contents()), is_permutation(offsets_of(result.items, 0), held + batch)
+  claim result.size() <= values, result.code == stack.code, ring.size() == (old ring).size()
+
+  proof stack.code.bound_grows(0, 0, values, held.size + batch.size)
+  var rest = stack, writer = Writer.new(stack.code, arrivals.words(), ring)
+  spec most: Int = values
+  var index = 0, offset = u64(0)
+  while not rest.is_empty(ring) or index < arrivals.size {
+    invariant rest.is_in(ring.contents()), writer.has_written(ring.contents())
+    invariant rest.code == stack.code, writer.code == stack.code
+    invariant writer.start == arrivals.words(), 0 <= index <= arrivals.size
+    invariant differ_only_in(ring.contents(), before, arrivals.words(), before.size)
+
+    // What's written and what's left of the old list are all the offsets so far.
+    invariant is_permutation(
+      offsets_of(writer.written, 0) + offsets_of(rest.items, offset),
+      held + batch[..index],
+    )
+    invariant writer.written.sum() + rest.items.sum() == held.size + index
+    invariant offset == writer.written.size, offset + rest.size() <= values
+    invariant index == batch.size or offset <= batch[index]
+    decreases most - offset
+
+    proof arrivals.are_undisturbed(ring.contents(), before)
+    spec unread = offsets_of(rest.items, offset)
+    old_count = if rest.is_empty(ring) { 0 } else { rest.pop(ring) }
+    prove unread == copies(offset, old_count) + offsets_of(rest.items, offset + 1)
+    end = run_end(arrivals, ring, index, offset)
+    count = old_count + u64(end - index)
+    prove copies(offset, count) == copies(offset, old_count) + batch[index..end]
+    prove batch[..end] == batch[..index] + batch[index..end]
+    proof one_more_count(writer.written, count, 0)
+    proof stack.code.bound_grows(
+      offset + 1 + rest.size(),
+      held.size + end,
+      values,
+      held.size + batch.size,
+    )
+    writer.push(edit ring, count, proof_only(rest))
+    index = end
+    offset += 1
+  }
+
+  proof stack.code.bound_grows(offset, held.size + batch.size, values, held.size + batch.size)
+  prove writer.written.reversed().sum() == writer.written.sum(),
+    writer.written.reversed().reversed() == writer.written
+  writer.finish(edit ring).turned_over(edit ring)
+}
+
+// Returns where the arrivals from `start` on stop being equal to `offset`.
+inline fn run_end(arrivals: Arrivals, ring: Ring, start: Int, offset: u64) -> Int {
+  spec batch = arrivals.offsets(ring.contents())
+
+  proved require 0 <= start <= arrivals.size, arrivals.words() <= ring.size()
+  claim start <= result <= batch.size, every index in start..result { batch[index] == offset }
+  claim result == batch.size or batch[result] != offset
+
+  var end = start
+  while end < arrivals.size and arrivals.get(ring, end) == offset { end += 1 }
+  end
+}

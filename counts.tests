@@ -1,0 +1,25 @@
+import ./costs { best_code }
+
+// The ring has no word to spare, beyond what each merge requires.
+test "batches merge into one sorted list" (batches: List<List<u8>>, span: u8) {
+  values = Int(span) + 1
+  count = u64(batches.sum(batch => batch.size))
+  code = best_code(values, count)
+  longest_batch = batches.map(batch => batch.size).max() else 0
+  words = Int(code.most_ticks(values, count) / ticks_per_word) + 1 + longest_batch.ceil_div(8)
+  var ring = Ring.new(words), stack = Stack.new(code), model = List<u64>()
+  for batch in batches {
+    var arrivals = Arrivals.new(8)
+    for number in batch {
+      arrivals.push(edit ring, u64(number % values))
+      model.push(u64(number % values))
+    }
+
+    arrivals.sort(edit ring)
+    stack = merge(edit ring, stack, arrivals, proof_only(values))
+
+    var reader = Reader { stack }, found = List<u64>()
+    while reader.next(ring) is some(offset) { found.push(offset) }
+    expect found == model.sorted()
+  }
+}

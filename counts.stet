@@ -63,7 +63,7 @@ internal inline fn Reader.next(edit self, ring: Ring) -> u64? {
 
   while @left == 0 {
     invariant @can_read(ring.contents()), @ahead() == (old self).ahead()
-    decreases @stack.size()
+    decreases @stack.cost()
 
     if @stack.is_empty(ring) { return none }
     @left = @stack.pop(ring)
@@ -98,7 +98,6 @@ internal simd fn merge(
 
   proof stack.code.bound_grows(0, 0, values, held.size + batch.size)
   var rest = stack, writer = Writer.new(stack.code, arrivals.words(), ring)
-  spec most: Int = values
   var index = 0, offset = u64(0)
   while not rest.is_empty(ring) or index < arrivals.size {
     invariant rest.is_in(ring.contents()), writer.has_written(ring.contents())
@@ -114,7 +113,7 @@ internal simd fn merge(
     invariant writer.written.sum() + rest.items.sum() == held.size + index
     invariant offset == writer.written.size, offset + rest.size() <= values
     invariant index == batch.size or offset <= batch[index]
-    decreases most - offset
+    decreases u64.max_value() - offset
 
     proof arrivals.are_undisturbed(ring.contents(), before)
     spec unread = offsets_of(rest.items, offset)

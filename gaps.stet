@@ -52,6 +52,7 @@ internal inline fn Reader.advance(edit self, ring: Ring) -> Bool {
   claim @can_read(ring.contents()), @stack.code == old @stack.code
   claim @greatest() == (old self).greatest(), @offset >= old @offset
   claim result == ((old self).ahead().size > 0)
+  claim if result { @stack.cost() < old @stack.cost() }
   claim if result { (old self).ahead() == [@offset] + @ahead() } else { identical(self, old self) }
 
   if @stack.is_empty(ring) { return false }
@@ -96,7 +97,7 @@ internal simd fn merge(
     invariant previous == writer.written.sum(), previous <= span, reader.greatest() <= span
     invariant if has_old { previous <= reader.offset } else { reader.stack.size() == 0 }
     invariant index == batch.size or previous <= batch[index]
-    decreases unwritten.size + arrivals.size - index
+    decreases (arrivals.size - index, Int(has_old), reader.stack.cost())
 
     proof arrivals.are_undisturbed(ring.contents(), before)
     is_old = has_old and (index == arrivals.size or reader.offset <= arrivals.get(ring, index))

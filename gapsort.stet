@@ -3,6 +3,8 @@
 //   var sorter = Sorter.new(Plan.new(1_000_000, 0, 99_999_999))
 //   for number in numbers { sorter.add(number) }
 //   for number in sorter.into_sorted() { … }
+//
+// `Plan.tight` in place of `Plan.new` takes less memory, and more time.
 
 pub module
 
@@ -13,16 +15,17 @@ must not panic
 part proofs/sorter
 
 import ./arrivals { Arrivals }
-import ./codes { Reader }
-import ./lists { differ_only_in, has_one_order, in_order }
-import ./merge { Coded, merge }
+import ./costs
+import ./held { Cursor, Held }
+import ./lists { has_one_order, in_order, is_ascending, widening_keeps_items }
 import ./plan
-import ./rice { codes_are_bounded, gap_between, zeros_are_high_bits }
 import ./ring { Ring }
 
 pub type Plan = plan.Plan
 pub type PlanError = plan.PlanError
 pub type LowBits = plan.LowBits
+pub type Coding = plan.Coding
+pub type Costs = costs.Costs
 
 pub type Refusal = out_of_range(number: Int) | full(count: Size)
 
@@ -42,7 +45,7 @@ pub unique type Sorter {
   pub readonly merges: Size = 0,                              // how many batches have been merged
   pub readonly added: ProofOnly<List<Int>> = proof_only([]),  // those numbers, for claims to name
   ring: Ring,
-  coded: Coded,
+  held: Held,
   arrivals: Arrivals,
   batch_room: Int,
 }
@@ -50,26 +53,23 @@ pub unique type Sorter {
   claim @ring.size() * 8 == @plan.bytes()
 
   // Its codes and its arrivals are the numbers that were added, as many times as they were added.
-  claim @coded.is_in(@ring.contents())
+  claim @held.is_in(@ring.contents())
   claim is_permutation(
-    numbers_at(@plan.lowest, @coded.offsets + @arrivals.offsets(@ring.contents())),
+    numbers_at(@plan.lowest, @held.offsets() + @arrivals.offsets(@ring.contents())),
     @added,
   )
   claim @size == @added.size,
-    @size == @coded.offsets.size + @arrivals.size,
-    @merges <= @coded.offsets.size
+    @size == @held.offsets().size + @arrivals.size,
+    @merges <= @held.offsets().size
 
   // They keep to the plan.
-  claim @size <= @plan.count,
-    @coded.low_bits == @plan.low_bits,
-    @arrivals.bits == @plan.arrival_bits()
-  claim @coded.greatest <= @plan.span()
+  claim @size <= @plan.count, @held.keeps_to(@plan), @arrivals.bits == @plan.arrival_bits()
   claim every offset in @arrivals.offsets(@ring.contents()) { offset <= @plan.span() }
 
   // There's room for a batch until the count is reached, and any batch that fits can be merged.
   claim @arrivals.size <= @batch_room,
-    @batch_room >= min(@plan.count - @coded.offsets.size, @plan.least_batch())
-  claim @plan.can_merge(@batch_room, @coded.bits, @coded.greatest)
+    @batch_room >= min(@plan.count - @held.offsets().size, @plan.least_batch())
+  claim @held.can_merge(@plan, @batch_room)
 
 // How many numbers have been added since the last merge.
 pub spec fn Sorter.waiting(self) -> Int { @arrivals.size }
@@ -82,12 +82,13 @@ pub fn Sorter.new(plan: Plan) -> Sorter {
   claim terminates
 
   ring = Ring.new(plan.words)
+  held = Held.new(plan, ring)
   Sorter {
     plan,
+    batch_room: held.batch_room(plan, 0, ring),
     ring,
-    coded: Coded { low_bits: plan.low_bits },
+    held,
     arrivals: Arrivals.new(plan.arrival_bits()),
-    batch_room: plan.batch_room(0, 0, 0),
   }
 }
 
@@ -142,7 +143,7 @@ pub fn Sorter.each_sorted<E>(edit self, visit: fn(Int) fails E) fails E {
     invariant visit_number.calls.size == done
 
     // The reader holds the numbers that haven't been visited.
-    invariant numbers_at(@plan.lowest, reader.ahead) == in_order(@added)[done..]
+    invariant numbers_at(@plan.lowest, reader.ahead()) == in_order(@added)[done..]
 
     visit_number(read_number(edit reader, @ring, @plan.lowest), visit)
   }
@@ -150,14 +151,13 @@ pub fn Sorter.each_sorted<E>(edit self, visit: fn(Int) fails E) fails E {
 
 // This mustn't be `inline`. A user's program has its own copy of `each_sorted`, and can't be
 // released with a guard there that only this package's claims rule out.
-fn read_number(edit reader: Reader, ring: Ring, lowest: Int) -> Int {
-  proved require reader.can_read(ring.contents()), reader.ahead.size > 0
-  proved require lowest + reader.ahead[0] <= Int.max_value()
-  claim reader.can_read(ring.contents()), reader.ahead == (old reader.ahead)[1..]
-  claim result == lowest + (old reader.ahead)[0]
+fn read_number(edit reader: Cursor, ring: Ring, lowest: Int) -> Int {
+  proved require reader.can_read(ring.contents()), reader.ahead().size > 0
+  proved require lowest + reader.ahead()[0] <= Int.max_value()
+  claim reader.can_read(ring.contents()), reader.ahead() == (old reader).ahead()[1..]
+  claim result == lowest + (old reader).ahead()[0]
 
-  _ = reader.advance(ring)
-  number_at(lowest, reader.offset)
+  number_at(lowest, reader.next(ring) else never)
 }
 
 // Claims can't count the calls of a closure, but they can count these.
@@ -181,27 +181,30 @@ inline fn Sorter.store(edit self, number: Int) {
   claim @added == old @added + [number], @arrivals.size == old @arrivals.size + 1
 
   spec before = @ring.contents()
-  spec held = @coded.offsets + @arrivals.offsets(before)
-  proof @plan.smaller_batch_can_merge(@arrivals.size + 1, @batch_room, @coded.bits, @coded.greatest)
+  spec offsets = @held.offsets() + @arrivals.offsets(before)
+  proof @held.smaller_batch_can_merge(@plan, @arrivals.size + 1, @batch_room, before)
   offset = u64(i128(number) - @plan.lowest)
   @arrivals.push(edit @ring, offset)
-  proof codes_are_undisturbed(@coded, @ring.contents(), before, @arrivals.words())
-  proof one_more_number(@plan.lowest, held, offset, @added)
+  proof @held.is_undisturbed(@ring.contents(), before, @arrivals.words())
+  proof one_more_number(@plan.lowest, offsets, offset, @added)
   @size += 1
   @added = proof_only(@added + [number])
 }
 
 // Merges any arrivals, and returns a reader of all the numbers.
-fn Sorter.read_all(edit self) -> Reader {
+fn Sorter.read_all(edit self) -> Cursor {
   claim result.can_read(@ring.contents()),
-    numbers_at(@plan.lowest, result.ahead) == in_order(@added)
-  claim every offset in result.ahead { @plan.lowest + offset <= Int.max_value() }
+    numbers_at(@plan.lowest, result.ahead()) == in_order(@added)
+  claim every offset in result.ahead() { @plan.lowest + offset <= Int.max_value() }
   claim @added == old @added, identical(@plan, old @plan)
   claim @waiting() == 0, @merges == old @merges + Int((old self).waiting() > 0)
 
   if @arrivals.size > 0 { @merge_arrivals() }
-  proof has_one_order(numbers_at(@plan.lowest, @coded.offsets), @added)
-  @coded.reader(@ring)
+  proof @held.is_in_order(@plan, @ring.contents())
+  prove is_ascending(numbers_at(@plan.lowest, @held.offsets()))
+  prove @held.offsets() + @arrivals.offsets(@ring.contents()) == @held.offsets()
+  proof has_one_order(numbers_at(@plan.lowest, @held.offsets()), @added)
+  @held.cursor(@ring, proof_only(@plan))
 }
 
 fn Sorter.merge_arrivals(edit self) {
@@ -209,29 +212,28 @@ fn Sorter.merge_arrivals(edit self) {
   claim @arrivals.size == 0, @merges == old @merges + 1
 
   spec before = @ring.contents()
-  spec held = @coded.offsets + @arrivals.offsets(before)
-  proof @plan.smaller_batch_can_merge(@arrivals.size, @batch_room, @coded.bits, @coded.greatest)
-  proof zeros_are_high_bits(gap_between(@coded.greatest, @plan.span()), @coded.low_bits)
+  spec offsets = @held.offsets() + @arrivals.offsets(before)
+  proof @held.smaller_batch_can_merge(@plan, @arrivals.size, @batch_room, before)
   @arrivals.sort(edit @ring)
-  proof codes_are_undisturbed(@coded, @ring.contents(), before, @arrivals.words())
-  @coded = merge(edit @ring, @coded, @arrivals, proof_only(@plan.span()))
-  prove is_permutation(@coded.offsets, held)
-  proof same_numbers(@plan.lowest, @coded.offsets, held, @added)
+  proof @held.is_undisturbed(@ring.contents(), before, @arrivals.words())
+  proof widening_keeps_items(@arrivals.offsets(@ring.contents()), @arrivals.offsets(before))
+  prove is_permutation(@held.offsets() + @arrivals.offsets(@ring.contents()), offsets)
+  @held = @held.merged(edit @ring, @arrivals, proof_only(@plan))
+  prove is_permutation(@held.offsets(), offsets)
+  proof same_numbers(@plan.lowest, @held.offsets(), offsets, @added)
   @arrivals.clear()
-  prove @coded.offsets + @arrivals.offsets(@ring.contents()) == @coded.offsets
-  proof codes_are_bounded(@coded.offsets, 0, @coded.low_bits)
-  proof zeros_are_high_bits(@coded.greatest, @coded.low_bits)
-  @batch_room = @plan.batch_room(@size, @coded.bits, @coded.greatest)
+  prove @held.offsets() + @arrivals.offsets(@ring.contents()) == @held.offsets()
+  @batch_room = @held.batch_room(@plan, @size, @ring)
   @merges += 1
 }
 
 // Decodes the numbers one at a time, from the buffer that it took over from the sorter.
-pub unique type Numbers { ring: Ring, reader: Reader, lowest: Int }
+pub unique type Numbers { ring: Ring, reader: Cursor, lowest: Int }
   claim @reader.can_read(@ring.contents())
-  claim every offset in @reader.ahead { @lowest + offset <= Int.max_value() }
+  claim every offset in @reader.ahead() { @lowest + offset <= Int.max_value() }
 
 // The numbers that it has yet to give.
-pub spec fn Numbers.remaining(self) -> [Int] { numbers_at(@lowest, @reader.ahead) }
+pub spec fn Numbers.remaining(self) -> [Int] { numbers_at(@lowest, @reader.ahead()) }
 
 pub Numbers is Iterator {
   fn next(edit self) -> Int? {
@@ -245,11 +247,11 @@ pub Numbers is Iterator {
     claim never panics
     claim terminates
 
-    if @reader.advance(@ring) { number_at(@lowest, @reader.offset) } else { none }
+    number_at(@lowest, try @reader.next(@ring))
   }
 }
 
-spec fn numbers_at(lowest: Int, offsets: [u64]) -> [Int] {
+spec fn numbers_at(lowest: Int, offsets: [Int]) -> [Int] {
   opaque
 
   claim result.size == offsets.size

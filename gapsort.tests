@@ -1,15 +1,20 @@
 import random
 
+fn both_plans(count: Size, lowest: Int, highest: Int) -> List<Plan> {
+  [Plan.new(count, lowest, highest), Plan.tight(count, lowest, highest)]
+}
+
 // The plain version is a List and its `sorted`. The least budget leaves no bit to spare.
 fn expect_sorts(numbers: [Int], lowest: Int, highest: Int) {
-  plan = Plan.new(numbers.size, lowest, highest)
   expected = numbers.sorted()
-  for budget in [plan.least_bytes(), plan.bytes(), 3 * plan.bytes()] {
-    var sorter = Sorter.new(plan.with_bytes(budget))
-    for number in numbers { sorter.add(number) }
-    numbers_out = sorter.into_sorted()
-    expect numbers_out.ring.size() * 8 == budget
-    expect numbers_out.list() == expected
+  for plan in both_plans(numbers.size, lowest, highest) {
+    for budget in [plan.least_bytes(), plan.bytes(), 3 * plan.bytes()] {
+      var sorter = Sorter.new(plan.with_bytes(budget))
+      for number in numbers { sorter.add(number) }
+      numbers_out = sorter.into_sorted()
+      expect numbers_out.ring.size() * 8 == budget
+      expect numbers_out.list() == expected
+    }
   }
 }
 
@@ -66,7 +71,7 @@ test "a sorter agrees with a plain list, step by step" (
   steps: List<Step>,
 ) {
   (lowest, highest) = (min(a, b), max(a, b))
-  plan = Plan.new(count, lowest, highest)
+  plan = both_plans(count, lowest, highest)[each(0, 1)]
   var sorter = Sorter.new(plan.with_bytes(plan.least_bytes())), model = List<Int>()
   for step in steps {
     match step {
@@ -147,16 +152,75 @@ test "the list with the longest codes fills the least budget, but for its paddin
   var sorter = Sorter.new(plan.with_bytes(plan.least_bytes()))
   for number in numbers_in(:longest_codes, :as_made, plan, 1) { sorter.add(number) }
   expect numbers_so_far(edit sorter).size == 5000
-  expect sorter.coded.bits == 5000 * 7 + 499_999 / 64
-  expect plan.least_bytes() - sorter.coded.bits / 8 <= 40
+  :rice(coded) = sorter.held else panic("an ordinary plan has Rice codes")
+  expect coded.bits == 5000 * 7 + 499_999 / 64
+  expect plan.least_bytes() - coded.bits / 8 <= 40
 }
 
 test "the default budget takes at most 256 merges, even for the longest codes" {
   highest = each(1, 999, 0xffff_ffff, Int.max_value())
   for count in [1, 255, 257, 3000] {
-    plan = Plan.new(count, 0, highest)
-    var sorter = Sorter.new(plan)
-    for number in numbers_in(:longest_codes, :as_made, plan, 1) { sorter.add(number) }
-    expect numbers_so_far(edit sorter).size == count and sorter.merges <= 256
+    for plan in both_plans(count, 0, highest) {
+      var sorter = Sorter.new(plan)
+      for number in numbers_in(:longest_codes, :as_made, plan, 1) { sorter.add(number) }
+      expect numbers_so_far(edit sorter).size == count and sorter.merges <= 256
+    }
   }
+}
+
+test "a tight plan holds awkward lists, from crowded ranges to sparse ones" {
+  shape = each(Shape.all)
+  order = each(Order.all)
+  for span in [0, 1, 2, 30, 700, 1999, 2000, 3000, 200_000, 1 << 40] {
+    plan = Plan.tight(2000, -5, span - 5)
+    expect_sorts(numbers_in(shape, order, plan, span), plan.lowest, plan.highest)
+  }
+}
+
+test "a tight sorter can be read midway, and then given more" {
+  plan = Plan.tight(600, 0, each(3, 100, 60_000))
+  expect plan.coding is not :rice
+  var sorter = Sorter.new(plan.with_bytes(plan.least_bytes())), model = List<Int>()
+  for number in numbers_in(:scattered, :as_made, plan, 1) {
+    sorter.add(number)
+    model.push(number)
+    if model.size % 37 == 0 { expect numbers_so_far(edit sorter) == model.sorted() }
+  }
+
+  expect sorter.add(0) fails :full(600)
+  expect sorter.into_sorted().list() == model.sorted()
+}
+
+test "a million percentages come back from a tight plan" {
+  var sorter = Sorter.new(Plan.tight(1_000_000, 0, 100)), expected = List<Int>()
+  for index in 0..1_000_000 { sorter.add(index % 101) }
+  for percentage in 0..100 { expected.grow_by(9901, percentage) }
+  expected.grow_by(9900, 100)
+  expect numbers_so_far(edit sorter) == expected and sorter.merges <= 256
+}
+
+test "a tight plan holds both ends of Int" {
+  (lowest, highest) = (Int.min_value(), Int.max_value())
+  plan = Plan.tight(1_000_000, lowest, highest)
+  var sorter = Sorter.new(plan.with_bytes(plan.least_bytes()))
+  for number in [highest, 0, lowest, highest] { sorter.add(number) }
+  expect sorter.into_sorted().list() == [lowest, 0, highest, highest]
+}
+
+test "a tight plan for four numbers reads and refuses as an ordinary one does" {
+  plan = Plan.tight(4, -10, 100)
+  expect plan.bytes() <= 32 and plan.least_bytes() <= 32
+  var sorter = Sorter.new(plan)
+  for number in [42, -7] { sorter.add(number) }
+  expect numbers_so_far(edit sorter) == [-7, 42]
+  expect sorter.add(101) fails :out_of_range(101)
+  for number in [42, 5] { sorter.add(number) }
+  expect sorter.add(6) fails :full(4)
+  expect sorter.into_sorted().list() == [-7, 5, 42, 42]
+}
+
+test "a tight plan for no numbers takes none, and gives none" {
+  var sorter = Sorter.new(Plan.tight(0, 0, each(0, 9, Int.max_value())))
+  expect sorter.add(0) fails :full(0)
+  expect sorter.into_sorted().list() == []
 }

@@ -32,6 +32,13 @@ pub proof fn part_keeps_its_items(a: [u64], b: [u64], start: Int, end: Int) {
   part_is_permuted(a, b, start, end)
 }
 
+pub spec fn widened(offsets: [u64]) -> [Int] { offsets }
+
+pub proof fn widening_keeps_items(a: [u64], b: [u64]) {
+  require is_permutation(a, b)
+  claim is_permutation(widened(a), widened(b))
+}
+
 pub spec fn last_or(offsets: [u64], otherwise: u64) -> u64 {
   if offsets.size == 0 { otherwise } else { offsets[offsets.size - 1] }
 }

@@ -4,6 +4,11 @@
 // the gaps between them. A gap's Rice code has `gap >> low_bits` zeros, a one, and the gap's low
 // bits. The gaps add up to at most the span, so however they fall, there are at most
 // `span >> low_bits` zeros in the whole list.
+//
+// A tight plan uses an arithmetic code (costs.stet), whose size is bounded in the same way. If the
+// range has no more values than the count, it codes how many there are of each value instead.
+
+import ./costs { Code, Costs, best_code, ticks_per_bit }
 
 pub type LowBits = Int where 0 <= it <= 63
 
@@ -30,24 +35,41 @@ PlanError is Shown {
   }
 }
 
+// Rice codes for the gaps, or an arithmetic code for the gaps or for each value's count.
+pub type Coding = rice | gaps(Costs) | counts(Costs)
+
 pub type Plan {
   pub readonly count: Size,
   pub readonly lowest: Int,
   pub readonly highest: Int,
   pub readonly low_bits: LowBits,
   pub readonly words: Int,
+  pub readonly coding: Coding = :rice,
 } where lowest <= highest
   // Whatever the budget, there's room for the longest codes and one arrival.
-  claim @words * 64
-    >= longest_codes(@count, @highest - @lowest, @low_bits)
-      + min(@count, 1) * @arrival_bits()
-      + padding_words * 64
+  claim @words * 64 >= @longest(@count) + min(@count, 1) * @arrival_bits() + padding_words * 64
 
   // Its sizes fit in an Int.
   claim @words * 8 <= Int.max_value()
-  claim longest_codes(@count, @highest - @lowest, @low_bits) <= @count * 64 + 1
+  claim 0 <= @longest(@count) <= @count * 64 + 1
+  claim if @coding is :counts(_) { @highest - @lowest < @count }
 
-// The most bits that the codes of `count` offsets up to `greatest` can take.
+// The most bits that `stored` numbers can take in this plan's code.
+internal spec fn Plan.longest(self, stored: Int) -> Int {
+  longest_in(@coding, @low_bits, stored, @highest - @lowest)
+}
+
+spec fn longest_in(coding: Coding, low_bits: LowBits, count: Int, span: Int) -> Int {
+  match coding {
+    :rice => longest_codes(count, span, low_bits)
+    :gaps(costs) => whole_bits(Code { low_bits, costs }.longest(count, span))
+    :counts(costs) => whole_bits(Code { low_bits, costs }.longest(span + 1, count))
+  }
+}
+
+spec fn whole_bits(ticks: Int) -> Int { (ticks + ticks_per_bit - 1) / ticks_per_bit }
+
+// The most bits that the Rice codes of `count` offsets up to `greatest` can take.
 internal spec fn longest_codes(count: Int, greatest: Int, low_bits: LowBits) -> Int {
   count * (low_bits + 1) + (greatest >> low_bits)
 }
@@ -66,6 +88,7 @@ pub fn Plan.new(count: Size, lowest: Int, highest: Int) -> Plan fails PlanError 
     result.count == count and result.lowest == lowest and result.highest == highest
   }
 
+  claim if succeeds { result.coding == :rice }
   claim if succeeds { result.least_batch() * default_batches >= count }
 
   // From 100 numbers up, it's smaller than an array of any integer type that can hold the range.
@@ -95,8 +118,41 @@ pub fn Plan.new(count: Size, lowest: Int, highest: Int) -> Plan fails PlanError 
   spec longest = longest_codes(count, span, low_bits)
   prove longest <= longest_codes(count, span, 2), longest <= longest_codes(count, span, 10)
   prove longest <= longest_codes(count, span, 26), longest <= longest_codes(count, span, 58)
-  words = words_needed(count, span, low_bits, count.ceil_div(default_batches))
+  bits = most_bits(:rice, low_bits, count, span)
+  words = words_needed(Int(bits), span, count.ceil_div(default_batches))
   Plan { count, lowest, highest, low_bits, words }
+}
+
+// Plans for the same lists as `Plan.new`, in close to the least memory that any method could use.
+// Its merges take longer.
+pub fn Plan.tight(count: Size, lowest: Int, highest: Int) -> Plan fails PlanError {
+  claim if lowest > highest { fails :empty_range } else { succeeds }
+  claim if succeeds {
+    result.count == count and result.lowest == lowest and result.highest == highest
+  }
+
+  claim if succeeds { result.least_batch() * default_batches >= count }
+
+  // Neither budget is larger than the ordinary plan's.
+  claim if succeeds and Plan.new(count, lowest, highest) returns usual {
+    result.bytes() <= usual.bytes() and result.least_bytes() <= usual.least_bytes()
+  }
+
+  // The default adds only one batch to the least, rounded up to a word.
+  claim if succeeds {
+    (result.bytes() - result.least_bytes()) * 8 < (count + 255) / 256 * result.arrival_bits() + 64
+  }
+
+  usual = Plan.new(count, lowest, highest)
+  span = usual.span()
+  is_crowded = span < count
+  code = if is_crowded { best_code(Int(span) + 1, u64(count)) } else { best_code(count, span) }
+  coding: Coding = if is_crowded { :counts(code.costs) } else { :gaps(code.costs) }
+  bits = most_bits(coding, code.low_bits, count, span)
+  if bits >= most_bits(:rice, usual.low_bits, count, span) { return usual }
+
+  words = words_needed(Int(bits), span, count.ceil_div(default_batches))
+  Plan { ..usual, low_bits: code.low_bits, words, coding }
 }
 
 // The size of the sorter's one buffer.
@@ -105,9 +161,10 @@ pub fn Plan.bytes(self) -> Int { @words * 8 }
 // The smallest budget that `with_bytes` accepts. It leaves room for one arrival at a time.
 pub fn Plan.least_bytes(self) -> Int {
   claim result <= @bytes()
-  claim result * 8 < longest_codes(@count, @highest - @lowest, @low_bits) + @arrival_bits() + 32 * 8
+  claim result * 8 < @longest(@count) + @arrival_bits() + 32 * 8
 
-  words_needed(@count, @span(), @low_bits, min(@count, 1)) * 8
+  bits = most_bits(@coding, @low_bits, @count, @span())
+  words_needed(Int(bits), @span(), min(@count, 1)) * 8
 }
 
 // Returns the same plan with a buffer of `budget` bytes, rounded down to a multiple of 8. A larger
@@ -136,14 +193,14 @@ internal fn Plan.arrival_bits(self) -> ArrivalBits { arrival_bits(@span()) }
 pub spec fn Plan.least_batch(self) -> Int {
   claim result >= min(@count, 1)
 
-  ((@words - padding_words) * 64 - longest_codes(@count, @highest - @lowest, @low_bits))
-    / @arrival_bits()
+  ((@words - padding_words) * 64 - @longest(@count)) / @arrival_bits()
 }
 
-// Returns how many arrivals can wait beside the codes of `stored` offsets, which take `code_bits`
-// and end at `greatest`, and still leave the merge's writer far enough behind its reader.
+// Returns how many arrivals can wait beside the Rice codes of `stored` offsets, which take
+// `code_bits` and end at `greatest`, and still leave the merge's writer far enough behind its
+// reader.
 internal fn Plan.batch_room(self, stored: Size, code_bits: Int, greatest: u64) -> Int {
-  require @words <= max_words, stored <= @count, greatest <= @span()
+  require @coding is :rice, @words <= max_words, stored <= @count, greatest <= @span()
   require 0 <= code_bits <= stored * (@low_bits + 1) + Int(greatest >> @low_bits)
 
   claim never panics
@@ -177,6 +234,63 @@ internal proof fn Plan.smaller_batch_can_merge(
 ) {
   require 0 <= batch <= room, @can_merge(room, code_bits, greatest)
   claim @can_merge(batch, code_bits, greatest)
+}
+
+// Returns how many arrivals can wait beside the arithmetic code of `stored` numbers. That's as
+// many as would fit if they all added their most to it, or else as many as fit beside the longest.
+internal fn Plan.tight_batch_room(self, stored: Size) -> Int {
+  require @words <= max_words, stored <= @count
+  claim never panics
+  claim result >= min(@count - stored, @least_batch()), @has_room(stored, result)
+
+  proof @longest_grows(0, stored)
+  proof @longest_grows(stored, @count)
+  usable = (@words - padding_words) * 64
+  free_now = usable - Int(most_bits(@coding, @low_bits, stored, @span()))
+  free_at_end = usable - Int(most_bits(@coding, @low_bits, @count, @span()))
+  room = max(free_now / (@arrival_bits() + @bits_per_number()), free_at_end / @arrival_bits())
+  batch = min(room, @count - stored)
+  proof @longest_grows(stored, stored + batch)
+  proof @longest_grows(stored + batch, @count)
+  batch
+}
+
+// The most bits that one more number can add to `longest`.
+fn Plan.bits_per_number(self) -> Int {
+  claim 1 <= result <= 72
+
+  match @coding {
+    :rice => @low_bits + 1
+    :gaps(costs) => @low_bits + Int(costs.one).ceil_div(ticks_per_bit)
+    :counts(_) => 1
+  }
+}
+
+// Whether a batch fits beside the longest code that merging it could make.
+internal spec fn Plan.has_room(self, stored: Int, batch: Int) -> Bool {
+  stored + batch <= @count
+    and @longest(stored + batch) + batch * @arrival_bits() <= (@words - 1) * 64
+}
+
+internal proof fn Plan.longest_grows(self, fewer: Int, more: Int) {
+  require 0 <= fewer <= more
+  claim 0 <= @longest(fewer) <= @longest(more)
+  claim @longest(more) <= @longest(fewer) + (more - fewer) * @bits_per_number()
+
+  span = @highest - @lowest
+  match @coding {
+    :rice => {}
+    :gaps(costs) => {
+      Code { low_bits: @low_bits, costs }.bound_grows(fewer, span, more, span)
+      Code { low_bits: @low_bits, costs }.growth_is_bounded(fewer, span, more - fewer, 0)
+      prove (more - fewer) * (costs.one + @low_bits * ticks_per_bit)
+        <= (more - fewer) * @bits_per_number() * ticks_per_bit
+    }
+    :counts(costs) => {
+      Code { low_bits: @low_bits, costs }.bound_grows(span + 1, fewer, span + 1, more)
+      Code { low_bits: @low_bits, costs }.growth_is_bounded(span + 1, fewer, 0, more - fewer)
+    }
+  }
 }
 
 proof fn zeros_add_up(greatest: u64, span: u64, low_bits: LowBits) {
@@ -222,10 +336,22 @@ fn arrival_bits(span: u64) -> ArrivalBits {
   bits
 }
 
-// Returns the words for the longest that the codes can be, with a batch waiting beside them.
-fn words_needed(count: Size, span: u64, low_bits: LowBits, batch: Size) -> Int {
-  proved require longest_codes(count, span, low_bits) <= count * 64 + 1, batch <= count / 2 + 1
+fn most_bits(coding: Coding, low_bits: LowBits, count: Size, span: u64) -> i128 {
+  proved require if coding is :counts(_) { span < 1 << 56 }
+  claim result == longest_in(coding, low_bits, count, span), result >= 0
 
-  bits = count * (low_bits + 1) + Int(span >> low_bits) + batch * arrival_bits(span)
-  bits.ceil_div(64) + padding_words
+  ticks = match coding {
+    :rice => return i128(count) * (low_bits + 1) + (span >> low_bits)
+    :gaps(costs) => Code { low_bits, costs }.most_ticks(count, span)
+    :counts(costs) => Code { low_bits, costs }.most_ticks(Int(span) + 1, u64(count))
+  }
+
+  (ticks + ticks_per_bit - 1) / ticks_per_bit
+}
+
+// Returns the words for codes of this many bits, with a batch waiting beside them.
+fn words_needed(code_bits: Int, span: u64, batch: Size) -> Int {
+  proved require 0 <= code_bits <= (1 << 62) + 1, batch <= 1 << 48
+
+  (code_bits + batch * arrival_bits(span)).ceil_div(64) + padding_words
 }

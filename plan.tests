@@ -37,6 +37,34 @@ test "no other Rice code has a shorter worst case" (count: Size, span: u64, othe
   expect i128(count) * chosen + i128(span >> chosen) <= i128(count) * other + i128(span >> other)
 }
 
+test "a tight plan for a million eight-digit numbers, worked by hand" {
+  plan = Plan.tight(1_000_000, 0, 99_999_999)
+  expect plan.least_bytes() <= 1_022_089 and plan.bytes() <= 1_038_000
+
+  // There are 1,676 ticks for each number and 8 for each of 49,999,999 zeros, which is 8,109,375
+  // bits. The padding and the arrivals are as in the ordinary plan.
+  expect plan.bytes() == 1_029_328
+  expect plan.least_bytes() == 1_013_704
+  expect plan.with_bytes(1_013_704).bytes() == 1_013_704
+  expect plan.with_bytes(1_013_703) fails :too_few_bytes(1_013_704)
+}
+
+test "a tight plan is small in crowded ranges too" {
+  expect Plan.tight(1_000_000, 0, 100).least_bytes() <= 441
+  expect Plan.tight(1_000_000, 0, 100).bytes() <= 4400
+  expect Plan.tight(1_000_000, 0, 65_535).least_bytes() <= 45_103
+  expect Plan.tight(1_000_000, 5, 5).least_bytes() <= 256
+  expect Plan.tight(1_000_000, Int.min_value(), Int.max_value()).least_bytes() <= 5_746_034
+}
+
+test "a tight plan's range has to hold a number" { expect Plan.tight(5, 5, 4) fails :empty_range }
+
+test "a tight plan is never larger than an ordinary one" (count: Size, a: Int, b: Int) {
+  usual = Plan.new(count, min(a, b), max(a, b))
+  tight = Plan.tight(count, min(a, b), max(a, b))
+  expect tight.bytes() <= usual.bytes() and tight.least_bytes() <= usual.least_bytes()
+}
+
 test arrival_bits {
   0                     => 1
   1                     => 1

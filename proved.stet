@@ -17,6 +17,7 @@ pub fn sorts_every_list(plan: Plan, numbers: [Int]) -> List<Int> {
   var sorter = Sorter.new(plan)
   for done, number in numbers {
     invariant sorter.added == numbers[..done], identical(sorter.plan, plan)
+    invariant is_declared(plan.count, plan.lowest, plan.highest, numbers[..done])
 
     sorter.add(number)
   }

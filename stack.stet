@@ -15,11 +15,16 @@ import ./costs {
 import ./lists { differ_only_in }
 import ./ring { Ring, low_mask }
 
-// What a code has cost since it last filled a word.
-type Ticks = Int where 0 <= it < ticks_per_word
+type Ticks = Int where it >= 0
 
-// The part of a code that isn't in the ring, and how many words are.
-data Head { top: i128 = 0, ticks: Ticks = 0, words: Size = 0 }
+// The part of a code that isn't in the ring, and what the whole code has cost.
+data Head { top: i128 = 0, cost: Ticks = 0 }
+
+// How many words are in the ring.
+inline fn Head.words(self) -> Int { @cost / ticks_per_word }
+
+// What the code has cost since it last filled a word.
+inline fn Head.ticks(self) -> Int { @cost % ticks_per_word }
 
 // Popping never changes the ring, so a copy of a stack reads the list and leaves it there.
 internal type Stack {
@@ -30,10 +35,10 @@ internal type Stack {
 
 // Whether a ring with these words ends with the rest of that code.
 spec fn Head.reads(self, state: State, words: [u64]) -> Bool {
-  @words <= words.size
+  @words() <= words.size
     and @top == state.top
-    and @ticks == state.ticks
-    and words[words.size - @words..] == state.words
+    and @ticks() == state.ticks
+    and words[words.size - @words()..] == state.words
 }
 
 // Whether a ring with these words holds the items.
@@ -47,7 +52,7 @@ internal spec fn Stack.is_in(self, words: [u64]) -> Bool {
 
 internal spec fn Stack.size(self) -> Int { @items.size }
 
-internal spec fn Stack.words(self) -> Int { @head.words }
+internal spec fn Stack.words(self) -> Int { @head.words() }
 
 internal proof fn Stack.is_undisturbed(self, after: [u64], before: [u64], start: Int, end: Int) {
   require @is_in(before), differ_only_in(after, before, start, end), end <= before.size - @words()
@@ -70,17 +75,22 @@ internal fn Stack.new(code: Code) -> Stack {
   Stack { code }
 }
 
+// Each pop makes this smaller, which shows that a loop ends without any claim about its items.
+internal fn Stack.cost(self) -> Ticks { @head.cost }
+
 internal fn Stack.is_empty(self, ring: Ring) -> Bool {
   proved require @is_in(ring.contents())
   claim result == (@items.size == 0)
+  claim result == (@cost() == 0)
 
   proof codes_are_valid(@items, @code)
-  @head.words == 0 and @head.ticks == 0
+  @head.cost == 0
 }
 
 internal inline fn Stack.pop(edit self, ring: Ring) -> u64 {
   proved require @is_in(ring.contents()), @items.size > 0
   claim @is_in(ring.contents()), old @items == [result] + @items, @code == old @code
+  claim @cost() < (old self).cost()
 
   spec item = @items[0]
   spec before = encoded(@items[1..], @code)
@@ -120,14 +130,15 @@ inline fn Head.pop_zeros(
 
   proved require before.is_valid(), @reads(marked.spent((count + 1) * costs.zero), ring.contents())
   claim result == count, @reads(before, ring.contents())
+  claim @cost < old @cost
 
   proof a_one_fits(before, costs)
-  spec all_zeros: u64 = count
   var zeros = u64(0)
   loop {
     invariant zeros <= count,
       @reads(marked.spent((count - zeros + 1) * costs.zero), ring.contents())
-    decreases all_zeros - zeros
+    invariant @cost <= old @cost
+    decreases @cost
 
     zeros += @skip_zeros(ring, costs, proof_only(marked), proof_only(count - zeros))
     spec left = (count - zeros) * costs.zero
@@ -135,11 +146,11 @@ inline fn Head.pop_zeros(
     proof if zeros < count { zeros_are_valid(marked, costs, left) }
     proof weight_is_bounded(marked.spent(left).ticks)
     @refund(ring, costs.zero, proof_only(marked.spent(left)))
-    if @top >= weight(@ticks) { break }
+    if @top >= weight(@ticks()) { break }
     zeros += 1
   }
 
-  @top -= weight(@ticks)
+  @top -= weight(@ticks())
   proof weight_is_bounded(before.ticks)
   @refund(ring, costs.one - costs.zero, before)
   zeros
@@ -159,11 +170,11 @@ inline fn Head.skip_zeros(
   claim result <= count, @reads(marked.spent((count - result + 1) * costs.zero), ring.contents())
 
   proof zeros_are_valid(marked, costs, cost)
-  proof weight_is_bounded(@ticks)
+  proof weight_is_bounded(@ticks())
   guess = ticks_above(@top)
-  if guess > @ticks or @top >= weight(guess) { return 0 }
+  if guess > @ticks() or @top >= weight(guess) { return 0 }
 
-  zeros = u32(@ticks - guess) / costs.zero
+  zeros = u32(@ticks() - guess) / costs.zero
   proof guess_is_safe(marked, costs, cost, guess)
   proof spending_adds_up(
     marked.top,
@@ -171,7 +182,7 @@ inline fn Head.skip_zeros(
     marked.words,
     zeros * costs.zero,
   )
-  @ticks -= zeros * costs.zero
+  @cost -= zeros * costs.zero
   zeros
 }
 
@@ -187,6 +198,9 @@ inline fn Head.pop_bits(
   proved require 0 <= count <= 32, before.is_valid(), upper == number >> count
   proved require @reads(before.with_bits(number, count), ring.contents())
   claim result == number, @reads(before, ring.contents())
+
+  // The lists that take the most merges have no low bits.
+  if count == 0 { return upper }
 
   proof bits_are_valid(before, number, count)
   @refund(
@@ -206,13 +220,8 @@ inline fn Head.refund(edit self, ring: Ring, ticks: Int, before: ProofOnly<State
   proved require 0 <= ticks <= ticks_per_word, @reads(before.spent(ticks), ring.contents())
   claim @reads(before, ring.contents())
 
-  if ticks <= @ticks {
-    @ticks -= ticks
-  } else {
-    @top = (@top << 64) + ring.word(ring.size() - @words)
-    @ticks += ticks_per_word - ticks
-    @words -= 1
-  }
+  if ticks > @ticks() { @top = (@top << 64) + ring.word(ring.size() - @words()) }
+  @cost -= ticks
 }
 
 // Builds a new stack in the free words, from `start` on.
@@ -223,14 +232,19 @@ internal type Writer {
   pub readonly written: ProofOnly<List<u64>> = proof_only([]),
 }
 
-// Whether the ring has the rest of that code from word `start` on, with its latest word last.
-spec fn Head.wrote(self, state: State, words: [u64], start: Int) -> Bool {
+// Whether a code's words lie from word `start` on, with the latest one last.
+spec fn are_stored(latest: [u64], words: [u64], start: Int) -> Bool {
   0 <= start
-    and start + @words <= words.size
-    and @top == state.top
-    and @ticks == state.ticks
-    and state.words.size == @words
-    and every index in 0..@words { state.words[index] == words[start + @words - 1 - index] }
+    and start + latest.size <= words.size
+    and every index in 0..latest.size { latest[index] == words[start + latest.size - 1 - index] }
+}
+
+// Whether it and a ring with these words hold that code, as a writer leaves it.
+spec fn Head.wrote(self, state: State, words: [u64], start: Int) -> Bool {
+  @top == state.top
+    and @ticks() == state.ticks
+    and @words() == state.words.size
+    and are_stored(state.words, words, start)
 }
 
 internal spec fn Writer.has_written(self, words: [u64]) -> Bool {
@@ -326,8 +340,8 @@ inline fn Head.push(
   prove zeros == item >> code.low_bits
 
   @spend(edit ring, start, code.costs.one - code.costs.zero, proof_only(with_low), end)
-  proof weight_is_bounded(@ticks)
-  @top += weight(@ticks)
+  proof weight_is_bounded(@ticks())
+  @top += weight(@ticks())
   @spend(
     edit ring,
     start,
@@ -354,6 +368,8 @@ inline fn Head.push_bits(
   claim @wrote(state.with_bits(number, count), ring.contents(), start), result == number >> count
   claim differ_only_in(ring.contents(), before, start, end)
 
+  if count == 0 { return number }
+
   proof bits_are_valid(state, number, count)
   @top = (@top << count) + (number & low_mask(count))
   prove @top == state.top * (1 << count) + number % (1 << count)
@@ -378,22 +394,20 @@ inline fn Head.spend(
   claim @wrote(state.spent(ticks), ring.contents(), start)
   claim differ_only_in(ring.contents(), before, start, end)
 
-  var unstored = @ticks + ticks
-  spec var stored = state.words
-  while unstored >= ticks_per_word {
-    invariant settled(@top, unstored, stored) == state.spent(ticks), @top >= 0, unstored >= 0
-    invariant @wrote(State { top: @top, ticks: @ticks, words: stored }, ring.contents(), start)
+  var stored = @words()
+  @cost += ticks
+  spec var latest = state.words
+  while stored < @words() {
+    invariant settled(@top, @cost - stored * ticks_per_word, latest) == state.spent(ticks)
+    invariant @top >= 0, latest.size == stored, stored <= @words()
+    invariant are_stored(latest, ring.contents(), start)
     invariant differ_only_in(ring.contents(), before, start, end)
-    decreases unstored
 
-    ring.set_word(start + @words, u64.wrap(@top))
-    spec stored = [u64.wrap(@top)] + stored
+    ring.set_word(start + stored, u64.wrap(@top))
+    spec latest = [u64.wrap(@top)] + latest
     @top >>= 64
-    @words += 1
-    unstored -= ticks_per_word
+    stored += 1
   }
-
-  @ticks = unstored
 }
 
 // Puts the latest word first, and turns the ring so that the new stack is at its end.
@@ -402,10 +416,10 @@ internal fn Writer.finish(self, edit ring: Ring) -> Stack {
   claim result.is_in(ring.contents()), result.items == @written.reversed(), result.code == @code
   claim ring.size() == (old ring).size()
 
-  end = @start + @head.words
+  end = @start + @head.words()
   ring.reverse(@start, end)
   ring.turn(end)
-  prove ring.contents()[ring.size() - @head.words..] == encoded(@written.reversed(), @code).words
+  prove ring.contents()[ring.size() - @head.words()..] == encoded(@written.reversed(), @code).words
   Stack { code: @code, head: @head, items: proof_only(@written.reversed()) }
 }
 
@@ -421,7 +435,7 @@ internal simd fn Stack.turned_over(self, edit ring: Ring) -> Stack {
     invariant rest.is_in(ring.contents()), writer.has_written(ring.contents())
     invariant writer.written + rest.items == @items, ring.size() == (old ring).size()
     invariant rest.code == @code, writer.code == @code, writer.start == 0
-    decreases rest.size()
+    decreases rest.cost()
 
     item = rest.pop(ring)
     writer.push(edit ring, item, proof_only(rest))

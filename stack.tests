@@ -17,7 +17,7 @@ fn expect_round_trip(items: [u64], code: Code) {
   var writer = Writer.new(code, 1, ring)
   for item in items { writer.push(edit ring, item, proof_only(Stack.new(code))) }
   stack = writer.finish(edit ring)
-  expect stack.head.words * ticks_per_word + stack.head.ticks == ticks
+  expect stack.head.cost == ticks
   expect items_in(stack, ring) == items.reversed()
 
   turned = stack.turned_over(edit ring)
@@ -30,7 +30,7 @@ test "the format, worked by hand" {
   var ring = Ring.new(1)
   var writer = Writer.new(code, 0, ring)
   for item in [u64(2), 0, 1] { writer.push(edit ring, item, proof_only(Stack.new(code))) }
-  expect writer.head.top == 0b011_001 << 15 and writer.head.ticks == 6 * 256
+  expect writer.head.top == 0b011_001 << 15 and writer.head.cost == 6 * 256
 }
 
 test "items come back, and cost just what the code says" (

@@ -25,4 +25,13 @@ fn main() {
   var numbers = sorter.into_sorted()
   if numbers.next() is some(number) { Console.print("lowest {number}") }
   for number in take numbers { Console.print("then {number}") }
+
+  for highest in [9, 99_999] {
+    tight = Plan.tight(1000, 0, highest)
+    var small = Sorter.new(tight)
+    for number in [9, 3] { small.add(number) }
+    if tight != Plan.new(1000, 0, highest) {
+      small.each_sorted(number => Console.print("tight {number}"))
+    }
+  }
 }

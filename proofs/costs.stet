@@ -61,3 +61,16 @@ internal proof fn Code.bound_grows(self, size: Int, total: Int, larger: Int, gre
 
   prove 0 <= total >> @low_bits <= greater >> @low_bits
 }
+
+// Each new item adds a one and some low bits, and no zero costs more than a bit.
+internal proof fn Code.growth_is_bounded(self, size: Int, total: Int, more: Int, more_total: Int) {
+  require total >= 0, more_total >= 0
+  claim @longest(size + more, total + more_total)
+    <= @longest(size, total)
+      + more * (@costs.one + @low_bits * ticks_per_bit)
+      + more_total * ticks_per_bit
+
+  new_zeros = ((total + more_total) >> @low_bits) - (total >> @low_bits)
+  prove 0 <= new_zeros <= more_total
+  prove new_zeros * @costs.zero <= more_total * ticks_per_bit
+}

@@ -32,4 +32,8 @@ lowest -10
 then 7
 then 42
 then 42
+tight 3
+tight 9
+tight 3
+tight 9
 END

@@ -1,0 +1,214 @@
+// The offsets that have been merged so far, in whichever code the plan chose.
+
+import ./arrivals { Arrivals }
+import ./codes
+import ./costs { Code }
+import ./counts
+import ./gaps
+import ./lists { differ_only_in, is_ascending, widened, widening_keeps_items }
+import ./merge { Coded, merge }
+import ./plan { Plan }
+import ./rice { codes_are_bounded, gap_between, zeros_are_high_bits }
+import ./ring { Ring }
+import ./stack { Stack }
+
+internal type Held = rice(Coded) | gaps(Stack) | counts(Stack)
+
+internal spec fn Held.offsets(self) -> [Int] {
+  opaque
+
+  match self {
+    :rice(coded) => coded.offsets
+    :gaps(stack) => gaps.offsets_of(stack.items, 0)
+    :counts(stack) => counts.offsets_of(stack.items, 0)
+  }
+}
+
+// Whether a ring with these words ends with the list.
+internal spec fn Held.is_in(self, words: [u64]) -> Bool {
+  opaque
+
+  match self {
+    :rice(coded) => coded.is_in(words)
+    :gaps(stack) | :counts(stack) => stack.is_in(words)
+  }
+}
+
+internal spec fn Held.first_word(self, words: [u64]) -> Int {
+  opaque
+
+  match self {
+    :rice(coded) => coded.first_word(words)
+    :gaps(stack) | :counts(stack) => words.size - stack.words()
+  }
+}
+
+// Whether it's in the plan's code, and within its span.
+internal spec fn Held.keeps_to(self, plan: Plan) -> Bool {
+  opaque
+
+  match self {
+    :rice(coded) =>
+      plan.coding is :rice and coded.low_bits == plan.low_bits and coded.greatest <= plan.span()
+    :gaps(stack) => plan.coding == :gaps(stack.code.costs)
+      and stack.code.low_bits == plan.low_bits
+      and stack.items.sum() <= plan.span()
+    :counts(stack) => plan.coding == :counts(stack.code.costs)
+      and stack.code.low_bits == plan.low_bits
+      and stack.size() <= plan.span() + 1
+  }
+}
+
+// Whether a batch of this size can wait beside the list, and then be merged in place.
+internal spec fn Held.can_merge(self, plan: Plan, batch: Int) -> Bool {
+  opaque
+
+  match self {
+    :rice(coded) => plan.can_merge(batch, coded.bits, coded.greatest)
+    :gaps(_) | :counts(_) => plan.has_room(@offsets().size, batch)
+  }
+}
+
+internal fn Held.new(plan: Plan, ring: Ring) -> Held {
+  claim result.is_in(ring.contents()), result.keeps_to(plan), result.offsets().size == 0
+
+  low_bits = plan.low_bits
+  match plan.coding {
+    :rice => :rice(Coded { low_bits })
+    :gaps(costs) => :gaps(Stack.new(Code { low_bits, costs }))
+    :counts(costs) => :counts(Stack.new(Code { low_bits, costs }))
+  }
+}
+
+// Returns how many arrivals can wait beside its `stored` offsets.
+internal fn Held.batch_room(self, plan: Plan, stored: Size, ring: Ring) -> Int {
+  proved require @is_in(ring.contents()), @keeps_to(plan), ring.size() == plan.words
+  proved require stored == @offsets().size, stored <= plan.count
+  claim result >= min(plan.count - stored, plan.least_batch()), @can_merge(plan, result)
+
+  :rice(coded) = self else return plan.tight_batch_room(stored)
+  proof codes_are_bounded(coded.offsets, 0, coded.low_bits)
+  proof zeros_are_high_bits(coded.greatest, coded.low_bits)
+  plan.batch_room(stored, coded.bits, coded.greatest)
+}
+
+// Returns the list with the sorted arrivals in it. Their words are then free.
+internal fn Held.merged(self, edit ring: Ring, arrivals: Arrivals, plan: ProofOnly<Plan>) -> Held {
+  spec before = (old ring).contents()
+  spec batch = arrivals.offsets(before)
+
+  proved require @is_in(before), @keeps_to(plan), @can_merge(plan, arrivals.size)
+  proved require before.size == plan.words, arrivals.bits == plan.arrival_bits()
+  proved require is_ascending(batch), every offset in batch { offset <= plan.span() }
+  claim result.is_in(ring.contents()), result.keeps_to(plan), ring.size() == (old ring).size()
+  claim is_permutation(result.offsets(), @offsets() + batch)
+
+  match self {
+    :rice(coded) => {
+      proof zeros_are_high_bits(gap_between(coded.greatest, plan.span()), coded.low_bits)
+      merged = merge(edit ring, coded, arrivals, proof_only(plan.span()))
+      proof widening_keeps_items(merged.offsets, coded.offsets + batch)
+      prove widened(coded.offsets + batch) == @offsets() + batch
+      :rice(merged)
+    }
+    :gaps(stack) => :gaps(gaps.merge(edit ring, stack, arrivals, proof_only(plan.span())))
+    :counts(stack) => :counts(counts.merge(edit ring, stack, arrivals, proof_only(plan.span() + 1)))
+  }
+}
+
+// Any part of a batch can be merged too, and lies before the list.
+internal proof fn Held.smaller_batch_can_merge(
+  self,
+  plan: Plan,
+  batch: Int,
+  room: Int,
+  words: [u64],
+) {
+  require @is_in(words), @keeps_to(plan), words.size == plan.words
+  require 0 <= batch <= room, @can_merge(plan, room)
+  claim @can_merge(plan, batch), batch * plan.arrival_bits() <= @first_word(words) * 64
+  claim @first_word(words) <= words.size
+
+  stored = @offsets().size
+  plan.longest_grows(stored, stored + batch)
+  plan.longest_grows(stored + batch, stored + room)
+  prove batch * plan.arrival_bits() <= room * plan.arrival_bits()
+  match self {
+    :rice(coded) => plan.smaller_batch_can_merge(batch, room, coded.bits, coded.greatest)
+    :gaps(stack) => {
+      stack.is_bounded(words)
+      stack.code.bound_grows(stored, stack.items.sum(), stored, plan.span())
+    }
+    :counts(stack) => {
+      stack.is_bounded(words)
+      stack.code.bound_grows(stack.size(), stored, plan.span() + 1, stored)
+    }
+  }
+}
+
+internal proof fn Held.is_in_order(self, plan: Plan, words: [u64]) {
+  require @is_in(words), @keeps_to(plan)
+  claim is_ascending(@offsets()), every offset in @offsets() { offset <= plan.span() }
+}
+
+// The list stays as it is if the words that change all come before it.
+internal proof fn Held.is_undisturbed(self, after: [u64], before: [u64], words: Int) {
+  require @is_in(before), differ_only_in(after, before, 0, words), words <= @first_word(before)
+  claim @is_in(after)
+
+  match self {
+    :rice(_) => {}
+    :gaps(stack) | :counts(stack) => stack.is_undisturbed(after, before, 0, words)
+  }
+}
+
+// Reads the list, lowest first, and leaves it as it is.
+internal type Cursor = rice(codes.Reader) | gaps(gaps.Reader) | counts(counts.Reader)
+
+// The offsets that haven't been read.
+internal spec fn Cursor.ahead(self) -> [Int] {
+  opaque
+
+  match self {
+    :rice(reader) => reader.ahead
+    :gaps(reader) => reader.ahead()
+    :counts(reader) => reader.ahead()
+  }
+}
+
+internal spec fn Cursor.can_read(self, words: [u64]) -> Bool {
+  opaque
+
+  match self {
+    :rice(reader) => reader.can_read(words)
+    :gaps(reader) => reader.can_read(words)
+    :counts(reader) => reader.can_read(words)
+  }
+}
+
+internal fn Held.cursor(self, ring: Ring, plan: ProofOnly<Plan>) -> Cursor {
+  proved require @is_in(ring.contents()), @keeps_to(plan)
+  claim result.can_read(ring.contents()), result.ahead() == @offsets()
+
+  match self {
+    :rice(coded) => :rice(coded.reader(ring))
+    :gaps(stack) => :gaps(gaps.Reader { stack })
+    :counts(stack) => :counts(counts.Reader { stack })
+  }
+}
+
+internal inline fn Cursor.next(edit self, ring: Ring) -> u64? {
+  proved require @can_read(ring.contents())
+  claim @can_read(ring.contents())
+  claim if result is some(offset) {
+    (old self).ahead() == [offset] + @ahead()
+  } else {
+    (old self).ahead().size == 0 and @ahead().size == 0
+  }
+
+  match edit self {
+    :rice(reader) => if reader.advance(ring) { reader.offset } else { none }
+    :gaps(reader) => if reader.advance(ring) { reader.offset } else { none }
+    :counts(reader) => reader.next(ring)
+  }
+}

@@ -9,6 +9,7 @@ data Options {
   lowest: Int,   // the lowest that a number may be
   highest: Int,  // the highest that a number may be
   bytes: Int?,   // the memory to use, in place of the default
+  tight: Bool,   // use less memory, and take longer
 }
 
 Options is cli.Cli { count as "COUNT", lowest as "LOWEST", highest as "HIGHEST" }
@@ -21,7 +22,12 @@ NotANumber is Shown {
 
 fn main() -> u8 {
   options = cli.read<Options>("demo") catch e { return cli.report(e) }
-  var plan = Plan.new(options.count, options.lowest, options.highest)
+  var plan = if options.tight {
+    Plan.tight(options.count, options.lowest, options.highest)
+  } else {
+    Plan.new(options.count, options.lowest, options.highest)
+  }
+
   if options.bytes is some(budget) { plan = plan.with_bytes(budget) }
 
   var sorter = Sorter.new(plan)

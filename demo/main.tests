@@ -17,6 +17,16 @@ test "it sorts its input, and reports the memory" with scenarios {
   expect_run("4 -10 100", "42\n-7\n42\n5\n", sorted)
 }
 
+test "with --tight, a million eight-digit numbers get under a mebibyte" with scenarios {
+  (options, bytes) = each(("--tight --bytes 1038000", "1,038,000"), ("--tight", "1,029,328"))
+  sorted = CommandResult {
+    stdout: "7\n42\n42\n99999999\n",
+    stderr: "sorted 4 numbers in {bytes} bytes\n",
+  }
+
+  expect_run("{options} 1000000 0 99999999", "42\n99999999\n7\n42\n", sorted)
+}
+
 test "it prints no numbers if one is refused" with scenarios {
   (arguments, input, message) = each(
     ("2 0 9", "1\nten\n", "line 2 isn't an integer"),
@@ -24,6 +34,8 @@ test "it prints no numbers if one is refused" with scenarios {
     ("2 0 9", "1\n2\n3\n", "there are more numbers than the declared count of 2"),
     ("2 9 0", "", "the lowest number is above the highest"),
     ("2 0 9 --bytes 8", "", "that count and range need at least 32 bytes"),
+    ("--bytes 1038000 1000000 0 99999999", "", "that count and range need at least 1070344 bytes"),
+    ("--tight --bytes 8 1000000 0 100", "", "that count and range need at least 216 bytes"),
   )
 
   expect_run(arguments, input, refusal(message))

@@ -15,6 +15,7 @@ must not panic
 part proofs/sorter
 
 import ./arrivals { Arrivals }
+import ./codes { Reader }
 import ./costs
 import ./held { Cursor, Held }
 import ./lists { has_one_order, in_order, is_ascending, widening_keeps_items }
@@ -139,6 +140,20 @@ pub fn Sorter.each_sorted<E>(edit self, visit: fn(Int) fails E) fails E {
   claim @waiting() == 0, @merges == old @merges + Int((old self).waiting() > 0)
 
   var reader = @read_all()
+
+  // Rice codes have a loop of their own, since choosing the code for each number is a tenth slower.
+  if reader is :rice(first) {
+    var rice = copy first
+    for done in 0..@size {
+      invariant visit_number.calls.size == done
+      invariant numbers_at(@plan.lowest, rice.ahead) == in_order(@added)[done..]
+
+      visit_number(read_rice_number(edit rice, @ring, @plan.lowest), visit)
+    }
+
+    return
+  }
+
   for done in 0..@size {
     invariant visit_number.calls.size == done
 
@@ -149,7 +164,7 @@ pub fn Sorter.each_sorted<E>(edit self, visit: fn(Int) fails E) fails E {
   }
 }
 
-// This mustn't be `inline`. A user's program has its own copy of `each_sorted`, and can't be
+// These mustn't be `inline`. A user's program has its own copy of `each_sorted`, and can't be
 // released with a guard there that only this package's claims rule out.
 fn read_number(edit reader: Cursor, ring: Ring, lowest: Int) -> Int {
   proved require reader.can_read(ring.contents()), reader.ahead().size > 0
@@ -158,6 +173,16 @@ fn read_number(edit reader: Cursor, ring: Ring, lowest: Int) -> Int {
   claim result == lowest + (old reader).ahead()[0]
 
   number_at(lowest, reader.next(ring) else never)
+}
+
+fn read_rice_number(edit reader: Reader, ring: Ring, lowest: Int) -> Int {
+  proved require reader.can_read(ring.contents()), reader.ahead.size > 0
+  proved require lowest + reader.ahead[0] <= Int.max_value()
+  claim reader.can_read(ring.contents()), reader.ahead == (old reader.ahead)[1..]
+  claim result == lowest + (old reader.ahead)[0]
+
+  _ = reader.advance(ring)
+  number_at(lowest, reader.offset)
 }
 
 // Claims can't count the calls of a closure, but they can count these.

@@ -132,7 +132,7 @@ internal spec fn is_no_worse(ticks: Int, choices: [Costs], size: Int, total: Int
 }
 
 // The code with the shortest worst case for such a list.
-internal fn best_code(size: Size, total: u64, choices: [Costs] = all_costs) -> Code {
+internal fn best_code(size: Size, total: u64, choices: [Costs]) -> Code {
   require choices.size > 0
   claim is_no_worse(result.longest(size, total), choices, size, total)
 

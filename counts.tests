@@ -1,10 +1,10 @@
-import ./costs { best_code }
+import ./costs { all_costs, best_code }
 
 // The ring has no word to spare, beyond what each merge requires.
 test "batches merge into one sorted list" (batches: List<List<u8>>, span: u8) {
   values = Int(span) + 1
   count = u64(batches.sum(batch => batch.size))
-  code = best_code(values, count)
+  code = best_code(values, count, all_costs)
   longest_batch = batches.map(batch => batch.size).max() else 0
   words = Int(code.most_ticks(values, count) / ticks_per_word) + 1 + longest_batch.ceil_div(8)
   var ring = Ring.new(words), stack = Stack.new(code), model = List<u64>()

@@ -1,10 +1,10 @@
-import ./costs { best_code }
+import ./costs { all_costs, best_code }
 
 // The ring has no word to spare, beyond what each merge requires.
 test "batches merge into one sorted list" (batches: List<List<u64>>, shift: u8) {
   span = u64.max_value() >> (shift % 64)
   count = batches.sum(batch => batch.size)
-  code = best_code(count, span)
+  code = best_code(count, span, all_costs)
   longest_batch = batches.map(batch => batch.size).max() else 0
   var ring = Ring.new(Int(code.most_ticks(count, span) / ticks_per_word) + 1 + longest_batch)
   var stack = Stack.new(code), model = List<u64>()

@@ -8,7 +8,7 @@
 // A tight plan uses an arithmetic code (costs.stet), whose size is bounded in the same way. If the
 // range has no more values than the count, it codes how many there are of each value instead.
 
-import ./costs { Code, Costs, best_code, ticks_per_bit }
+import ./costs { Code, Costs, all_costs, best_code, is_no_worse, ticks_per_bit }
 
 pub type LowBits = Int where 0 <= it <= 63
 
@@ -88,7 +88,7 @@ pub fn Plan.new(count: Size, lowest: Int, highest: Int) -> Plan fails PlanError 
     result.count == count and result.lowest == lowest and result.highest == highest
   }
 
-  claim if succeeds { result.coding == :rice }
+  claim if succeeds { result.coding == :rice and result.has_default_budget() }
   claim if succeeds { result.least_batch() * default_batches >= count }
 
   // From 100 numbers up, it's smaller than an array of any integer type that can hold the range.
@@ -143,16 +143,47 @@ pub fn Plan.tight(count: Size, lowest: Int, highest: Int) -> Plan fails PlanErro
     (result.bytes() - result.least_bytes()) * 8 < (count + 255) / 256 * result.arrival_bits() + 64
   }
 
-  usual = Plan.new(count, lowest, highest)
-  span = usual.span()
-  is_crowded = span < count
-  code = if is_crowded { best_code(Int(span) + 1, u64(count)) } else { best_code(count, span) }
-  coding: Coding = if is_crowded { :counts(code.costs) } else { :gaps(code.costs) }
-  bits = most_bits(coding, code.low_bits, count, span)
-  if bits >= most_bits(:rice, usual.low_bits, count, span) { return usual }
+  claim if succeeds { result.beats_every_code(all_costs) }
 
-  words = words_needed(Int(bits), span, count.ceil_div(default_batches))
-  Plan { ..usual, low_bits: code.low_bits, words, coding }
+  Plan.new(count, lowest, highest).tightened(all_costs)
+}
+
+// Returns a default plan with the best code that has any of these costs, if that beats its own.
+fn Plan.tightened(self, choices: [Costs]) -> Plan {
+  require choices.size > 0
+  proved require @coding == :rice, @has_default_budget()
+  claim result.count == @count, result.lowest == @lowest, result.highest == @highest
+  claim result.has_default_budget(), result.longest(@count) <= @longest(@count)
+  claim result.beats_every_code(choices)
+
+  span = @span()
+  is_crowded = span < @count
+  (size, total) = if is_crowded { (Int(span) + 1, u64(@count)) } else { (@count, span) }
+  code = best_code(size, total, choices)
+  coding: Coding = if is_crowded { :counts(code.costs) } else { :gaps(code.costs) }
+  bits = most_bits(coding, code.low_bits, @count, span)
+  if bits >= most_bits(:rice, @low_bits, @count, span) { return self }
+
+  words = words_needed(Int(bits), span, @count.ceil_div(default_batches))
+  Plan { ..self, low_bits: code.low_bits, words, coding }
+}
+
+spec fn Plan.has_default_budget(self) -> Bool {
+  batch = (@count + default_batches - 1) / default_batches
+  @words == (@longest(@count) + batch * @arrival_bits() + 63) / 64 + padding_words
+}
+
+// Whether no arithmetic code with any of these costs would take fewer whole bits.
+internal spec fn Plan.beats_every_code(self, choices: [Costs]) -> Bool {
+  opaque
+
+  span = @highest - @lowest
+  ticks = (@longest(@count) - 1) * ticks_per_bit + 1
+  if span < @count {
+    is_no_worse(ticks, choices, span + 1, @count)
+  } else {
+    is_no_worse(ticks, choices, @count, span)
+  }
 }
 
 // The size of the sorter's one buffer.

@@ -75,3 +75,28 @@ test arrival_bits {
   0x1_0000_0000         => 64
   0xffff_ffff_ffff_ffff => 64
 }
+
+// The base-2 logarithm of C(count + span, count), over 8. It's a slow sum, and shares nothing with
+// the proof in floor.stet.
+fn floor_bytes(count: Int, span: u64) -> F64 {
+  (fewer, more) = if span < count { (Int(span), F64(count)) } else { (count, F64(span)) }
+  var bits = 0.0
+  for done in 1..=fewer { bits += (1.0 + more / F64(done)).log2() }
+  bits / 8.0
+}
+
+test "the floors of the showpiece and of a million percentages" {
+  expect floor_bytes(1_000_000, 99_999_999).to_fixed(1) == "1011716.2"
+  expect floor_bytes(1_000_000, 100).to_fixed(1) == "183.5"
+}
+
+test "a tight plan's least budget is from the floor to 1% and 256 bytes above it" {
+  count = each(0, 1, 30, 1000, 50_000, 1_000_000_000)
+  var span = u64(0)
+  while min(i128(span), count) <= 200_000 {
+    floor = floor_bytes(count, span)
+    plan = Plan.tight(count, Int.min_value(), Int(i128(span) + Int.min_value()))
+    expect floor <= F64(plan.least_bytes()) <= 1.01 * floor + 256.0
+    span = span.checked_add(span / 3 + 1) else break
+  }
+}

@@ -1,5 +1,6 @@
 // Laws about the package, which are only here to be proved.
 
+import ./floor { is_near_floor, plan_is_near }
 import ./gapsort { Plan, Sorter }
 import ./lists { in_order }
 
@@ -77,6 +78,16 @@ pub fn merges_to_sort(count: Size, lowest: Int, highest: Int, numbers: [Int]) ->
   prove sorter.merges < 256
   sorter.each_sorted(_ => {})
   sorter.merges
+}
+
+// A tight plan's least budget is at most 1.01 times the floor, plus 256 bytes, for every count.
+pub fn least_tight_bytes(count: Size, lowest: Int, highest: Int) -> Int {
+  claim succeeds == (lowest <= highest)
+  claim if succeeds { is_near_floor(result * 8, 256 * 8, count, highest - lowest) }
+
+  plan = Plan.tight(count, lowest, highest)
+  proof plan_is_near(plan)
+  plan.least_bytes()
 }
 
 // `each_sorted` can't claim these itself, since its caller's closure may allocate, panic or hang.

@@ -26,7 +26,7 @@ fn expect_round_trip(items: [u64], code: Code) {
 
 test "the format, worked by hand" {
   // A zero and a one each cost a bit, and a one adds 2^15 for each bit before it.
-  code = Code { low_bits: 0, costs: best_code(1, 1).costs }
+  code = Code { low_bits: 0, costs: best_code(1, 1, all_costs).costs }
   var ring = Ring.new(1)
   var writer = Writer.new(code, 0, ring)
   for item in [u64(2), 0, 1] { writer.push(edit ring, item, proof_only(Stack.new(code))) }
@@ -53,5 +53,5 @@ test "the greatest and least items, in every code" {
 }
 
 test "a run of zeros may fill many words" {
-  expect_round_trip([5, 1_000_000, 0, 70_000], best_code(1, 40))
+  expect_round_trip([5, 1_000_000, 0, 70_000], best_code(1, 40, all_costs))
 }

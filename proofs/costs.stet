@@ -74,3 +74,18 @@ internal proof fn Code.growth_is_bounded(self, size: Int, total: Int, more: Int,
   prove 0 <= new_zeros <= more_total
   prove new_zeros * @costs.zero <= more_total * ticks_per_bit
 }
+
+// Joining two lists can make one more zero out of their totals' low bits.
+internal proof fn Code.bounds_nearly_add_up(
+  self,
+  size: Int,
+  total: Int,
+  more: Int,
+  more_total: Int,
+) {
+  require total >= 0, more_total >= 0
+  claim @longest(size + more, total + more_total)
+    <= @longest(size, total) + @longest(more, more_total) + @costs.zero
+
+  prove (total + more_total) >> @low_bits <= (total >> @low_bits) + (more_total >> @low_bits) + 1
+}

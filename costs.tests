@@ -33,3 +33,8 @@ test "a million eight-digit numbers' gaps, worked by hand" {
   expect code == Code { low_bits: 1, costs: Costs { zero: 8, one: 1420 } }
   expect code.most_ticks(1_000_000, 99_999_999) == 1_000_000 * (1420 + 256) + 49_999_999 * 8
 }
+
+test "the tables keep to their share of the memory beside a buffer" {
+  // test/footprint/measure.c leaves them this much.
+  expect mantissas.size * 2 + logarithms.size + all_costs.size * 4 <= 1800
+}

@@ -3,8 +3,10 @@ import gapsort { Plan, Sorter }
 
 pub unique type Held { sorter: Sorter }
 
-export fn Held.new(count: Size, lowest: Int, highest: Int) -> Held {
-  Held { sorter: Sorter.new(Plan.new(count, lowest, highest) catch _ { panic("an empty range") }) }
+export fn Held.new(count: Size, lowest: Int, highest: Int, is_tight: Bool) -> Held {
+  usual = Plan.new(count, lowest, highest) catch _ { panic("an empty range") }
+  tight = Plan.tight(count, lowest, highest) catch _ { panic("an empty range") }
+  Held { sorter: Sorter.new(if is_tight { tight } else { usual }) }
 }
 
 export fn Held.bytes(self) -> Int { @sorter.plan.bytes() }

@@ -2,13 +2,18 @@
 #include "probe.h"
 #include <alloca.h>
 #include <pthread.h>
+#include <stdbool.h>
 #include <stdio.h>
 #include <stdlib.h>
 #include <string.h>
 
-enum { record_limit = 200, stack_limit = 10 * 1024, count = 100000, paint = 0xa5 };
+enum { record_limit = 200, count = 100000, paint = 0xa5 };
 
-static size_t blocks, heap_bytes;
+// All that a tight sorter may use beside its buffer, and its tables' share, which costs.tests checks.
+enum { tight_limit = 10500, table_limit = 1800 };
+
+static size_t blocks, heap_bytes, stack_limit;
+static int range_bits;
 
 // The thread's stack is the upper half, so running over its end is measured too.
 static _Alignas(4096) unsigned char stack[1 << 20];
@@ -32,13 +37,15 @@ static uint64_t next_random(void) {
   return state ^= state << 17;
 }
 
+static int64_t number_at(uint64_t offset) { return (int64_t)(offset ^ (uint64_t)INT64_MIN); }
+
 // Clusters inside clusters take the radix sort to its full depth.
 static void *sort_clusters(void *sorter) {
   // This leaves only the promised stack, since a call may ask for more than it then writes to.
   stack_in_use = alloca((unsigned char *)__builtin_frame_address(0) - stack_end - stack_limit);
   for (int added = 0; added < count; added++) {
-    uint64_t offset = next_random() >> next_random() % 64;
-    probe_Held_add(sorter, (int64_t)(offset ^ (uint64_t)INT64_MIN));
+    uint64_t offset = next_random() >> (64 - range_bits) >> next_random() % range_bits;
+    probe_Held_add(sorter, number_at(offset));
   }
 
   if (probe_Held_count_sorted(sorter) != count) abort();
@@ -58,18 +65,31 @@ static size_t stack_bytes_of(void *(*job)(void *), void *argument) {
   return stack_in_use - deepest;
 }
 
-int main(void) {
-  static const probe_Allocator counting = {allocate, allocate_zeros, resize, free};
-  probe_use_allocator(&counting);
+// Sorts with only `stack_limit` bytes of stack, and returns whether all was as promised.
+static int fits(const char *name, bool is_tight, int width, size_t limit) {
+  stack_limit = limit;
+  range_bits = width;
+  blocks = heap_bytes = 0;
 
   probe_Held sorter;
-  probe_Held_new(count, INT64_MIN, INT64_MAX, &sorter);
+  probe_Held_new(count, INT64_MIN, number_at(UINT64_MAX >> (64 - width)), is_tight, &sorter);
   size_t promised = probe_Held_bytes(&sorter);
   size_t stack_bytes = stack_bytes_of(sort_clusters, &sorter);
   probe_drop_Held(&sorter);
 
-  printf("record: %zu bytes, which has to be under %d\n", sizeof sorter, record_limit);
-  printf("stack: %zu bytes, which has to be under %d\n", stack_bytes, stack_limit);
-  printf("heap: %zu bytes in %zu blocks, which has to be %zu in 1\n", heap_bytes, blocks, promised);
-  return !(sizeof sorter < record_limit && stack_bytes < stack_limit && blocks == 1 && heap_bytes == promised);
+  printf("%s\n", name);
+  printf("  record: %zu bytes, which has to be under %d\n", sizeof sorter, record_limit);
+  printf("  stack: %zu bytes, which has to be under %zu\n", stack_bytes, stack_limit);
+  printf("  heap: %zu bytes in %zu blocks, which has to be %zu in 1\n", heap_bytes, blocks, promised);
+  return sizeof sorter < record_limit && stack_bytes < stack_limit && blocks == 1 && heap_bytes == promised;
+}
+
+int main(void) {
+  static const probe_Allocator counting = {allocate, allocate_zeros, resize, free};
+  probe_use_allocator(&counting);
+
+  size_t tight_stack = tight_limit - record_limit - table_limit;
+  return !(fits("ordinary", false, 64, 10 * 1024)
+    && fits("tight, with gaps", true, 64, tight_stack)
+    && fits("tight, with counts", true, 16, tight_stack));
 }

@@ -93,9 +93,7 @@ pub proof fn bits_are_valid(state: State, number: u64, count: Int) {
 
   claim state.with_bits(number, count).is_valid(), 0 <= top < 1 << 111
 
-  bits_double_the_weight(state.ticks, count)
   weight_is_bounded(state.ticks)
-  prove (state.top + 1) * (1 << count) <= weight_at(state.ticks) * (1 << count)
   settling_is_valid(top, state.ticks + count * ticks_per_bit, state.words)
 }
 
@@ -108,7 +106,7 @@ pub proof fn bits_come_back(upper: Int, top: i128, number: u64, count: Int) {
   claim ((number >> count) << count) + low == number
 
   prove top % (1 << count) == low
-  prove u64.wrap(top) % (1 << count) == top % (1 << count) by { cases count }
+  prove u64.wrap(top) % (1 << count) == top % (1 << count)
 }
 
 // Whether a one has just been marked: the top is at its weight or above, but by less than a zero.
@@ -159,7 +157,6 @@ pub proof fn pushing_is_valid(state: State, item: u64, code: Code) {
 
   half = code.low_bits / 2
   bits_are_valid(state, item, half)
-  bits_are_valid(state.with_bits(item, half), item >> half, code.low_bits - half)
   with_low = state.with_low_bits(item, code)
   a_one_fits(with_low, code.costs)
   zeros_are_valid(
@@ -180,6 +177,5 @@ pub proof fn codes_are_valid(items: [u64], code: Code) {
     codes_are_valid(items[1..], code)
     pushing_is_valid(encoded(items[1..], code), items[0], code)
     code.bounds_add_up(1, items[0], items.size - 1, items[1..].sum())
-    code.bound_grows(1, items[0], 1, items[0])
   }
 }

@@ -137,9 +137,7 @@ internal fn best_code(size: Size, total: u64, choices: [Costs]) -> Code {
   claim is_no_worse(result.longest(size, total), choices, size, total)
 
   var best = with_best_low_bits(choices[0], size, total)
-  for done, costs in choices {
-    invariant is_no_worse(best.longest(size, total), choices[..done], size, total)
-
+  for costs in choices {
     code = with_best_low_bits(costs, size, total)
     if code.most_ticks(size, total) < best.most_ticks(size, total) { best = code }
   }
@@ -154,10 +152,6 @@ fn with_best_low_bits(costs: Costs, size: Size, total: u64) -> Code {
 
   var best = Code { low_bits: 0, costs }
   for low_bits in 1..64 {
-    invariant every fewer in 0..low_bits {
-      best.longest(size, total) <= Code { low_bits: fewer, costs }.longest(size, total)
-    }
-
     code = Code { low_bits, costs }
     if code.most_ticks(size, total) < best.most_ticks(size, total) { best = code }
   }

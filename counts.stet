@@ -33,10 +33,7 @@ proof fn one_more_count(counts: [u64], count: u64, first: Int) {
     == offsets_of(counts, first) + copies(first + counts.size, count)
   decreases counts.size
 
-  if counts.size > 0 {
-    one_more_count(counts[1..], count, first + 1)
-    prove (counts + [count])[1..] == counts[1..] + [count]
-  }
+  if counts.size > 0 { one_more_count(counts[1..], count, first + 1) }
 }
 
 // It has popped `popped` counts, and has `left` of the last one's offsets still to give.

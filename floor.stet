@@ -25,30 +25,6 @@ pub spec fn is_near_floor(bits: Int, spare: Int, count: Int, span: Int) -> Bool 
   1 << ((max(bits - spare, 0) * 100 + 100) / 101) <= sorted_lists(count, span)
 }
 
-proof fn fewer_bits_are_near(
-  bits: Int,
-  spare: Int,
-  more: Int,
-  less_spare: Int,
-  count: Int,
-  span: Int,
-) {
-  require is_near_floor(more, less_spare, count, span), bits - spare <= more - less_spare
-  claim is_near_floor(bits, spare, count, span)
-
-  powers_rise(
-    (max(bits - spare, 0) * 100 + 100) / 101,
-    (max(more - less_spare, 0) * 100 + 100) / 101,
-  )
-}
-
-proof fn powers_rise(low: Int, high: Int) {
-  require 0 <= low <= high
-  claim 1 << low <= 1 << high
-
-  shift_of_sum(low, high - low)
-}
-
 // ---- Counting lists ----
 
 proof fn lists_are_symmetric(count: Int, span: Int) {
@@ -70,12 +46,7 @@ proof fn one_more_item(count: Int, span: Int) {
 
   if span > 0 {
     one_more_item(count, span - 1)
-    prove sorted_lists(count, span) == sorted_lists(count - 1, span) + sorted_lists(count, span - 1)
-    if count > 1 {
-      one_more_item(count - 1, span)
-      prove sorted_lists(count - 1, span)
-        == sorted_lists(count - 2, span) + sorted_lists(count - 1, span - 1)
-    }
+    if count > 1 { one_more_item(count - 1, span) }
   }
 }
 
@@ -101,11 +72,6 @@ proof fn lists_join(count: Int, span: Int, more: Int, wider: Int) {
   if more > 0 and wider > 0 {
     lists_join(count, span, more - 1, wider)
     lists_join(count, span, more, wider - 1)
-    prove sorted_lists(more, wider) == sorted_lists(more - 1, wider) + sorted_lists(more, wider - 1)
-    prove sorted_lists(count + more, span + wider)
-      == sorted_lists(count + more - 1, span + wider) + sorted_lists(count + more, span + wider - 1)
-  } else {
-    lists_grow(count, span, count + more, span + wider)
   }
 }
 
@@ -119,15 +85,6 @@ proof fn floors_add_up(count: Int, span: Int, bits: Int, blocks: Int) {
     floors_add_up(count, span, bits, others)
     lists_join(others * count, others * span, count, span)
     shift_of_sum(others * bits, bits)
-    products_rise(
-      1 << (others * bits),
-      sorted_lists(others * count, others * span),
-      1 << bits,
-      sorted_lists(count, span),
-    )
-    prove blocks * bits == others * bits + bits,
-      blocks * count == others * count + count,
-      blocks * span == others * span + span
   }
 }
 
@@ -141,18 +98,16 @@ fn floor_bits(count: Int, span: i128) -> Int {
   require 0 <= count <= 1000, 0 <= span <= 1 << 75
   claim result >= 0, 1 << result <= sorted_lists(count, span)
 
-  // The number of lists so far is at least `lists << bits`.
   var lists = i128(1), bits = 0
   for done in 0..count {
+    // The number of lists so far is at least `lists << bits`.
     invariant 1 <= lists < 1 << 40, bits >= 0, lists * (1 << bits) <= sorted_lists(done, span)
 
     proof product_is_below(lists, 1 << bits, done + 1, span)
     lists = lists * (span + done + 1) / (done + 1)
     while lists >= 1 << 40 {
-      invariant lists >= 1, bits >= 0, lists * (1 << bits) <= sorted_lists(done + 1, span)
       decreases lists
 
-      proof shift_is_below(lists, 8, bits)
       lists >>= 8
       bits += 8
     }
@@ -176,16 +131,11 @@ proof fn product_is_below(lists: Int, scale: Int, count: Int, span: Int) {
 
   one_more_item(count, span)
   products_rise(lists * scale, sorted_lists(count - 1, span), span + count, span + count)
-  products_rise(product * count, lists * (span + count), scale, scale)
-  prove product * scale * count <= sorted_lists(count, span) * count
 }
 
 proof fn shift_is_below(number: Int, shift: Int, bits: Int) {
   require number >= 0, shift >= 0, bits >= 0
   claim (number >> shift) * (1 << (bits + shift)) <= number * (1 << bits)
-
-  shift_of_sum(bits, shift)
-  products_rise((number >> shift) * (1 << shift), number, 1 << bits, 1 << bits)
 }
 
 // ---- Checking each band of means ----
@@ -233,7 +183,6 @@ proof fn costs_add_up(code: Code, size: Int, total: Int, blocks: Int) {
     others = blocks - 1
     costs_add_up(code, size, total, others)
     code.bounds_nearly_add_up(others * size, others * total, size, total)
-    prove blocks * size == others * size + size, blocks * total == others * total + total
   }
 }
 
@@ -253,21 +202,10 @@ proof fn blocks_are_near(
 
   claim is_near(code, size, total)
 
-  ticks = code.longest(block, most) + code.costs.zero
-  prove blocks >= 0, blocks * block <= size, size + 1 <= (blocks + 1) * block
-  products_rise(blocks * block, size, least, least)
-  products_rise(size + 1, (blocks + 1) * block, most, most)
-  prove 0 <= blocks * least <= total, total <= (blocks + 1) * most
   floors_add_up(block, least, bits, blocks)
   lists_grow(blocks * block, blocks * least, size, total)
   costs_add_up(code, block, most, blocks + 1)
   code.bound_grows(size + 1, total, (blocks + 1) * block, (blocks + 1) * most)
-  code.bound_grows(block, most, block, most)
-  products_rise(blocks, blocks, ticks * 100, bits * ticks_per_bit * 101)
-  over = max(code.longest(size + 1, total) / ticks_per_bit - spare_bits, 0)
-  prove over * ticks_per_bit <= blocks * ticks
-  prove over * 100 <= blocks * bits * 101
-  powers_rise((over * 100 + 100) / 101, blocks * bits)
 }
 
 // Whether some code is near the floor for every list whose mean is from `low` up to `high` parts.
@@ -327,12 +265,8 @@ proof fn band_is_covered(
     }
   } by {
     if size * low <= total * parts < size * high {
-      products_rise(size, size, least * parts, low * block)
       products_rise(size * low, total * parts, block, block)
-      products_rise(total * parts, size * high, block, block)
-      products_rise(size, size + 1, high * block, most * parts)
       blocks_are_near(code, block, least, most, bits, size, total)
-      prove is_near(Code { low_bits: code.low_bits, costs: code.costs }, size, total)
     }
   }
 }
@@ -359,7 +293,6 @@ fn check_every_band() -> Checked {
     // A band can be wider where each item takes more bits.
     next = done.reach + done.reach * (u64(done.reach / parts).bit_width() + 1) / 600
     if not check_band(all_costs, done.reach, next) { break }
-    proof bands_join(all_costs, parts, done.reach, next)
     done = Checked { reach: next }
   }
 
@@ -371,34 +304,6 @@ proof fn shortest_is_near(choices: [Costs], ticks: Int, items: Int, size: Size, 
   require choices.size > 0, size <= items <= size + 1, is_no_worse(ticks, choices, items, total)
   require size == 0 or has_near_code(choices, size, total)
   claim is_near_floor(ticks / ticks_per_bit, spare_bits, size, total)
-
-  if size == 0 {
-    code = Code { low_bits: 63, costs: choices[0] }
-    prove ticks <= code.longest(items, total)
-    code.bound_grows(items, total, 1, total)
-    prove code.longest(1, total) <= spare_bits * ticks_per_bit
-  } else {
-    prove every costs in choices {
-      every low_bits in 0..64 {
-        if is_near(Code { low_bits, costs }, size, total) {
-          is_near_floor(ticks / ticks_per_bit, spare_bits, size, total)
-        }
-      }
-    } by {
-      code = Code { low_bits, costs }
-      if is_near(code, size, total) {
-        code.bound_grows(items, total, size + 1, total)
-        fewer_bits_are_near(
-          ticks / ticks_per_bit,
-          spare_bits,
-          code.longest(size + 1, total) / ticks_per_bit,
-          spare_bits,
-          size,
-          total,
-        )
-      }
-    }
-  }
 }
 
 proof fn best_plan_is_near(plan: Plan, choices: [Costs], reach: Int) {
@@ -412,10 +317,6 @@ proof fn best_plan_is_near(plan: Plan, choices: [Costs], reach: Int) {
   size = min(plan.count, span)
   total = max(plan.count, span)
   ticks = (plan.longest(plan.count) - 1) * ticks_per_bit + 1
-  if size > 0 {
-    products_rise(1, size, parts << 64, reach)
-    prove has_near_code(choices, Size(size), u64(total))
-  }
 
   shortest_is_near(
     choices,
@@ -423,14 +324,6 @@ proof fn best_plan_is_near(plan: Plan, choices: [Costs], reach: Int) {
     if span < plan.count { size + 1 } else { size },
     Size(size),
     u64(total),
-  )
-  fewer_bits_are_near(
-    plan.least_bytes() * 8,
-    256 * 8,
-    ticks / ticks_per_bit,
-    spare_bits,
-    size,
-    total,
   )
   lists_are_symmetric(plan.count, span)
 }

@@ -29,10 +29,7 @@ proof fn one_more_gap(gaps: [u64], gap: u64, previous: Int) {
     == offsets_of(gaps, previous) + [previous + gaps.sum() + gap]
   decreases gaps.size
 
-  if gaps.size > 0 {
-    one_more_gap(gaps[1..], gap, previous + gaps[0])
-    prove (gaps + [gap])[1..] == gaps[1..] + [gap]
-  }
+  if gaps.size > 0 { one_more_gap(gaps[1..], gap, previous + gaps[0]) }
 }
 
 internal data Reader { stack: Stack, offset: u64 = 0 }

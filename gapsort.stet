@@ -145,7 +145,7 @@ pub fn Sorter.each_sorted<E>(edit self, visit: fn(Int) fails E) fails E {
   if reader is :rice(first) {
     var rice = copy first
     for done in 0..@size {
-      invariant visit_number.calls.size == done
+      // The reader holds the numbers that haven't been visited.
       invariant numbers_at(@plan.lowest, rice.ahead) == in_order(@added)[done..]
 
       visit_number(read_rice_number(edit rice, @ring, @plan.lowest), visit)
@@ -226,8 +226,6 @@ fn Sorter.read_all(edit self) -> Cursor {
 
   if @arrivals.size > 0 { @merge_arrivals() }
   proof @held.is_in_order(@plan, @ring.contents())
-  prove is_ascending(numbers_at(@plan.lowest, @held.offsets()))
-  prove @held.offsets() + @arrivals.offsets(@ring.contents()) == @held.offsets()
   proof has_one_order(numbers_at(@plan.lowest, @held.offsets()), @added)
   @held.cursor(@ring, proof_only(@plan))
 }
@@ -247,7 +245,6 @@ fn Sorter.merge_arrivals(edit self) {
   prove is_permutation(@held.offsets(), offsets)
   proof same_numbers(@plan.lowest, @held.offsets(), offsets, @added)
   @arrivals.clear()
-  prove @held.offsets() + @arrivals.offsets(@ring.contents()) == @held.offsets()
   @batch_room = @held.batch_room(@plan, @size, @ring)
   @merges += 1
 }

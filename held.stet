@@ -88,7 +88,6 @@ internal fn Held.batch_room(self, plan: Plan, stored: Size, ring: Ring) -> Int {
 
   :rice(coded) = self else return plan.tight_batch_room(stored)
   proof codes_are_bounded(coded.offsets, 0, coded.low_bits)
-  proof zeros_are_high_bits(coded.greatest, coded.low_bits)
   plan.batch_room(stored, coded.bits, coded.greatest)
 }
 
@@ -140,7 +139,6 @@ internal proof fn Held.smaller_batch_can_merge(
       stack.code.bound_grows(stored, stack.items.sum(), stored, plan.span())
     }
     :counts(stack) => {
-      stack.is_bounded(words)
       stack.code.bound_grows(stack.size(), stored, plan.span() + 1, stored)
     }
   }

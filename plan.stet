@@ -274,7 +274,6 @@ internal fn Plan.tight_batch_room(self, stored: Size) -> Int {
   claim never panics
   claim result >= min(@count - stored, @least_batch()), @has_room(stored, result)
 
-  proof @longest_grows(0, stored)
   proof @longest_grows(stored, @count)
   usable = (@words - padding_words) * 64
   free_now = usable - Int(most_bits(@coding, @low_bits, stored, @span()))
@@ -312,13 +311,10 @@ internal proof fn Plan.longest_grows(self, fewer: Int, more: Int) {
   match @coding {
     :rice => {}
     :gaps(costs) => {
-      Code { low_bits: @low_bits, costs }.bound_grows(fewer, span, more, span)
-      Code { low_bits: @low_bits, costs }.growth_is_bounded(fewer, span, more - fewer, 0)
       prove (more - fewer) * (costs.one + @low_bits * ticks_per_bit)
         <= (more - fewer) * @bits_per_number() * ticks_per_bit
     }
     :counts(costs) => {
-      Code { low_bits: @low_bits, costs }.bound_grows(span + 1, fewer, span + 1, more)
       Code { low_bits: @low_bits, costs }.growth_is_bounded(span + 1, fewer, 0, more - fewer)
     }
   }

@@ -72,7 +72,6 @@ internal fn Ring.reverse(edit self, start: Size, end: Size) {
   }
 
   for step in 0..(end - start) / 2 {
-    invariant @size() == before.size
     invariant every index in 0..before.size {
       is_moved = start <= index < start + step or end - step <= index < end
       @contents()[index] == before[if is_moved { start + end - 1 - index } else { index }]

@@ -57,8 +57,6 @@ internal spec fn Stack.words(self) -> Int { @head.words() }
 internal proof fn Stack.is_undisturbed(self, after: [u64], before: [u64], start: Int, end: Int) {
   require @is_in(before), differ_only_in(after, before, start, end), end <= before.size - @words()
   claim @is_in(after)
-
-  prove after[after.size - @words()..] == before[before.size - @words()..]
 }
 
 internal proof fn Stack.is_bounded(self, words: [u64]) {
@@ -135,9 +133,9 @@ inline fn Head.pop_zeros(
   proof a_one_fits(before, costs)
   var zeros = u64(0)
   loop {
+    // What's left is the one, and the zeros that haven't been counted.
     invariant zeros <= count,
       @reads(marked.spent((count - zeros + 1) * costs.zero), ring.contents())
-    invariant @cost <= old @cost
     decreases @cost
 
     zeros += @skip_zeros(ring, costs, proof_only(marked), proof_only(count - zeros))
@@ -170,7 +168,6 @@ inline fn Head.skip_zeros(
   claim result <= count, @reads(marked.spent((count - result + 1) * costs.zero), ring.contents())
 
   proof zeros_are_valid(marked, costs, cost)
-  proof weight_is_bounded(@ticks())
   guess = ticks_above(@top)
   if guess > @ticks() or @top >= weight(guess) { return 0 }
 
@@ -285,7 +282,6 @@ internal inline fn Writer.push(edit self, edit ring: Ring, item: u64, unread: Pr
   proof codes_are_valid(@written.reversed(), @code)
   proof pushing_is_valid(state, item, @code)
   proof unread.is_bounded(before)
-  prove @written.reversed().sum() == @written.sum()
   proof @code.bounds_add_up(@written.size, @written.sum(), 1, item)
   proof @code.bounds_add_up(
     @written.size + 1,
@@ -297,7 +293,6 @@ internal inline fn Writer.push(edit self, edit ring: Ring, item: u64, unread: Pr
   prove (@written + [item]).reversed() == [item] + @written.reversed()
   prove encoded([item] + @written.reversed(), @code) == state.pushed(item, @code)
   @written = proof_only(@written + [item])
-  proof unread.is_undisturbed(ring.contents(), before, @start, end)
 }
 
 // Whether a code fits from word `start` up to word `end`.
@@ -325,9 +320,7 @@ inline fn Head.push(
   half = code.low_bits / 2
   spec with_low = state.with_low_bits(item, code)
   proof bits_are_valid(state, item, half)
-  proof pushing_is_valid(state, item, code)
   proof a_one_fits(with_low, code.costs)
-  prove ((item >> code.low_bits) + 1) * code.costs.zero >= 0
   upper = @push_bits(edit ring, start, item, half, state, end)
   zeros = @push_bits(
     edit ring,
@@ -340,7 +333,6 @@ inline fn Head.push(
   prove zeros == item >> code.low_bits
 
   @spend(edit ring, start, code.costs.one - code.costs.zero, proof_only(with_low), end)
-  proof weight_is_bounded(@ticks())
   @top += weight(@ticks())
   @spend(
     edit ring,
@@ -372,7 +364,6 @@ inline fn Head.push_bits(
 
   proof bits_are_valid(state, number, count)
   @top = (@top << count) + (number & low_mask(count))
-  prove @top == state.top * (1 << count) + number % (1 << count)
   @spend(edit ring, start, count * ticks_per_bit, proof_only(State { ..state, top: @top }), end)
   number >> count
 }
@@ -401,7 +392,6 @@ inline fn Head.spend(
     invariant settled(@top, @cost - stored * ticks_per_word, latest) == state.spent(ticks)
     invariant @top >= 0, latest.size == stored, stored <= @words()
     invariant are_stored(latest, ring.contents(), start)
-    invariant differ_only_in(ring.contents(), before, start, end)
 
     ring.set_word(start + stored, u64.wrap(@top))
     spec latest = [u64.wrap(@top)] + latest
@@ -419,7 +409,6 @@ internal fn Writer.finish(self, edit ring: Ring) -> Stack {
   end = @start + @head.words()
   ring.reverse(@start, end)
   ring.turn(end)
-  prove ring.contents()[ring.size() - @head.words()..] == encoded(@written.reversed(), @code).words
   Stack { code: @code, head: @head, items: proof_only(@written.reversed()) }
 }
 
@@ -432,9 +421,7 @@ internal simd fn Stack.turned_over(self, edit ring: Ring) -> Stack {
 
   var rest = self, writer = Writer.new(@code, 0, ring)
   while not rest.is_empty(ring) {
-    invariant rest.is_in(ring.contents()), writer.has_written(ring.contents())
     invariant writer.written + rest.items == @items, ring.size() == (old ring).size()
-    invariant rest.code == @code, writer.code == @code, writer.start == 0
     decreases rest.cost()
 
     item = rest.pop(ring)

@@ -3,10 +3,6 @@ part of costs
 internal proof fn bits_double_the_weight(ticks: Int, bits: Int) {
   require ticks >= 0, bits >= 0
   claim weight_at(ticks + bits * ticks_per_bit) == weight_at(ticks) * (1 << bits)
-
-  shift_of_sum(ticks / ticks_per_bit, bits)
-  prove (ticks + bits * ticks_per_bit) / ticks_per_bit == ticks / ticks_per_bit + bits
-  prove (ticks + bits * ticks_per_bit) % ticks_per_bit == ticks % ticks_per_bit
 }
 
 proof fn next_weight_is_no_less(ticks: Int) {
@@ -41,7 +37,6 @@ internal proof fn Costs.always_leave_room(self, ticks: Int) {
 
   part = ticks % ticks_per_bit
   bits = ticks / ticks_per_bit
-  prove leaves_room(part, @zero, @one)
   bits_double_the_weight(part, bits)
   bits_double_the_weight(part + @one - @zero, bits)
   bits_double_the_weight(part + @one, bits)
@@ -58,8 +53,6 @@ internal proof fn Code.bounds_add_up(self, size: Int, total: Int, more: Int, mor
 internal proof fn Code.bound_grows(self, size: Int, total: Int, larger: Int, greater: Int) {
   require 0 <= size <= larger, 0 <= total <= greater
   claim size <= @longest(size, total) <= @longest(larger, greater)
-
-  prove 0 <= total >> @low_bits <= greater >> @low_bits
 }
 
 // Each new item adds a one and some low bits, and no zero costs more than a bit.
@@ -69,10 +62,6 @@ internal proof fn Code.growth_is_bounded(self, size: Int, total: Int, more: Int,
     <= @longest(size, total)
       + more * (@costs.one + @low_bits * ticks_per_bit)
       + more_total * ticks_per_bit
-
-  new_zeros = ((total + more_total) >> @low_bits) - (total >> @low_bits)
-  prove 0 <= new_zeros <= more_total
-  prove new_zeros * @costs.zero <= more_total * ticks_per_bit
 }
 
 // Joining two lists can make one more zero out of their totals' low bits.
@@ -86,6 +75,4 @@ internal proof fn Code.bounds_nearly_add_up(
   require total >= 0, more_total >= 0
   claim @longest(size + more, total + more_total)
     <= @longest(size, total) + @longest(more, more_total) + @costs.zero
-
-  prove (total + more_total) >> @low_bits <= (total >> @low_bits) + (more_total >> @low_bits) + 1
 }

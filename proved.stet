@@ -59,13 +59,25 @@ pub fn visits_until_failure(edit sorter: Sorter, wanted: Int, edit seen: List<In
   })
 }
 
-// The default budget takes in any list in at most 256 merges, counting the one before it's read.
-pub fn merges_to_sort(count: Size, lowest: Int, highest: Int, numbers: [Int]) -> Size {
+// The default budget of either plan takes in any list in at most 256 merges, counting the one
+// before it's read.
+pub fn merges_to_sort(
+  count: Size,
+  lowest: Int,
+  highest: Int,
+  is_tight: Bool,
+  numbers: [Int],
+) -> Size {
   claim succeeds == (lowest <= highest and is_declared(count, lowest, highest, numbers))
   claim if succeeds { min(numbers.size, 1) <= result <= 256 }
   claim terminates
 
-  plan = Plan.new(count, lowest, highest)
+  plan = if is_tight {
+    Plan.tight(count, lowest, highest)
+  } else {
+    Plan.new(count, lowest, highest)
+  }
+
   var sorter = Sorter.new(plan)
   for done, number in numbers {
     invariant sorter.size == done, identical(sorter.plan, plan)

@@ -24,6 +24,8 @@ None.
 - Beside its buffer, a tight sorter uses at most 10,500 bytes, counting its record, stack and tables.
 - A tight plan for a million numbers sorts them and reads them once in under ten seconds in its
   default budget, and under a minute in its least, whatever their range and values.
+- In a range with no more values than the count, each merge of a tight sorter takes a step for every
+  value up to the greatest so far, however few numbers it holds.
 - A budget is rounded down to a multiple of 8 bytes.
 - The default budget takes in any list in at most 256 merges, counting the one when it's read at the
   end. Each earlier read that follows an `add` can cost one more.

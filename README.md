@@ -19,6 +19,7 @@ fn main() {
 | Call | What it does |
 |-|-|
 | `Plan.new(count, lowest, highest)` | Chooses the code. The range includes both ends, and may be any part of Int. It fails with `:empty_range` if `lowest > highest`. |
+| `Plan.tight(count, lowest, highest)` | The same, in less memory and more time. See below. |
 | `plan.bytes()` | The size of the buffer. |
 | `plan.least_bytes()` | The smallest budget that will do. |
 | `plan.with_bytes(budget)` | The same plan in another amount of memory. More means fewer merges. It fails with `:too_few_bytes(least)`. |
@@ -27,41 +28,62 @@ fn main() {
 | `sorter.each_sorted(visit)` | Visits the numbers so far, lowest first. You can then add more. |
 | `sorter.into_sorted()` | Turns the sorter into an iterator over its numbers, lowest first. |
 
-You can also read `plan.low_bits`, `sorter.size` and `sorter.merges`. Besides the buffer, a sorter is a record of under 200 bytes, and 10 KB of stack is enough to sort a batch, which takes 6 KB of tables and a few small frames.
+You can also read `plan.coding`, `plan.low_bits`, `sorter.size` and `sorter.merges`. Besides the buffer, a sorter is a record of under 200 bytes, and 10 KB of stack is enough to sort a batch, which takes 6 KB of tables and a few small frames.
+
+## A tight plan
+Write `Plan.tight` in place of `Plan.new`, and use it in the same way:
+
+```stet
+plan = Plan.tight(1_000_000, 0, 99_999_999)
+Console.print("{plan.bytes()} bytes")  // 1029328 bytes
+```
+
+Its least budget is within 1% and 256 bytes of the *floor*, below which no method could hold every list. With span = highest − lowest, that's log2 C(count + span, count) / 8 bytes. Beside the buffer, it uses at most 10,500 bytes for its record, stack and tables. So a million eight-digit numbers are sorted in under 1,040,000 bytes in all, which is less than a mebibyte.
+
+| A million random numbers of | As an array | Floor | Plan | `bytes()` | Merges | Time | `least_bytes()` | Merges | Time |
+|-|-:|-:|-|-:|-:|-:|-:|-:|-:|
+| 0 to 100 | 1,000,000 | 184 | ordinary | 128,944 | 30 | 28 ms | 125,040 | 84 | 35 ms |
+| | | | tight | 4,120 | 256 | 20 ms | 216 | 94,179 | 0.6 s |
+| 16 bits | 2,000,000 | 44,403 | ordinary | 141,032 | 47 | 95 ms | 133,224 | 154 | 111 ms |
+| | | | tight | 52,256 | 168 | 0.5 s | 44,448 | 1,358 | 3.4 s |
+| eight digits | 4,000,000 | 1,011,716 | ordinary | 1,085,968 | 14 | 107 ms | 1,070,344 | 15 | 110 ms |
+| | | | tight | 1,029,328 | 22 | 1.0 s | 1,013,704 | 64 | 3.1 s |
+| 32 bits | 4,000,000 | 1,688,910 | ordinary | 1,771,728 | 10 | 94 ms | 1,756,104 | 11 | 98 ms |
+| | | | tight | 1,707,600 | 15 | 0.9 s | 1,691,976 | 40 | 2.4 s |
+| 64 bits | 8,000,000 | 5,688,889 | ordinary | 5,787,352 | 8 | 115 ms | 5,756,104 | 9 | 121 ms |
+| | | | tight | 5,723,224 | 10 | 0.7 s | 5,691,976 | 27 | 1.8 s |
+
+The merges and times are on one core, from test/million.stet. The slowest ordinary case there, eight-digit numbers with the longest codes in the least budget, takes 260 ms. A tight plan is slowest when the range has about as many values as there are numbers. A million from 0 to 900,000 take 2.6 s in the default budget, and 11 s in the least.
 
 ## The demo
-It sorts the lines of its input, given a count, a lowest and a highest.
+It sorts the lines of its input, given a count, a lowest and a highest. `--tight` uses a tight plan, and `--bytes` sets the budget.
 
     stet build demo/main.stet -o tmp/demo
     printf '42\n-7\n42\n5\n' | tmp/demo 4 -10 100
     shuf -r -i 0-99999999 -n 1000000 | tmp/demo 1000000 0 99999999 | tail -3
+    shuf -r -i 0-99999999 -n 1000000 | tmp/demo --tight 1000000 0 99999999 | tail -3
 
 ## How it works
 The sorted numbers are kept as Rice codes for the gaps between them (codes.stet), in one circular buffer (ring.stet). New numbers collect in the free space. When that's used up they're sorted where they lie (arrivals.stet), and a writer follows a reader around the ring, merging them in (merge.stet). The batches shrink as the ring fills, so that the writer never catches up (plan.stet).
 
-| A million random numbers of | As an array | `bytes()` | `least_bytes()` | Merges | Time |
-|-|-:|-:|-:|-:|-:|
-| 16 bits | 2,000,000 | 141,032 | 133,224 | 47 | 83 ms |
-| eight digits | 4,000,000 | 1,085,968 | 1,070,344 | 14 | 97 ms |
-| 32 bits | 4,000,000 | 1,771,728 | 1,756,104 | 10 | 83 ms |
-| 64 bits | 8,000,000 | 5,787,352 | 5,756,104 | 8 | 107 ms |
-
-The merges and times are for the default budget, on one core, from test/million.stet. Its slowest case, eight-digit numbers with the longest codes in the least budget, takes 240 ms.
+A tight plan uses an arithmetic code instead, in which a gap takes a fixed part of a bit for each step of its length, and a fixed amount for its end (costs.stet). So its worst case is known in advance, as a Rice code's is. That code is read in the opposite order from how it's written (stack.stet), so each merge goes around the ring twice (gaps.stet). Where the range has no more values than the count, it codes how many there are of each value (counts.stet). And where neither would save anything, it keeps the Rice code.
 
 ## What's proved
-These are proved of the code that runs, for every count, range, budget and list.
-- **Every number comes back in order, as many times as it was added,** from `into_sorted` and from `each_sorted`, however adding and reading are mixed. That covers the radix sort, the codes, the merge with its copied runs and its last store, and the ring. `sorts_every_list` in proved.stet says it in one place.
+These are proved of the code that runs, for every count, range, budget and list, in ordinary and tight plans alike.
+- **Every number comes back in order, as many times as it was added,** from `into_sorted` and from `each_sorted`, however adding and reading are mixed. That covers the radix sort, both kinds of code, the merges with their copied runs and last stores, and the ring. `sorts_every_list` in proved.stet says it in one place.
 - **Any list within the count and range fits.** `add` refuses a number exactly when it's out of range or past the count, says which, and then changes nothing.
 - **A merge never overwrites a bit that it has yet to read,** in the old codes or the arrivals. Storing and sorting arrivals never change the codes.
 - **A sorter's buffer has exactly `plan.bytes()`.** Adding and reading numbers never allocate.
 - **No call panics, and every call ends.** Adding and reading numbers never recurse.
 - The default budget takes in any list in at most 256 merges, if it's read once at the end.
+- **A tight plan's least budget is at most 1.01 times the floor, plus 256 bytes,** even past a billion numbers. `least_tight_bytes` in proved.stet says so. floor.stet defines the number of lists by Pascal's rule, and part of its proof is a check that the compiler runs as it builds.
+- Neither budget of a tight plan is larger than the ordinary plan's.
 - From 100 numbers up, the default budget is smaller than a plain array of the narrowest of 8, 16, 32 and 64 bits that holds the range.
-- The default budget is under 32 bytes more than the bound on the codes' size and a batch of 1/256 of the count, rounded up. `least_bytes()` is the same with a batch of one.
+- The default budget is under 32 bytes more than the bound on the codes' size and a batch of 1/256 of the count, rounded up. `least_bytes()` is the same with a batch of one. So a tight plan's default adds only that batch to its least, rounded up to 8 bytes.
 - `with_bytes` accepts exactly the budgets from `least_bytes()` up, and never goes over one. A refusal gives that least budget.
-- No other Rice code has a smaller bound on its size than the one that a plan chooses.
+- No other Rice code has a smaller bound on its size than the one that an ordinary plan chooses.
 
-The claims on `Sorter` in gapsort.stet say what its buffer holds between calls, and rice.stet defines the codes. That file, bits.stet, lists.stet and proofs/ are only for proofs, and `ProofOnly` values are never worked out.
+The claims on `Sorter` in gapsort.stet say what its buffer holds between calls, and rice.stet and arithmetic.stet define the codes. Those two files, floor.stet, bits.stet, lists.stet and proofs/ are only for proofs, and `ProofOnly` values are never worked out.
 
 ### Where the proofs stop
 - They suppose that the machine has the buffer and the stack to give. `Sorter.new` stops the program if it can't allocate.
@@ -70,9 +92,10 @@ The claims on `Sorter` in gapsort.stet say what its buffer holds between calls, 
 - A program that adds the package is told of no unproved guards or loops. But if that program itself says `must not panic`, Stet rejects its calls of a `Sorter`. It can put `claim never panics` on its `main` instead, which proves much of the package again.
 
 ## What's only measured or tested
-- **Memory beside the buffer.** test/footprint.sh measures the record and the heap, and runs a sort at its full depth with only 10 KB of stack left, in a C library on the machine that runs it. It fails if they need more than this page promises, and is skipped if there's no C compiler.
-- **The sizes and merges in the table.** Tests work out the eight-digit sizes by hand, and test/million.stet prints the rest. Nothing checks the times.
+- **Memory beside the buffer.** test/footprint.sh measures the record and the heap, and runs a sort at its full depth with only 10 KB of stack left, in a C library on the machine that runs it. It does the same for a tight sorter, which gets what's left of 10,500 bytes after 200 for its record and 1,800 for its tables, and uses 7,700. It fails if they need more than this page promises, and is skipped if there's no C compiler.
+- **The sizes and merges in the table.** Tests work out the eight-digit sizes by hand, and test/million.stet prints the rest.
+- **Time.** slow/tight_times.stet checks that a tight plan sorts a million numbers in under ten seconds in its default budget, and under a minute in its least, for 15 ranges and three kinds of list. It takes four minutes, so it's run by hand. Nothing checks an ordinary plan's times.
 - **Use from another project.** test/importer.sh adds the package to one, and releases examples/every_call.stet there.
 - **The demo** is only tested.
 
-The tests also compare the sorter with a plain sort, for every width of range, for lists built to need the most bits, in the least budget, and with a million numbers. They compare the codes with a version that works a bit at a time. The writer still checks before each store that it's behind the reader's word, though that's proved never to fail.
+The tests also compare the sorter with a plain sort, for every width of range, for lists built to need the most bits, in the least budget, and with a million numbers. They compare the Rice codes with a version that works a bit at a time, and a tight plan's sizes with a floor that's worked out in floats. The Rice writer still checks before each store that it's behind the reader's word, though that's proved never to fail.

@@ -13,6 +13,9 @@ None.
 6. A list of 100 numbers or more takes fewer bytes, by default, than it would as a plain array.
 7. Up to a billion numbers, a tight plan's least budget is at most 1.01 times the floor, plus 256
    bytes. The floor is log2 C(count + span, count) / 8, where span = highest − lowest.
+8. Reading highest first gives exactly the numbers that reading lowest first gives, in the opposite
+   order.
+9. A visit in either direction, even one that stops early, loses none of my numbers and changes none.
 
 ## Other rules
 - The count is a maximum. A sorter can be read with fewer numbers, or none.
@@ -22,8 +25,14 @@ None.
 - Neither budget of a tight plan is larger than the ordinary plan's. Where no tighter code would
   save anything, it is the ordinary plan.
 - Beside its buffer, a tight sorter uses at most 10,500 bytes, counting its record, stack and tables.
-- A tight plan for a million numbers sorts them and reads them once in under ten seconds in its
-  default budget, and under a minute in its least, whatever their range and values.
+- A tight plan whose count is a million sorts them and reads them once in under ten seconds in its
+  default budget, and under a minute in its least, whatever their range and values. A larger count
+  has no time limit, even with few numbers added.
+- The direction is chosen at each read, by a visit or an iterator, in any plan and budget. The limits
+  on memory and merges are the same for both.
+- In a plan for a million numbers, reading them all highest first takes at most two seconds longer
+  than reading them lowest first.
+- The demo's `--reverse` prints highest first, with any other options, and the same closing report.
 - In a range with no more values than the count, each merge of a tight sorter takes a step for every
   value up to the greatest so far, however few numbers it holds.
 - A budget is rounded down to a multiple of 8 bytes.

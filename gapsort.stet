@@ -15,6 +15,7 @@ must not panic
 part proofs/sorter
 
 import ./arrivals { Arrivals }
+import ./backward { BackwardCursor }
 import ./codes { Reader }
 import ./costs
 import ./held { Cursor, Held }
@@ -164,8 +165,30 @@ pub fn Sorter.each_sorted<E>(edit self, visit: fn(Int) fails E) fails E {
   }
 }
 
-// These mustn't be `inline`. A user's program has its own copy of `each_sorted`, and can't be
-// released with a guard there that only this package's claims rule out.
+// The same as `each_sorted`, but highest first. It's slower, since it decodes most numbers many
+// times.
+pub fn Sorter.each_highest_first<E>(edit self, visit: fn(Int) fails E) fails E {
+  claim before visit_number(number, _) {
+    in_order(old @added).reversed().get(visit_number.calls.size) == number
+  }
+
+  claim if succeeds { visit_number.calls.size == @size }
+  claim @added == old @added, identical(@plan, old @plan)
+  claim @waiting() == 0, @merges == old @merges + Int((old self).waiting() > 0)
+
+  var reader = @read_all_backward()
+  for done in 0..@size {
+    invariant visit_number.calls.size == done
+
+    // The reader holds the numbers that haven't been visited.
+    invariant numbers_at(@plan.lowest, reader.ahead()) == in_order(@added).reversed()[done..]
+
+    visit_number(read_number_backward(edit reader, @ring, @plan.lowest), visit)
+  }
+}
+
+// These mustn't be `inline`. A user's program has its own copy of each function that visits, and
+// can't be released with a guard there that only this package's claims rule out.
 fn read_number(edit reader: Cursor, ring: Ring, lowest: Int) -> Int {
   proved require reader.can_read(ring.contents()), reader.ahead().size > 0
   proved require lowest + reader.ahead()[0] <= Int.max_value()
@@ -183,6 +206,15 @@ fn read_rice_number(edit reader: Reader, ring: Ring, lowest: Int) -> Int {
 
   _ = reader.advance(ring)
   number_at(lowest, reader.offset)
+}
+
+fn read_number_backward(edit reader: BackwardCursor, ring: Ring, lowest: Int) -> Int {
+  proved require reader.can_read(ring.contents()), reader.ahead().size > 0
+  proved require lowest + reader.ahead()[0] <= Int.max_value()
+  claim reader.can_read(ring.contents()), reader.ahead() == (old reader).ahead()[1..]
+  claim result == lowest + (old reader).ahead()[0]
+
+  number_at(lowest, reader.next(ring) else never)
 }
 
 // Claims can't count the calls of a closure, but they can count these.
@@ -228,6 +260,18 @@ fn Sorter.read_all(edit self) -> Cursor {
   proof @held.is_in_order(@plan, @ring.contents())
   proof has_one_order(numbers_at(@plan.lowest, @held.offsets()), @added)
   @held.cursor(@ring, proof_only(@plan))
+}
+
+// The same, with a reader that starts at the highest.
+fn Sorter.read_all_backward(edit self) -> BackwardCursor {
+  claim result.can_read(@ring.contents()),
+    numbers_at(@plan.lowest, result.ahead()) == in_order(@added).reversed()
+  claim every offset in result.ahead() { @plan.lowest + offset <= Int.max_value() }
+  claim @added == old @added, identical(@plan, old @plan)
+  claim @waiting() == 0, @merges == old @merges + Int((old self).waiting() > 0)
+
+  start = @read_all()
+  BackwardCursor.new(start, @size, @ring)
 }
 
 fn Sorter.merge_arrivals(edit self) {

@@ -11,6 +11,7 @@ fn expect_sorts(numbers: [Int], lowest: Int, highest: Int) {
     for budget in [plan.least_bytes(), plan.bytes(), 3 * plan.bytes()] {
       var sorter = Sorter.new(plan.with_bytes(budget))
       for number in numbers { sorter.add(number) }
+      expect highest_first(edit sorter) == expected.reversed()
       numbers_out = sorter.into_sorted()
       expect numbers_out.ring.size() * 8 == budget
       expect numbers_out.list() == expected
@@ -21,6 +22,12 @@ fn expect_sorts(numbers: [Int], lowest: Int, highest: Int) {
 fn numbers_so_far(edit sorter: Sorter) -> List<Int> {
   var numbers = List<Int>()
   sorter.each_sorted(number => numbers.push(number))
+  numbers
+}
+
+fn highest_first(edit sorter: Sorter) -> List<Int> {
+  var numbers = List<Int>()
+  sorter.each_highest_first(number => numbers.push(number))
   numbers
 }
 
@@ -62,7 +69,7 @@ test "any list is sorted, in its own range and in the widest" (numbers: List<Int
   expect_sorts(numbers, Int.min_value(), Int.max_value())
 }
 
-type Step = add(i8) | read_all
+type Step = add(i8) | read_all | read_highest_first
 
 test "a sorter agrees with a plain list, step by step" (
   count: u8,
@@ -84,6 +91,7 @@ test "a sorter agrees with a plain list, step by step" (
         model.push(number)
       }
       :read_all => expect numbers_so_far(edit sorter) == model.sorted()
+      :read_highest_first => expect highest_first(edit sorter) == model.sorted().reversed()
     }
 
     expect sorter.size == model.size
@@ -185,6 +193,9 @@ test "a tight sorter can be read midway, and then given more" {
     sorter.add(number)
     model.push(number)
     if model.size % 37 == 0 { expect numbers_so_far(edit sorter) == model.sorted() }
+    if model.size % 53 == 0 {
+      expect highest_first(edit sorter) == model.sorted().reversed()
+    }
   }
 
   expect sorter.add(0) fails :full(600)
@@ -223,4 +234,46 @@ test "a tight plan for no numbers takes none, and gives none" {
   var sorter = Sorter.new(Plan.tight(0, 0, each(0, 9, Int.max_value())))
   expect sorter.add(0) fails :full(0)
   expect sorter.into_sorted().list() == []
+}
+
+// The test that calls this runs with an ordinary plan and a tight one, in two budgets each.
+fn each_sorter_of(numbers: [Int], count: Size, lowest: Int, highest: Int) -> Sorter {
+  plan = both_plans(count, lowest, highest)[each(0, 1)]
+  var sorter = Sorter.new(plan.with_bytes(each(plan.bytes(), plan.least_bytes())))
+  for number in numbers { sorter.add(number) }
+  sorter
+}
+
+test "one sorter is visited highest first, and then lowest first" {
+  var sorter = each_sorter_of([42, -7, 42, 5], 4, -10, 100)
+  expect highest_first(edit sorter) == [42, 42, 5, -7]
+  expect numbers_so_far(edit sorter) == [-7, 5, 42, 42]
+}
+
+test "a highest-first visit can stop early, and loses nothing" {
+  // A tight plan codes gaps for a count of ten, and counts for a thousand.
+  var sorter = each_sorter_of([10, 20, 30, 40, 50, 60], each(10, 1000), 0, 100)
+  var seen = List<Int>()
+  expect sorter.each_highest_first(number => {
+    seen.push(number)
+    if seen.size == 3 { fail Found { number } }
+  }) fails Found { number: 40 }
+
+  expect seen == [60, 50, 40]
+  sorter.add(55)
+  expect highest_first(edit sorter) == [60, 55, 50, 40, 30, 20, 10]
+}
+
+test "both ends of Int come back highest first" {
+  (lowest, highest) = (Int.min_value(), Int.max_value())
+  var sorter = each_sorter_of([highest, 0, lowest, highest], 4, lowest, highest)
+  expect highest_first(edit sorter) == [highest, highest, 0, lowest]
+}
+
+test "duplicates come back highest first, as often as they were added" {
+  var sorter = each_sorter_of(List.filled_by(100, index => index % 7), 100, 0, 9)
+  var expected = List<Int>()
+  for number in [6, 5, 4, 3, 2] { expected.grow_by(14, number) }
+  for number in [1, 0] { expected.grow_by(15, number) }
+  expect highest_first(edit sorter) == expected
 }

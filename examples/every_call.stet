@@ -19,6 +19,7 @@ fn main() {
   var sorter = Sorter.new(plan)
   for number in [42, 7, 42] { sorter.add(number) }
   sorter.each_sorted(number => Console.print("visited {number}"))
+  sorter.each_highest_first(number => Console.print("down to {number}"))
   if first_above(edit sorter, 7) is some(number) { Console.print("found {number}") }
 
   sorter.add(-10)

@@ -27,6 +27,9 @@ diff - printed.txt <<END
 visited 7
 visited 42
 visited 42
+down to 42
+down to 42
+down to 7
 found 42
 lowest -10
 then 7

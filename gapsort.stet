@@ -4,7 +4,8 @@
 //   for number in numbers { sorter.add(number) }
 //   for number in sorter.into_sorted() { … }
 //
-// `Plan.tight` in place of `Plan.new` takes less memory, and more time.
+// `Plan.tight` in place of `Plan.new` takes less memory, and more time. `into_highest_first` in
+// place of `into_sorted` gives the opposite order.
 
 pub module
 
@@ -231,6 +232,17 @@ pub fn Sorter.into_sorted(take self) -> Numbers {
   Numbers { reader, lowest: @plan.lowest, ring: take @ring }
 }
 
+// Turns the sorter into an iterator over its numbers, highest first.
+pub fn Sorter.into_highest_first(take self) -> HighestFirst {
+  claim result.remaining() == in_order(@added).reversed()
+  claim never allocates
+  claim never panics
+  claim terminates
+
+  reader = @read_all_backward()
+  HighestFirst { reader, lowest: @plan.lowest, ring: take @ring }
+}
+
 inline fn Sorter.store(edit self, number: Int) {
   proved require @plan.lowest <= number <= @plan.highest,
     @size < @plan.count,
@@ -302,6 +314,30 @@ pub unique type Numbers { ring: Ring, reader: Cursor, lowest: Int }
 pub spec fn Numbers.remaining(self) -> [Int] { numbers_at(@lowest, @reader.ahead()) }
 
 pub Numbers is Iterator {
+  fn next(edit self) -> Int? {
+    claim if result is some(number) {
+      (old self).remaining() == [number] + @remaining()
+    } else {
+      (old self).remaining().size == 0 and @remaining().size == 0
+    }
+
+    claim never allocates
+    claim never panics
+    claim terminates
+
+    number_at(@lowest, try @reader.next(@ring))
+  }
+}
+
+// The same, from the highest number down. It's a type of its own so that `Numbers` stays small.
+pub unique type HighestFirst { ring: Ring, reader: BackwardCursor, lowest: Int }
+  claim @reader.can_read(@ring.contents())
+  claim every offset in @reader.ahead() { @lowest + offset <= Int.max_value() }
+
+// The numbers that it has yet to give.
+pub spec fn HighestFirst.remaining(self) -> [Int] { numbers_at(@lowest, @reader.ahead()) }
+
+pub HighestFirst is Iterator {
   fn next(edit self) -> Int? {
     claim if result is some(number) {
       (old self).remaining() == [number] + @remaining()

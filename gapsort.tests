@@ -268,6 +268,7 @@ test "both ends of Int come back highest first" {
   (lowest, highest) = (Int.min_value(), Int.max_value())
   var sorter = each_sorter_of([highest, 0, lowest, highest], 4, lowest, highest)
   expect highest_first(edit sorter) == [highest, highest, 0, lowest]
+  expect sorter.into_highest_first().list() == [highest, highest, 0, lowest]
 }
 
 test "duplicates come back highest first, as often as they were added" {
@@ -276,4 +277,27 @@ test "duplicates come back highest first, as often as they were added" {
   for number in [6, 5, 4, 3, 2] { expected.grow_by(14, number) }
   for number in [1, 0] { expected.grow_by(15, number) }
   expect highest_first(edit sorter) == expected
+  expect sorter.into_highest_first().list() == expected
+}
+
+test "a sorter takes more after a highest-first visit, and then becomes an iterator" {
+  var sorter = each_sorter_of([3, 9], 5, 0, 9)
+  expect highest_first(edit sorter) == [9, 3]
+  for number in [0, 9, 4] { sorter.add(number) }
+  expect sorter.add(7) fails :full(5)
+
+  var numbers = sorter.into_highest_first()
+  for number in [9, 9, 4, 3, 0] { expect numbers.next() == number }
+  for _ in 0..3 { expect numbers.next() is none }
+}
+
+test "an empty sorter gives nothing highest first" {
+  var sorter = each_sorter_of([], each(0, 10, 1000), 0, 100)
+  expect highest_first(edit sorter) == []
+  expect sorter.into_highest_first().list() == []
+}
+
+test "any list comes back from a highest-first iterator" (numbers: List<Int>) {
+  sorter = each_sorter_of(numbers, numbers.size, numbers.min() else 0, numbers.max() else 0)
+  expect sorter.into_highest_first().list() == numbers.sorted().reversed()
 }

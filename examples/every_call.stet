@@ -34,5 +34,7 @@ fn main() {
     if tight != Plan.new(1000, 0, highest) {
       small.each_sorted(number => Console.print("tight {number}"))
     }
+
+    for number in small.into_highest_first() { Console.print("best {number}") }
   }
 }

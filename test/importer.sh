@@ -37,6 +37,10 @@ then 42
 then 42
 tight 3
 tight 9
+best 9
+best 3
 tight 3
 tight 9
+best 9
+best 3
 END

@@ -5,11 +5,12 @@ import io
 
 // Sorts the integers on standard input, one to a line.
 data Options {
-  count: Size,   // the most numbers that there may be
-  lowest: Int,   // the lowest that a number may be
-  highest: Int,  // the highest that a number may be
-  bytes: Int?,   // the memory to use, in place of the default
-  tight: Bool,   // use less memory, and take longer
+  count: Size,    // the most numbers that there may be
+  lowest: Int,    // the lowest that a number may be
+  highest: Int,   // the highest that a number may be
+  bytes: Int?,    // the memory to use, in place of the default
+  tight: Bool,    // use less memory, and take longer
+  reverse: Bool,  // print the highest first
 }
 
 Options is cli.Cli { count as "COUNT", lowest as "LOWEST", highest as "HIGHEST" }
@@ -36,7 +37,12 @@ fn main() -> u8 {
     sorter.add(number)
   })
 
-  sorter.each_sorted(number => Console.print("{number}"))
+  if options.reverse {
+    sorter.each_highest_first(number => Console.print("{number}"))
+  } else {
+    sorter.each_sorted(number => Console.print("{number}"))
+  }
+
   io.print_error(
     "sorted {sorter.size.with_noun("number", "numbers")} in {plan.bytes().with_commas()} bytes"
   )

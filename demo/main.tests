@@ -17,6 +17,17 @@ test "it sorts its input, and reports the memory" with scenarios {
   expect_run("4 -10 100", "42\n-7\n42\n5\n", sorted)
 }
 
+test "with --reverse, it prints the highest first, and the same report" with scenarios {
+  (options, bytes) =
+    each(("", 32), ("--tight ", 32), ("--bytes 64 ", 64), ("--tight --bytes 64 ", 64))
+  sorted = CommandResult {
+    stdout: "42\n42\n5\n-7\n",
+    stderr: "sorted 4 numbers in {bytes} bytes\n",
+  }
+
+  expect_run("{options}--reverse 4 -10 100", "42\n-7\n42\n5\n", sorted)
+}
+
 test "with --tight, a million eight-digit numbers get under a mebibyte" with scenarios {
   (options, bytes) = each(("--tight --bytes 1038000", "1,038,000"), ("--tight", "1,029,328"))
   sorted = CommandResult {

@@ -20,3 +20,16 @@ export fn Held.count_sorted(edit self) -> Int {
   @sorter.each_sorted(_ => count += 1)
   count
 }
+
+export fn Held.count_highest_first(edit self) -> Int {
+  var count = 0
+  @sorter.each_highest_first(_ => count += 1)
+  count
+}
+
+// The iterator is on the stack, even while the last batch is sorted.
+export fn Held.count_by_iterator(take self) -> Int {
+  var count = 0
+  for _ in (take @sorter).into_highest_first() { count += 1 }
+  count
+}

@@ -15,6 +15,10 @@ enum { tight_limit = 10500, table_limit = 1800 };
 static size_t blocks, heap_bytes, stack_limit;
 static int range_bits;
 
+enum { lowest_first, highest_first, highest_first_iterator, readings };
+static const char *const reading_names[] = {"lowest first", "highest first", "highest-first iterator"};
+static int reading;
+
 // The thread's stack is the upper half, so running over its end is measured too.
 static _Alignas(4096) unsigned char stack[1 << 20];
 static unsigned char *const stack_end = stack + sizeof stack / 2;
@@ -48,7 +52,10 @@ static void *sort_clusters(void *sorter) {
     probe_Held_add(sorter, number_at(offset));
   }
 
-  if (probe_Held_count_sorted(sorter) != count) abort();
+  int64_t found = reading == lowest_first ? probe_Held_count_sorted(sorter)
+    : reading == highest_first ? probe_Held_count_highest_first(sorter)
+    : probe_Held_count_by_iterator((probe_HeldTaken){sorter});
+  if (found != count) abort();
   return NULL;
 }
 
@@ -75,9 +82,9 @@ static int fits(const char *name, bool is_tight, int width, size_t limit) {
   probe_Held_new(count, INT64_MIN, number_at(UINT64_MAX >> (64 - width)), is_tight, &sorter);
   size_t promised = probe_Held_bytes(&sorter);
   size_t stack_bytes = stack_bytes_of(sort_clusters, &sorter);
-  probe_drop_Held(&sorter);
+  if (reading != highest_first_iterator) probe_drop_Held(&sorter);
 
-  printf("%s\n", name);
+  printf("%s, %s\n", name, reading_names[reading]);
   printf("  record: %zu bytes, which has to be under %d\n", sizeof sorter, record_limit);
   printf("  stack: %zu bytes, which has to be under %zu\n", stack_bytes, stack_limit);
   printf("  heap: %zu bytes in %zu blocks, which has to be %zu in 1\n", heap_bytes, blocks, promised);
@@ -89,7 +96,11 @@ int main(void) {
   probe_use_allocator(&counting);
 
   size_t tight_stack = tight_limit - record_limit - table_limit;
-  return !(fits("ordinary", false, 64, 10 * 1024)
-    && fits("tight, with gaps", true, 64, tight_stack)
-    && fits("tight, with counts", true, 16, tight_stack));
+  for (reading = 0; reading < readings; reading++) {
+    if (!(fits("ordinary", false, 64, 10 * 1024)
+      && fits("tight, with gaps", true, 64, tight_stack)
+      && fits("tight, with counts", true, 16, tight_stack))) return 1;
+  }
+
+  return 0;
 }

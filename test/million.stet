@@ -27,7 +27,15 @@ fn measure_budget(name: Str, numbers: [Int], plan: Plan) {
   elapsed = Clock.monotonic() - start
 
   if found != numbers.sorted() { fail Mismatch { name } }
+
+  var descending = List<Int>()
+  turn = Clock.monotonic()
+  sorter.each_highest_first(number => descending.push(number))
+  backward = Clock.monotonic() - turn
+
+  if descending != found.reversed() { fail Mismatch { name: "{name}, highest first" } }
   Console.print("{name}: {plan.bytes()} bytes, {sorter.merges} merges, {elapsed.ms()} ms")
+  Console.print("  then highest first: {backward.ms()} ms")
 }
 
 fn main() {

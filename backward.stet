@@ -20,22 +20,24 @@ internal type BackwardCursor {
   places: [Size; most_bookmarks] = [0; most_bookmarks],  // how many offsets come before each
   latest: Slot = 0,                                      // The slots after this one are free.
   left: Size,                                            // how many offsets it has yet to give
-  offsets: ProofOnly<List<Int>>,                         // the whole list, lowest first
 }
+
+// The whole list, lowest first. The first bookmark stays at its start.
+spec fn BackwardCursor.offsets(self) -> [Int] { @bookmarks[0].ahead() }
 
 // The offsets that haven't been read, highest first.
 internal spec fn BackwardCursor.ahead(self) -> [Int] {
   opaque
 
-  @offsets[..min(@left, @offsets.size)].reversed()
+  @offsets()[..min(@left, @offsets().size)].reversed()
 }
 
 internal spec fn BackwardCursor.can_read(self, words: [u64]) -> Bool {
   opaque
 
-  @left <= @offsets.size
+  @left <= @offsets().size
     and @places[0] == 0
-    and every slot in 0..=@latest { is_at(@bookmarks[slot], @places[slot], @offsets, words) }
+    and every slot in 0..=@latest { is_at(@bookmarks[slot], @places[slot], @offsets(), words) }
 }
 
 // Whether a cursor has read just the first `place` of these offsets.
@@ -48,11 +50,7 @@ internal fn BackwardCursor.new(start: Cursor, size: Size, ring: Ring) -> Backwar
   proved require start.can_read(ring.contents()), start.ahead().size == size
   claim result.can_read(ring.contents()), result.ahead() == start.ahead().reversed()
 
-  BackwardCursor {
-    bookmarks: [start; most_bookmarks],
-    left: size,
-    offsets: proof_only(start.ahead()),
-  }
+  BackwardCursor { bookmarks: [start; most_bookmarks], left: size }
 }
 
 internal fn BackwardCursor.next(edit self, ring: Ring) -> u64? {
@@ -77,7 +75,8 @@ internal fn BackwardCursor.next(edit self, ring: Ring) -> u64? {
 
   var cursor = copy @bookmarks[@latest], distance = @left - @places[@latest]
   while distance > 0 {
-    invariant @can_read(words), distance >= 0, is_at(cursor, @left - distance, @offsets, words)
+    invariant @can_read(words), distance >= 0, is_at(cursor, @left - distance, @offsets(), words)
+    invariant @offsets() == (old self).offsets()
     decreases distance
 
     rest = distance_after_stop(distance, most_bookmarks - 1 - @latest)

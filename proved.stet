@@ -59,6 +59,53 @@ pub fn visits_until_failure(edit sorter: Sorter, wanted: Int, edit seen: List<In
   })
 }
 
+// The same goes for `each_highest_first`, in the opposite order.
+pub fn visits_highest_first_until_failure(edit sorter: Sorter, wanted: Int, edit seen: List<Int>)
+    fails Enough {
+  spec numbers = in_order(old sorter.added).reversed()
+
+  require seen.is_empty()
+  claim fails == (1 <= wanted <= numbers.size)
+  claim seen == if fails { numbers[..wanted] } else { numbers }
+  claim sorter.added == old sorter.added
+
+  sorter.each_highest_first(number => {
+    invariant seen.size <= numbers.size, seen == numbers[..seen.size]
+    invariant not (1 <= wanted <= seen.size)
+
+    seen.push(number)
+    if seen.size == wanted { fail Enough {} }
+  })
+}
+
+pub data Readings { lowest_first: List<Int>, highest_first: List<Int>, from_iterator: List<Int> }
+
+// Reading highest first, in either way, gives just what reading lowest first does, in the opposite
+// order. Earlier visits, in either direction and wherever they stopped, make no difference.
+pub fn reads_both_ways(take sorter: Sorter, wanted_up: Int, wanted_down: Int) -> Readings {
+  claim result.lowest_first == in_order(old sorter.added)
+  claim result.highest_first == result.lowest_first.reversed()
+  claim result.from_iterator == result.highest_first
+
+  var seen_up = List<Int>(), seen_down = List<Int>()
+  visits_until_failure(edit sorter, wanted_up, edit seen_up) catch _ {}
+  visits_highest_first_until_failure(edit sorter, wanted_down, edit seen_down) catch _ {}
+
+  var lowest_first = List<Int>(), highest_first = List<Int>()
+  visits_until_failure(edit sorter, 0, edit lowest_first) catch _ {}
+  visits_highest_first_until_failure(edit sorter, 0, edit highest_first) catch _ {}
+
+  var rest = sorter.into_highest_first(), from_iterator = List<Int>()
+  while rest.next() is some(number) {
+    invariant from_iterator + rest.remaining() == highest_first
+    decreases rest.remaining().size
+
+    from_iterator.push(number)
+  }
+
+  Readings { lowest_first, highest_first, from_iterator }
+}
+
 // The default budget of either plan takes in any list in at most 256 merges, counting the one
 // before it's read.
 pub fn merges_to_sort(
@@ -102,11 +149,12 @@ pub fn least_tight_bytes(count: Size, lowest: Int, highest: Int) -> Int {
   plan.least_bytes()
 }
 
-// `each_sorted` can't claim these itself, since its caller's closure may allocate, panic or hang.
+// A visit can't claim these itself, since its caller's closure may allocate, panic or hang.
 pub fn reading_ends_without_allocating(edit sorter: Sorter) {
   claim never allocates
   claim never panics
   claim terminates
 
   sorter.each_sorted(_ => {})
+  sorter.each_highest_first(_ => {})
 }

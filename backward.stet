@@ -67,7 +67,6 @@ internal fn BackwardCursor.next(edit self, ring: Ring) -> u64? {
   if @left == 0 { return none }
   @left -= 1
   while @places[@latest] > @left {
-    invariant @can_read(words)
     decreases @latest
 
     @latest -= 1

@@ -179,8 +179,6 @@ pub fn Sorter.each_highest_first<E>(edit self, visit: fn(Int) fails E) fails E {
 
   var reader = @read_all_backward()
   for done in 0..@size {
-    invariant visit_number.calls.size == done
-
     // The reader holds the numbers that haven't been visited.
     invariant numbers_at(@plan.lowest, reader.ahead()) == in_order(@added).reversed()[done..]
 

@@ -27,8 +27,23 @@ fn main() {
 | `sorter.add(number)` | Adds a number, or fails with `:out_of_range(number)` or `:full(count)`. |
 | `sorter.each_sorted(visit)` | Visits the numbers so far, lowest first. You can then add more. |
 | `sorter.into_sorted()` | Turns the sorter into an iterator over its numbers, lowest first. |
+| `sorter.each_highest_first(visit)` | The same as `each_sorted`, but highest first. |
+| `sorter.into_highest_first()` | The same as `into_sorted`, but highest first. |
 
 You can also read `plan.coding`, `plan.low_bits`, `sorter.size` and `sorter.merges`. Besides the buffer, a sorter is a record of under 200 bytes, and 10 KB of stack is enough to sort a batch, which takes 6 KB of tables and a few small frames.
+
+## Highest first
+You choose the direction at each read, with any plan and budget:
+
+```stet
+var sorter = Sorter.new(Plan.new(100, 0, 100))
+for score in [42, 97, 7, 42] { sorter.add(score) }
+sorter.each_highest_first(score => Console.print("{score}"))           // 97, 42, 42, 7
+sorter.add(50)
+for score in sorter.into_highest_first() { Console.print("{score}") }  // 97, 50, 42, 42, 7
+```
+
+In either direction, a visit can stop early by failing, and you get its failure. Reading highest first keeps to the same limits on memory, but takes longer. A million numbers take about 0.2 s in an ordinary plan and up to 0.8 s in a tight one, where lowest first takes 10 to 40 ms. That's about 20 times the decoding, which grows to 30 times for ten million numbers and 60 for a billion. Reading just the top few costs about as much as one whole read lowest first.
 
 ## A tight plan
 Write `Plan.tight` in place of `Plan.new`, and use it in the same way:
@@ -55,11 +70,14 @@ Its least budget is within 1% and 256 bytes of the *floor*, below which no metho
 
 The merges and times are on one core, from test/million.stet. The slowest ordinary case there, eight-digit numbers with the longest codes in the least budget, takes 260 ms. A tight plan is slowest when the range has about as many values as there are numbers. A million from 0 to 900,000 take 2.6 s in the default budget, and 11 s in the least.
 
+**A much larger tight plan can be slow, even with few numbers in it.** These times, and the limits of ten seconds and a minute below, are for a plan whose count is a million. Where the range has no more values than the count, each merge and each read steps through every value up to the greatest number. In a plan for a billion numbers from 0 to 900,000,000, sorting just 5 and 900,000,000 took 33 seconds.
+
 ## The demo
-It sorts the lines of its input, given a count, a lowest and a highest. `--tight` uses a tight plan, and `--bytes` sets the budget.
+It sorts the lines of its input, given a count, a lowest and a highest. `--tight` uses a tight plan, `--bytes` sets the budget, and `--reverse` prints the highest first.
 
     stet build demo/main.stet -o tmp/demo
     printf '42\n-7\n42\n5\n' | tmp/demo 4 -10 100
+    printf '42\n-7\n42\n5\n' | tmp/demo --reverse 4 -10 100
     shuf -r -i 0-99999999 -n 1000000 | tmp/demo 1000000 0 99999999 | tail -3
     shuf -r -i 0-99999999 -n 1000000 | tmp/demo --tight 1000000 0 99999999 | tail -3
 
@@ -68,9 +86,13 @@ The sorted numbers are kept as Rice codes for the gaps between them (codes.stet)
 
 A tight plan uses an arithmetic code instead, in which a gap takes a fixed part of a bit for each step of its length, and a fixed amount for its end (costs.stet). So its worst case is known in advance, as a Rice code's is. That code is read in the opposite order from how it's written (stack.stet), so each merge goes around the ring twice (gaps.stet). Where the range has no more values than the count, it codes how many there are of each value (counts.stet). And where neither would save anything, it keeps the Rice code.
 
+None of these codes can be read backward. So a highest-first read keeps seven bookmarks in the list, and reaches each number by reading on from the last bookmark before it (backward.stet). Once the waiting numbers are merged, it never writes to the buffer.
+
 ## What's proved
 These are proved of the code that runs, for every count, range, budget and list, in ordinary and tight plans alike.
 - **Every number comes back in order, as many times as it was added,** from `into_sorted` and from `each_sorted`, however adding and reading are mixed. That covers the radix sort, both kinds of code, the merges with their copied runs and last stores, and the ring. `sorts_every_list` in proved.stet says it in one place.
+- **Reading highest first gives exactly the numbers that reading lowest first gives, in the opposite order,** from `into_highest_first` and from `each_highest_first`.
+- **A visit in either direction loses no number and changes none, even if it stops early.** `reads_both_ways` in proved.stet says this and the rule before it.
 - **Any list within the count and range fits.** `add` refuses a number exactly when it's out of range or past the count, says which, and then changes nothing.
 - **A merge never overwrites a bit that it has yet to read,** in the old codes or the arrivals. Storing and sorting arrivals never change the codes.
 - **A sorter's buffer has exactly `plan.bytes()`.** Adding and reading numbers never allocate.
@@ -87,15 +109,15 @@ The claims on `Sorter` in gapsort.stet say what its buffer holds between calls, 
 
 ### Where the proofs stop
 - They suppose that the machine has the buffer and the stack to give. `Sorter.new` stops the program if it can't allocate.
-- They say nothing of what your `visit` does, so it may allocate, panic or never end. That `each_sorted` calls it with each number, and stops when it fails, is proved for a `visit` that records its numbers and fails at any one of them (`visits_until_failure` in proved.stet).
+- They say nothing of what your `visit` does, so it may allocate, panic or never end. That `each_sorted` and `each_highest_first` call it with each number, and stop when it fails, is proved for a `visit` that records its numbers and fails at any one of them (`visits_until_failure` and `visits_highest_first_until_failure` in proved.stet).
 - The library's `sort_unstable` is only relied on to keep a part's numbers. An insertion sort after it makes sure of their order.
 - A program that adds the package is told of no unproved guards or loops. But if that program itself says `must not panic`, Stet rejects its calls of a `Sorter`. It can put `claim never panics` on its `main` instead, which proves much of the package again.
 
 ## What's only measured or tested
-- **Memory beside the buffer.** test/footprint.sh measures the record and the heap, and runs a sort at its full depth with only 10 KB of stack left, in a C library on the machine that runs it. It does the same for a tight sorter, which gets what's left of 10,500 bytes after 200 for its record and 1,800 for its tables, and uses 7,700. It fails if they need more than this page promises, and is skipped if there's no C compiler.
+- **Memory beside the buffer.** test/footprint.sh measures the record and the heap, and runs a sort at its full depth with only 10 KB of stack left, in a C library on the machine that runs it. It does the same for a tight sorter, which gets what's left of 10,500 bytes after 200 for its record and 1,800 for its tables, and uses 7,700, or 8,200 with a highest-first visit or iterator. It fails if they need more than this page promises, and is skipped if there's no C compiler.
 - **The sizes and merges in the table.** Tests work out the eight-digit sizes by hand, and test/million.stet prints the rest.
-- **Time.** slow/tight_times.stet checks that a tight plan sorts a million numbers in under ten seconds in its default budget, and under a minute in its least, for 15 ranges and three kinds of list. It takes four minutes, so it's run by hand. Nothing checks an ordinary plan's times.
+- **Time.** slow/tight_times.stet checks that a tight plan sorts a million numbers in under ten seconds in its default budget, and under a minute in its least, for 15 ranges and three kinds of list. It takes four minutes, so it's run by hand. slow/highest_first_times.stet, which takes a minute and is also run by hand, checks that reading a million numbers highest first takes at most two seconds longer than lowest first, for both plans, ten ranges and four kinds of list. Nothing else checks an ordinary plan's times.
 - **Use from another project.** test/importer.sh adds the package to one, and releases examples/every_call.stet there.
 - **The demo** is only tested.
 
-The tests also compare the sorter with a plain sort, for every width of range, for lists built to need the most bits, in the least budget, and with a million numbers. They compare the Rice codes with a version that works a bit at a time, and a tight plan's sizes with a floor that's worked out in floats. The Rice writer still checks before each store that it's behind the reader's word, though that's proved never to fail.
+The tests also compare the sorter with a plain sort, in both directions, for every width of range, for lists built to need the most bits, in the least budget, and with a million numbers. They compare the Rice codes with a version that works a bit at a time, and a tight plan's sizes with a floor that's worked out in floats. The Rice writer still checks before each store that it's behind the reader's word, though that's proved never to fail.

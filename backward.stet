@@ -3,7 +3,8 @@
 // It keeps a few cursors as bookmarks, and reaches each offset by reading on from the last one
 // before it, leaving more along the way. So it never writes to the ring, and needs no room there.
 //
-//   | 0                                      1                 2        3   4 ^ given already |
+//   offsets     | lowest …                                       wanted | given already |
+//   bookmarks     0                          1            2      3  4
 //
 // The price is that most offsets are decoded many times: about 20 on average, in a million.
 

@@ -89,29 +89,34 @@ A tight plan uses an arithmetic code instead, in which a gap takes a fixed part 
 None of these codes can be read backward. So a highest-first read keeps seven bookmarks in the list, and reaches each number by reading on from the last bookmark before it (backward.stet). Once the waiting numbers are merged, it never writes to the buffer.
 
 ## What's proved
-These are proved of the code that runs, for every count, range, budget and list, in ordinary and tight plans alike.
-- **Every number comes back in order, as many times as it was added,** from `into_sorted` and from `each_sorted`, however adding and reading are mixed. That covers the radix sort, both kinds of code, the merges with their copied runs and last stores, and the ring. `sorts_every_list` in proved.stet says it in one place.
+These are proved of the code that runs, for every count, range, budget and list. They hold for ordinary and tight plans alike, unless they name one.
+
+Of a sorter:
+- **Every number comes back in order, as many times as it was added,** from `into_sorted` and from `each_sorted`, however adding and reading are mixed.
 - **Reading highest first gives exactly the numbers that reading lowest first gives, in the opposite order,** from `into_highest_first` and from `each_highest_first`.
-- **A visit in either direction loses no number and changes none, even if it stops early.** `reads_both_ways` in proved.stet says this and the rule before it.
+- **A visit in either direction loses no number and changes none, even if it stops early.**
 - **Any list within the count and range fits.** `add` refuses a number exactly when it's out of range or past the count, says which, and then changes nothing.
-- **A merge never overwrites a bit that it has yet to read,** in the old codes or the arrivals. Storing and sorting arrivals never change the codes.
+- **A merge never overwrites a bit that it has yet to read,** whether of the numbers already sorted or of the new ones. Storing and sorting the new ones never disturbs the others.
 - **A sorter's buffer has exactly `plan.bytes()`.** Adding and reading numbers never allocate.
 - **No call panics, and every call ends.** Adding and reading numbers never recurse.
-- The default budget takes in any list in at most 256 merges, if it's read once at the end.
-- **A tight plan's least budget is at most 1.01 times the floor, plus 256 bytes,** even past a billion numbers. `least_tight_bytes` in proved.stet says so. floor.stet defines the number of lists by Pascal's rule, and part of its proof is a check that the compiler runs as it builds.
-- Neither budget of a tight plan is larger than the ordinary plan's.
-- From 100 numbers up, the default budget is smaller than a plain array of the narrowest of 8, 16, 32 and 64 bits that holds the range.
-- The default budget is under 32 bytes more than the bound on the codes' size and a batch of 1/256 of the count, rounded up. `least_bytes()` is the same with a batch of one. So a tight plan's default adds only that batch to its least, rounded up to 8 bytes.
-- `with_bytes` accepts exactly the budgets from `least_bytes()` up, and never goes over one. A refusal gives that least budget.
-- No other Rice code has a smaller bound on its size than the one that an ordinary plan chooses.
+- In the default budget, any list takes at most 256 merges, if you only read it at the end.
 
-The claims on `Sorter` in gapsort.stet say what its buffer holds between calls, and rice.stet and arithmetic.stet define the codes. Those two files, floor.stet, bits.stet, lists.stet and proofs/ are only for proofs, and `ProofOnly` values are never worked out.
+Of a plan:
+- **A tight plan's least budget is at most 1.01 times the floor, plus 256 bytes,** even past a billion numbers.
+- A tight plan's default and least budgets are never larger than the ordinary plan's.
+- For a count of 100 or more, the default budget is smaller than a plain array of that many numbers, even in the narrowest of 8, 16, 32 and 64 bits that holds the range.
+- A budget holds just three things: the most that the plan allows for the coded list, room for new numbers to wait, and under 32 bytes of padding. The default has room for 1/256 of the count to wait, rounded up, and the least has room for one.
+- `with_bytes` accepts exactly the budgets from `least_bytes()` up, and never goes over the one that you give. A refusal tells you the least.
+- An ordinary plan chooses the Rice code whose bound on the list's size is smallest.
+
+The claims are on the functions in gapsort.stet and plan.stet. Those about several calls are in proved.stet: `sorts_every_list` adds a whole list and then reads it, `reads_both_ways` mixes the two directions, and `least_tight_bytes` compares a tight plan with the floor. rice.stet and arithmetic.stet define the codes, and floor.stet defines the floor, with a check that the compiler runs as it builds. Those three files, bits.stet, lists.stet and proofs/ are only for proofs, and `ProofOnly` values are never worked out.
 
 ### Where the proofs stop
-- They suppose that the machine has the buffer and the stack to give. `Sorter.new` stops the program if it can't allocate.
-- They say nothing of what your `visit` does, so it may allocate, panic or never end. That `each_sorted` and `each_highest_first` call it with each number, and stop when it fails, is proved for a `visit` that records its numbers and fails at any one of them (`visits_until_failure` and `visits_highest_first_until_failure` in proved.stet).
-- The library's `sort_unstable` is only relied on to keep a part's numbers. An insertion sort after it makes sure of their order.
-- A program that adds the package is told of no unproved guards or loops. But if that program itself says `must not panic`, Stet rejects its calls of a `Sorter`. It can put `claim never panics` on its `main` instead, which proves much of the package again.
+- **Memory.** They suppose that the machine has the buffer and the stack to give. `Sorter.new` stops the program if the system refuses the buffer. But Linux only supplies pages as they're used, so memory can still run out later, as you add or read numbers.
+- **Time.** They say that a call ends, but not how soon. All the times on this page are only measured.
+- **Your `visit`.** It may allocate, panic or never end. That it gets each number in turn, and that its failure stops the read and reaches you, is proved for a sample `visit`, which records its numbers and can fail at any one of them (`visits_until_failure` and `visits_highest_first_until_failure` in proved.stet).
+- **Stet's own `sort_unstable`.** It sorts short runs of new numbers, and the proofs rely on it to keep them all. They don't rely on its order, since an insertion sort follows it.
+- **`must not panic` in your program.** Stet then rejects your calls of `Plan.new` and of a `Sorter`. Put `claim never panics` on your `main` instead, which proves much of the package again. A program without that line is warned of no unproved guards or loops.
 
 ## What's only measured or tested
 - **Memory beside the buffer.** test/footprint.sh measures the record and the heap, and runs a sort at its full depth with only 10 KB of stack left, in a C library on the machine that runs it. It does the same for a tight sorter, which gets what's left of 10,500 bytes after 200 for its record and 1,800 for its tables, and uses 7,700, or 8,200 with a highest-first visit or iterator. It fails if they need more than this page promises, and is skipped if there's no C compiler.

@@ -36,3 +36,39 @@ README.md or NOTES.md names each of these gaps, so none counts as a bug. Each co
 5. **A program that says `must not panic` can't be released with this package.** Its calls of
    `Plan.new` are rejected, as well as those of a `Sorter`. README.md's way round that,
    `claim never panics` on `main`, works. That release took 100 s on a busy machine.
+
+## 2027-01-07, at 3cfe24b
+**No bug found.** This review looked where the one above didn't.
+
+### What I tried
+- **Large lists, in another project's release.** In both plans, 100 million 62-bit numbers, read
+  both ways, and 4.3 billion copies of one number, read lowest first and then for the top thousand.
+  Those pass 2^32 bits and 2^32 numbers. Also 300,000 numbers in tight plans for counts up to 2^56,
+  in the least budget. Each came back in order, with the right count and checksum.
+- **Sizes.** 40,000 counts and ranges, up to 2^56 and all of Int, against a floor worked out
+  separately. Rules 6 and 7 of NOTES.md held, and no least budget was below the floor. README.md's
+  table has the right sizes. In 5,000 budgets, more memory never meant more merges.
+- **Time.** 126 tight sorts of a million, in 33 ranges, many near where the code changes. Three at
+  once took at most 3.7 s in the default budget and 21 s in the least, and 0.8 s highest first. A
+  model of the bookmarks agrees with README.md's 20, 30 and 60 times the decoding. The demo runs the
+  same number of instructions lowest first as before the ticket, to within 0.1%.
+- **The stack.** 1,920 sorts, with what test/footprint.sh leaves out: `into_sorted`, the least
+  budget, eight more widths of range, and patterned lists. The deepest took 8,152 bytes.
+- **Other callers.** A web page's test (13 widths of range, both plans and budgets), `stet run`,
+  several tasks, visits that wait or fill another sorter, half-read iterators, and limits on memory
+  and time. Copying a sorter, swapping its plan and reading a plan from JSON don't compile.
+  I didn't try a `--lib js` or `--lib wasm` build.
+- **The demo.** Signals as it reads, merges and prints, a terminal, non-blocking pipes, a reset
+  socket, closed streams, a limit on file size, and appending to its own input. It never exited
+  with 0 after a partial answer. Valgrind found no memory error.
+
+### For the owner to decide
+The five gaps above are still open. Neither of these counts as a bug.
+1. **A full read highest first can take longer than the sort, in a large ordinary plan too.** On a
+   busy machine, 100 million 62-bit numbers took 23 s to sort and read lowest first, and then 40 s
+   to read highest first. A tight plan took 113 s and 132 s. The limit of two seconds is only for a
+   million, and README.md gives the growth as a ratio.
+2. **A negative count stops the caller's program,** where a reversed range is a failure that it can
+   catch. `Plan.new(n, 0, 9)` compiles with any Int `n`, and with −1 it stops with "not a valid
+   Size". The signature says `Size`, but README.md doesn't, and it says that no call panics. The
+   stop is in the caller's own conversion, so a program that reads its count has to check it first.

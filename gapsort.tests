@@ -202,6 +202,44 @@ test "a tight sorter can be read midway, and then given more" {
   expect sorter.into_sorted().list() == model.sorted()
 }
 
+// A merge or a read takes a step for each of these, besides one for each word.
+fn items_in_code(sorter: Sorter) -> Int {
+  var rest = match sorter.held {
+    :rice(_) => return sorter.size
+    :gaps(stack) | :counts(stack) => copy stack
+  }
+
+  var items = 0
+  while not rest.is_empty(sorter.ring) {
+    _ = rest.pop(sorter.ring)
+    items += 1
+  }
+
+  items
+}
+
+// The spare count is room that's declared and never used, and the shift makes some ranges narrow.
+test "the steps of a merge or a read depend on the numbers held, and not on the range" (
+  size: Count,
+  spare_count: u16,
+  width: u16,
+  shift: u8,
+  shape: Shape,
+  order: Order,
+  seed: Int,
+) {
+  highest = Int(width) >> (shift % 8)
+  numbers = numbers_in(shape, order, Plan.new(size, 0, highest), seed)
+  var sorter = each_sorter_of([], size + spare_count, 0, highest)
+  for number in numbers {
+    sorter.add(number)
+    if sorter.size.is_power_of_two() {
+      expect numbers_so_far(edit sorter) == numbers[..sorter.size].sorted()
+      expect items_in_code(sorter) <= 64 * sorter.size
+    }
+  }
+}
+
 test "a million percentages come back from a tight plan" {
   var sorter = Sorter.new(Plan.tight(1_000_000, 0, 100)), expected = List<Int>()
   for index in 0..1_000_000 { sorter.add(index % 101) }

@@ -1,7 +1,8 @@
 // Checks that a tight plan is quick with a thousand numbers, however many it was made for.
+// slow/short_list_times.stet makes the same checks across the ranges.
 import gapsort { Plan, Sorter }
 
-type Direction = lowest_first | highest_first
+pub type Direction = lowest_first | highest_first
 
 data Mismatch { name: Text }
 data TooSlow { name: Text }
@@ -35,7 +36,7 @@ fn check_time(name: Str, plan: Plan, elapsed: Duration, limit: Duration) {
 }
 
 // Visits the first ten after each add, in both budgets, and returns the last ten that it saw.
-fn check_scoreboard(name: Str, tight: Plan, scores: [Int], direction: Direction) -> List<Int> {
+pub fn check_scoreboard(name: Str, tight: Plan, scores: [Int], direction: Direction) -> List<Int> {
   var board = List<Int>()
   for plan in both_budgets(tight) {
     start = Clock.monotonic()
@@ -53,7 +54,7 @@ fn check_scoreboard(name: Str, tight: Plan, scores: [Int], direction: Direction)
 }
 
 // Adds the numbers and reads them once, in both budgets, and returns what it read.
-fn check_one_read(name: Str, tight: Plan, numbers: [Int], direction: Direction) -> List<Int> {
+pub fn check_one_read(name: Str, tight: Plan, numbers: [Int], direction: Direction) -> List<Int> {
   var found = List<Int>()
   for plan in both_budgets(tight) {
     start = Clock.monotonic()

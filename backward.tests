@@ -6,7 +6,7 @@ import ./plan { Plan }
 fn expect_reads_backward(offsets: [u64], plan: Plan) {
   var ring = Ring.new(plan.words + offsets.size), arrivals = Arrivals.new(plan.arrival_bits())
   for offset in offsets { arrivals.push(edit ring, offset) }
-  held = Held.new(plan, ring).merged(edit ring, arrivals, proof_only(plan))
+  held = Held.new(plan, ring).merged(edit ring, arrivals, plan, offsets.size)
 
   var cursor = BackwardCursor.new(held.cursor(ring, proof_only(plan)), offsets.size, ring)
   for offset in reverse offsets { expect cursor.next(ring) == offset }

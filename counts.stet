@@ -5,6 +5,7 @@
 
 import ./arrivals { Arrivals }
 import ./costs { ticks_per_word }
+import ./gaps
 import ./lists { differ_only_in, is_ascending }
 import ./ring { Ring }
 import ./stack { Stack, Writer }
@@ -136,6 +137,105 @@ internal simd fn merge(
   prove writer.written.reversed().sum() == writer.written.sum(),
     writer.written.reversed().reversed() == writer.written
   writer.finish(edit ring).turned_over(edit ring)
+}
+
+// The same, but the old list is held as gaps. The new one is held as counts, in the same code.
+internal simd fn merge_from_gaps(
+  edit ring: Ring,
+  stack: Stack,
+  arrivals: Arrivals,
+  values: ProofOnly<Size>,
+) -> Stack {
+  spec before = (old ring).contents()
+  spec batch = arrivals.offsets(before)
+  spec held = gaps.offsets_of(stack.items, 0)
+
+  proved require stack.is_in(before), stack.items.sum() < values, held.size <= 1 << 56
+  proved require is_ascending(batch), every offset in batch { offset < values }
+
+  // Nearly all of the counts may be written before the first gap is read, so both have to fit.
+  proved require stack.code.longest(values + held.size, batch.size)
+    <= (before.size - arrivals.words()) * ticks_per_word
+
+  claim result.is_in(ring.contents()), is_permutation(offsets_of(result.items, 0), held + batch)
+  claim result.size() <= values, result.code == stack.code, ring.size() == (old ring).size()
+
+  proof stack.code.bound_grows(0, 0, values + held.size, batch.size)
+  var reader = gaps.Reader { stack }, writer = Writer.new(stack.code, arrivals.words(), ring)
+  var has_old = reader.advance(ring), index = 0, offset = u64(0)
+  while has_old or index < arrivals.size {
+    invariant reader.can_read(ring.contents()), writer.has_written(ring.contents())
+    invariant reader.stack.code == stack.code, writer.code == stack.code
+    invariant writer.start == arrivals.words(), 0 <= index <= arrivals.size
+    invariant differ_only_in(ring.contents(), before, arrivals.words(), before.size)
+
+    // What's written and what's left of the old list are all the offsets so far.
+    invariant is_permutation(
+      offsets_of(writer.written, 0) + uncounted(reader, has_old),
+      held + batch[..index],
+    )
+    invariant writer.written.sum() + uncounted(reader, has_old).size == held.size + index
+    invariant uncounted(reader, has_old).size <= held.size
+    invariant offset == writer.written.size, offset <= values, reader.greatest() < values
+    invariant if has_old { offset <= reader.offset } else { reader.stack.size() == 0 }
+    invariant index == batch.size or offset <= batch[index]
+    decreases u64.max_value() - offset
+
+    proof arrivals.are_undisturbed(ring.contents(), before)
+    old_count = count_run(edit reader, edit has_old, ring, offset)
+    end = run_end(arrivals, ring, index, offset)
+    count = old_count + u64(end - index)
+    prove copies(offset, count) == copies(offset, old_count) + batch[index..end]
+    prove batch[..end] == batch[..index] + batch[index..end]
+    proof one_more_count(writer.written, count, 0)
+    proof stack.code.items_cost_more(
+      offset + 1 + reader.stack.size(),
+      writer.written.sum() + count + reader.stack.items.sum(),
+      values + held.size,
+      batch.size,
+    )
+    writer.push(edit ring, count, proof_only(reader.stack))
+    index = end
+    offset += 1
+  }
+
+  proof stack.code.items_cost_more(offset, held.size + batch.size, values + held.size, batch.size)
+  prove writer.written.reversed().sum() == writer.written.sum(),
+    writer.written.reversed().reversed() == writer.written
+  writer.finish(edit ring).turned_over(edit ring)
+}
+
+// While `has_old` is true, the reader holds an offset that hasn't been counted yet.
+spec fn uncounted(reader: gaps.Reader, has_old: Bool) -> [Int] {
+  if has_old { [Int(reader.offset)] + reader.ahead() } else { [] }
+}
+
+// Moves the reader past the old offsets that are equal to `offset`, and returns how many there
+// were.
+inline fn count_run(edit reader: gaps.Reader, edit has_old: Bool, ring: Ring, offset: u64) -> u64 {
+  spec all = uncounted(old reader, old has_old)
+
+  proved require reader.can_read(ring.contents()), all.size <= 1 << 56
+  proved require if has_old { offset <= reader.offset } else { reader.stack.size() == 0 }
+  claim reader.can_read(ring.contents()), reader.stack.code == old reader.stack.code
+  claim reader.greatest() == (old reader).greatest()
+  claim all == copies(offset, result) + uncounted(reader, has_old)
+  claim if has_old { offset < reader.offset } else { reader.stack.size() == 0 }
+
+  var count = u64(0)
+  while has_old and reader.offset == offset {
+    invariant reader.can_read(ring.contents()), reader.stack.code == old reader.stack.code
+    invariant reader.greatest() == (old reader).greatest()
+    invariant all == copies(offset, count) + uncounted(reader, has_old)
+    invariant if has_old { offset <= reader.offset } else { reader.stack.size() == 0 }
+    decreases (Int(has_old), reader.stack.cost())
+
+    prove copies(offset, count + 1) == copies(offset, count) + [Int(offset)]
+    has_old = reader.advance(ring)
+    count += 1
+  }
+
+  count
 }
 
 // Returns where the arrivals from `start` on stop being equal to `offset`.

@@ -295,7 +295,7 @@ fn Sorter.merge_arrivals(edit self) {
   proof @held.is_undisturbed(@ring.contents(), before, @arrivals.words())
   proof widening_keeps_items(@arrivals.offsets(@ring.contents()), @arrivals.offsets(before))
   prove is_permutation(@held.offsets() + @arrivals.offsets(@ring.contents()), offsets)
-  @held = @held.merged(edit @ring, @arrivals, proof_only(@plan))
+  @held = @held.merged(edit @ring, @arrivals, @plan, @size)
   prove is_permutation(@held.offsets(), offsets)
   proof same_numbers(@plan.lowest, @held.offsets(), offsets, @added)
   @arrivals.clear()

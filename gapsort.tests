@@ -240,6 +240,25 @@ test "the steps of a merge or a read depend on the numbers held, and not on the 
   }
 }
 
+// The change needs the most room when all the old numbers are above all the new ones.
+test "a short list of gaps becomes counts, from any length and in any budget" {
+  highest = each(40, 300, 900)
+  plan = Plan.tight(1000, 0, highest)
+  budget = each(plan.least_bytes(), plan.bytes(), plan.bytes() + 1000, plan.bytes() + 2000)
+  var length = 1
+  while plan.is_short(length) {
+    var sorter = Sorter.new(plan.with_bytes(budget))
+    for _ in 0..length { sorter.add(highest) }
+    expect numbers_so_far(edit sorter).size == length and sorter.held is :gaps(_)
+    for _ in length..1000 { sorter.add(0) }
+    expected = List.filled(1000 - length, 0) + List.filled(length, highest)
+    expect numbers_so_far(edit sorter) == expected and sorter.held is :counts(_)
+    length += 1
+  }
+
+  expect length > 1
+}
+
 test "a million percentages come back from a tight plan" {
   var sorter = Sorter.new(Plan.tight(1_000_000, 0, 100)), expected = List<Int>()
   for index in 0..1_000_000 { sorter.add(index % 101) }
@@ -289,8 +308,8 @@ test "one sorter is visited highest first, and then lowest first" {
 }
 
 test "a highest-first visit can stop early, and loses nothing" {
-  // A tight plan codes gaps for a count of ten, and counts for a thousand.
-  var sorter = each_sorter_of([10, 20, 30, 40, 50, 60], each(10, 1000), 0, 100)
+  // A tight plan keeps these as gaps for the smaller counts, and as counts for the largest.
+  var sorter = each_sorter_of([10, 20, 30, 40, 50, 60], each(10, 1000, 100_000_000), 0, 100)
   var seen = List<Int>()
   expect sorter.each_highest_first(number => {
     seen.push(number)

@@ -1,4 +1,5 @@
-// The offsets that have been merged so far, in whichever code the plan chose.
+// The offsets that have been merged so far, in whichever code the plan chose. If that's counts, a
+// list starts as gaps at the same costs, and becomes counts in the merge that ends its being short.
 
 import ./arrivals { Arrivals }
 import ./codes
@@ -50,7 +51,10 @@ internal spec fn Held.keeps_to(self, plan: Plan) -> Bool {
   match self {
     :rice(coded) =>
       plan.coding is :rice and coded.low_bits == plan.low_bits and coded.greatest <= plan.span()
-    :gaps(stack) => plan.coding == :gaps(stack.code.costs)
+    :gaps(stack) => (plan.coding == :gaps(stack.code.costs)
+        or (plan.coding == :counts(stack.code.costs)
+          and stack.size() <= plan.count
+          and plan.is_short(stack.size())))
       and stack.code.low_bits == plan.low_bits
       and stack.items.sum() <= plan.span()
     :counts(stack) => plan.coding == :counts(stack.code.costs)
@@ -65,7 +69,8 @@ internal spec fn Held.can_merge(self, plan: Plan, batch: Int) -> Bool {
 
   match self {
     :rice(coded) => plan.can_merge(batch, coded.bits, coded.greatest)
-    :gaps(_) | :counts(_) => plan.has_room(@offsets().size, batch)
+    :gaps(_) | :counts(_) =>
+      @offsets().size <= plan.count and plan.has_room(plan.set_aside(@offsets().size), batch)
   }
 }
 
@@ -75,8 +80,7 @@ internal fn Held.new(plan: Plan, ring: Ring) -> Held {
   low_bits = plan.low_bits
   match plan.coding {
     :rice => :rice(Coded { low_bits })
-    :gaps(costs) => :gaps(Stack.new(Code { low_bits, costs }))
-    :counts(costs) => :counts(Stack.new(Code { low_bits, costs }))
+    :gaps(costs) | :counts(costs) => :gaps(Stack.new(Code { low_bits, costs }))
   }
 }
 
@@ -86,17 +90,18 @@ internal fn Held.batch_room(self, plan: Plan, stored: Size, ring: Ring) -> Int {
   proved require stored == @offsets().size, stored <= plan.count
   claim result >= min(plan.count - stored, plan.least_batch()), @can_merge(plan, result)
 
-  :rice(coded) = self else return plan.tight_batch_room(stored)
+  :rice(coded) = self else return plan.tight_batch_room(plan.set_aside(stored))
   proof codes_are_bounded(coded.offsets, 0, coded.low_bits)
   plan.batch_room(stored, coded.bits, coded.greatest)
 }
 
-// Returns the list with the sorted arrivals in it. Their words are then free.
-internal fn Held.merged(self, edit ring: Ring, arrivals: Arrivals, plan: ProofOnly<Plan>) -> Held {
+// Returns the list with the sorted arrivals in it, `size` in all. Their words are then free.
+internal fn Held.merged(self, edit ring: Ring, arrivals: Arrivals, plan: Plan, size: Size) -> Held {
   spec before = (old ring).contents()
   spec batch = arrivals.offsets(before)
 
   proved require @is_in(before), @keeps_to(plan), @can_merge(plan, arrivals.size)
+  proved require size == @offsets().size + arrivals.size
   proved require before.size == plan.words, arrivals.bits == plan.arrival_bits()
   proved require is_ascending(batch), every offset in batch { offset <= plan.span() }
   claim result.is_in(ring.contents()), result.keeps_to(plan), ring.size() == (old ring).size()
@@ -110,8 +115,18 @@ internal fn Held.merged(self, edit ring: Ring, arrivals: Arrivals, plan: ProofOn
       prove widened(coded.offsets + batch) == @offsets() + batch
       :rice(merged)
     }
-    :gaps(stack) => :gaps(gaps.merge(edit ring, stack, arrivals, proof_only(plan.span())))
-    :counts(stack) => :counts(counts.merge(edit ring, stack, arrivals, proof_only(plan.span() + 1)))
+    :gaps(stack) if plan.coding is :counts(_) and not plan.is_short(size) => {
+      proof plan.short_list_fits(stack.code, stack.size(), arrivals.size)
+      :counts(counts.merge_from_gaps(edit ring, stack, arrivals, proof_only(plan.span() + 1)))
+    }
+    :gaps(stack) => {
+      proof if plan.is_short(size) { plan.short_list_fits(stack.code, size, arrivals.size) }
+      :gaps(gaps.merge(edit ring, stack, arrivals, proof_only(plan.span())))
+    }
+    :counts(stack) => {
+      proof plan.longest_grows(size, plan.set_aside(@offsets().size) + arrivals.size)
+      :counts(counts.merge(edit ring, stack, arrivals, proof_only(plan.span() + 1)))
+    }
   }
 }
 
@@ -129,14 +144,16 @@ internal proof fn Held.smaller_batch_can_merge(
   claim @first_word(words) <= words.size
 
   stored = @offsets().size
-  plan.longest_grows(stored, stored + batch)
-  plan.longest_grows(stored + batch, stored + room)
+  taken = if stored <= plan.count { plan.set_aside(stored) } else { stored }
+  plan.longest_grows(stored, taken + batch)
+  plan.longest_grows(taken + batch, taken + room)
   prove batch * plan.arrival_bits() <= room * plan.arrival_bits()
   match self {
     :rice(coded) => plan.smaller_batch_can_merge(batch, room, coded.bits, coded.greatest)
     :gaps(stack) => {
       stack.is_bounded(words)
       stack.code.bound_grows(stored, stack.items.sum(), stored, plan.span())
+      if plan.is_short(stored) { plan.short_list_fits(stack.code, stored, batch) }
     }
     :counts(stack) => {
       stack.code.bound_grows(stack.size(), stored, plan.span() + 1, stored)

@@ -6,7 +6,8 @@
 // `span >> low_bits` zeros in the whole list.
 //
 // A tight plan uses an arithmetic code (costs.stet), whose size is bounded in the same way. If the
-// range has no more values than the count, it codes how many there are of each value instead.
+// range has no more values than the count, it codes how many there are of each value instead,
+// except while the list is short.
 
 import ./costs { Code, Costs, all_costs, best_code, is_no_worse, ticks_per_bit }
 
@@ -220,11 +221,13 @@ internal fn Plan.span(self) -> u64 {
 
 internal fn Plan.arrival_bits(self) -> ArrivalBits { arrival_bits(@span()) }
 
-// How many arrivals fit beside the longest codes.
+// How many arrivals a batch can always have. That's as many as fit beside the longest codes, but a
+// short list only leaves room for half of the count.
 pub spec fn Plan.least_batch(self) -> Int {
   claim result >= min(@count, 1)
 
-  ((@words - padding_words) * 64 - @longest(@count)) / @arrival_bits()
+  fitting = ((@words - padding_words) * 64 - @longest(@count)) / @arrival_bits()
+  if @coding is :counts(_) { min(fitting, @count - @count / 2) } else { fitting }
 }
 
 // Returns how many arrivals can wait beside the Rice codes of `stored` offsets, which take
@@ -265,6 +268,32 @@ internal proof fn Plan.smaller_batch_can_merge(
 ) {
   require 0 <= batch <= room, @can_merge(room, code_bits, greatest)
   claim @can_merge(batch, code_bits, greatest)
+}
+
+// Whether a plan that codes counts keeps this many numbers as gaps instead, since counts take a
+// step for every value, even one that no number has. That's for as long as the gaps' ends cost no
+// more than half of the count would add to the counts.
+internal fn Plan.is_short(self, stored: Size) -> Bool {
+  :counts(costs) = @coding else return false
+  code = Code { low_bits: @low_bits, costs }
+  code.most_ticks(stored, 0) <= code.most_ticks(0, u64(@count / 2))
+}
+
+// How many numbers to set room aside for. A short list gets enough to be turned into counts.
+internal fn Plan.set_aside(self, stored: Size) -> Size {
+  claim result >= stored
+
+  if @is_short(stored) { @count / 2 } else { stored }
+}
+
+// That room holds a short list's gaps, an item for every value, and a batch.
+internal proof fn Plan.short_list_fits(self, code: Code, stored: Size, batch: Int) {
+  require @coding == :counts(code.costs), @low_bits == code.low_bits, @is_short(stored), batch >= 0
+  claim code.longest(@span() + 1 + stored, batch) <= @longest(@count / 2 + batch) * ticks_per_bit
+  claim code.longest(stored, @span()) <= @longest(@count / 2 + batch) * ticks_per_bit
+
+  code.bounds_add_up(@span() + 1, batch, 0, @count / 2)
+  code.items_cost_more(stored, @span(), @span() + 1 + stored, batch)
 }
 
 // Returns how many arrivals can wait beside the arithmetic code of `stored` numbers. That's as

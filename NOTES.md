@@ -26,15 +26,17 @@ None.
   save anything, it is the ordinary plan.
 - Beside its buffer, a tight sorter uses at most 10,500 bytes, counting its record, stack and tables.
 - A tight plan whose count is a million sorts them and reads them once in under ten seconds in its
-  default budget, and under a minute in its least, whatever their range and values. A larger count
-  has no time limit, even with few numbers added.
+  default budget, and under a minute in its least, whatever their range and values.
+- In a tight plan for a million, a thousand adds with a visit of the first ten after each take under
+  five seconds. In one for up to a billion, a thousand adds and one read take under ten. Both hold
+  for any range and values, in either direction, and in the default and the least budget.
 - The direction is chosen at each read, by a visit or an iterator, in any plan and budget. The limits
   on memory and merges are the same for both.
 - In a plan for a million numbers, reading them all highest first takes at most two seconds longer
   than reading them lowest first.
 - The demo's `--reverse` prints highest first, with any other options, and the same closing report.
-- In a range with no more values than the count, each merge of a tight sorter takes a step for every
-  value up to the greatest so far, however few numbers it holds.
+- In a range with no more values than the count, a tight sorter's batch may be limited to half of
+  the count, so a full list can take two merges however large the budget is.
 - A budget is rounded down to a multiple of 8 bytes.
 - The default budget takes in any list in at most 256 merges, counting the one when it's read at the
   end. Each earlier read that follows an `add` can cost one more.

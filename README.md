@@ -60,7 +60,7 @@ Its least budget is within 1% and 256 bytes of the *floor*, below which no metho
 | 0 to 100 | 1,000,000 | 184 | ordinary | 128,944 | 30 | 28 ms | 125,040 | 84 | 35 ms |
 | | | | tight | 4,120 | 256 | 20 ms | 216 | 94,179 | 0.6 s |
 | 16 bits | 2,000,000 | 44,403 | ordinary | 141,032 | 47 | 95 ms | 133,224 | 154 | 111 ms |
-| | | | tight | 52,256 | 168 | 0.5 s | 44,448 | 1,358 | 3.4 s |
+| | | | tight | 52,256 | 169 | 0.5 s | 44,448 | 1,361 | 3.4 s |
 | eight digits | 4,000,000 | 1,011,716 | ordinary | 1,085,968 | 14 | 107 ms | 1,070,344 | 15 | 110 ms |
 | | | | tight | 1,029,328 | 22 | 1.0 s | 1,013,704 | 64 | 3.1 s |
 | 32 bits | 4,000,000 | 1,688,910 | ordinary | 1,771,728 | 10 | 94 ms | 1,756,104 | 11 | 98 ms |
@@ -70,7 +70,16 @@ Its least budget is within 1% and 256 bytes of the *floor*, below which no metho
 
 The merges and times are on one core, from test/million.stet. The slowest ordinary case there, eight-digit numbers with the longest codes in the least budget, takes 260 ms. A tight plan is slowest when the range has about as many values as there are numbers. A million from 0 to 900,000 take 2.6 s in the default budget, and 11 s in the least.
 
-**A much larger tight plan can be slow, even with few numbers in it.** These times, and the limits of ten seconds and a minute below, are for a plan whose count is a million. Where the range has no more values than the count, each merge and each read steps through every value up to the greatest number. In a plan for a billion numbers from 0 to 900,000,000, sorting just 5 and 900,000,000 took 33 seconds.
+A tight plan has these limits on its time, for any range and any values:
+
+| In a plan for | To | Takes under | Slowest measured |
+|-|-|-|-|
+| a million | sort a million, in the default budget | ten seconds | 2.6 s |
+| a million | sort a million, in the least budget | a minute | 11 s |
+| a million | add a thousand, and visit the first ten after each | five seconds | 1.2 s |
+| up to a billion | add a thousand, and read them once | ten seconds | 2.0 s |
+
+The last two hold in either direction, and in both the default and the least budget. A read that follows an `add` merges the whole list, so it slows as the list grows. Even a short list may pass over much of the buffer, so a count above a billion has no time limit.
 
 ## The demo
 It sorts the lines of its input, given a count, a lowest and a highest. `--tight` uses a tight plan, `--bytes` sets the budget, and `--reverse` prints the highest first.
@@ -84,7 +93,7 @@ It sorts the lines of its input, given a count, a lowest and a highest. `--tight
 ## How it works
 The sorted numbers are kept as Rice codes for the gaps between them (codes.stet), in one circular buffer (ring.stet). New numbers collect in the free space. When that's used up they're sorted where they lie (arrivals.stet), and a writer follows a reader around the ring, merging them in (merge.stet). The batches shrink as the ring fills, so that the writer never catches up (plan.stet).
 
-A tight plan uses an arithmetic code instead, in which a gap takes a fixed part of a bit for each step of its length, and a fixed amount for its end (costs.stet). So its worst case is known in advance, as a Rice code's is. That code is read in the opposite order from how it's written (stack.stet), so each merge goes around the ring twice (gaps.stet). Where the range has no more values than the count, it codes how many there are of each value (counts.stet). And where neither would save anything, it keeps the Rice code.
+A tight plan uses an arithmetic code instead, in which a gap takes a fixed part of a bit for each step of its length, and a fixed amount for its end (costs.stet). So its worst case is known in advance, as a Rice code's is. That code is read in the opposite order from how it's written (stack.stet), so each merge goes around the ring twice (gaps.stet). Where the range has no more values than the count, it codes how many there are of each value (counts.stet). That takes a step for every value, so such a list is kept as gaps while it's short, and one merge then turns it into counts (held.stet). And where neither would save anything, it keeps the Rice code.
 
 None of these codes can be read backward. So a highest-first read keeps seven bookmarks in the list, and reaches each number by reading on from the last bookmark before it (backward.stet). Once the waiting numbers are merged, it never writes to the buffer.
 
@@ -121,7 +130,7 @@ The claims are on the functions in gapsort.stet and plan.stet. Those about sever
 ## What's only measured or tested
 - **Memory beside the buffer.** test/footprint.sh measures the record and the heap, and runs a sort at its full depth with only 10 KB of stack left, in a C library on the machine that runs it. It does the same for a tight sorter, which gets what's left of 10,500 bytes after 200 for its record and 1,800 for its tables, and uses 7,700, or 8,200 with a highest-first visit or iterator. It fails if they need more than this page promises, and is skipped if there's no C compiler.
 - **The sizes and merges in the table.** Tests work out the eight-digit sizes by hand, and test/million.stet prints the rest.
-- **Time.** slow/tight_times.stet checks that a tight plan sorts a million numbers in under ten seconds in its default budget, and under a minute in its least, for 15 ranges and three kinds of list. It takes four minutes, so it's run by hand. slow/highest_first_times.stet, which takes a minute and is also run by hand, checks that reading a million numbers highest first takes at most two seconds longer than lowest first, for both plans, ten ranges and four kinds of list. Nothing else checks an ordinary plan's times.
+- **Time.** slow/tight_times.stet checks that a tight plan sorts a million numbers in under ten seconds in its default budget, and under a minute in its least, for 15 ranges and three kinds of list. It takes four minutes, so it's run by hand. slow/highest_first_times.stet, which takes a minute and is also run by hand, checks that reading a million numbers highest first takes at most two seconds longer than lowest first, for both plans, ten ranges and four kinds of list. Nothing else checks an ordinary plan's times. test/short_lists.stet checks both limits on a thousand numbers in a few ranges, and slow/short_list_times.stet, which takes a minute or two by hand, checks them in 11 or 12 ranges for each of three counts, with three kinds of list. A test with drawn counts, ranges and lists also checks that a merge or a read decodes at most 64 items for each number held, in each pass.
 - **Use from another project.** test/importer.sh adds the package to one, and releases examples/every_call.stet there.
 - **The demo** is only tested.
 

@@ -1,6 +1,6 @@
 // Checks the limits on a thousand numbers in a tight plan, across the ranges: five seconds with a
 // visit after each in a plan for a million, and ten with one read in a plan for up to a billion.
-// It takes about ten minutes.
+// It takes a minute or two.
 //
 //   stet build slow/short_list_times.stet -o tmp/short_list_times && tmp/short_list_times
 import gapsort { Plan }

@@ -24,6 +24,25 @@ test "a range has to hold a number" {
   expect Plan.new(5, 1, 1).low_bits == 0
 }
 
+// A program that reads its count has an Int, and wants to go on whatever that is.
+fn gets_plan(is_tight: Bool, count: Int, lowest: Int, highest: Int) -> Bool {
+  _ = plan_of_kind(is_tight, count, lowest, highest) catch _ { return false }
+  true
+}
+
+fn plan_of_kind(is_tight: Bool, count: Int, lowest: Int, highest: Int) -> Plan {
+  if is_tight { Plan.tight(count, lowest, highest) } else { Plan.new(count, lowest, highest) }
+}
+
+test "a count below 0 or above 2^56 is refused, and the caller goes on" {
+  is_tight = each(false, true)
+  for count in [-1, Int.min_value(), 72_057_594_037_927_937] {
+    expect not gets_plan(is_tight, count, 0, 9)
+  }
+
+  for count in [0, 72_057_594_037_927_936] { expect gets_plan(is_tight, count, 0, 9) }
+}
+
 test "a budget is kept to, or refused with what it would take" {
   plan = Plan.new(1_000_000, 0, 99_999_999)
   expect plan.with_bytes(2_000_007).bytes() == 2_000_000

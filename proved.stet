@@ -139,6 +139,28 @@ pub fn merges_to_sort(
   sorter.merges
 }
 
+// Whatever integers a caller asks with, it gets a plan or a failure that it can catch. So it does
+// for any budget that it then tries.
+pub fn answers_every_request(
+  count: Int,
+  lowest: Int,
+  highest: Int,
+  is_tight: Bool,
+  budget: Int,
+) -> Plan {
+  claim succeeds == (0 <= count <= 1 << 56 and lowest <= highest)
+  claim never panics
+  claim terminates
+
+  plan = if is_tight {
+    Plan.tight(count, lowest, highest)
+  } else {
+    Plan.new(count, lowest, highest)
+  }
+
+  plan.with_bytes(budget) catch _ { plan }
+}
+
 // A tight plan's least budget is at most 1.01 times the floor, plus 256 bytes, for every count.
 pub fn least_tight_bytes(count: Size, lowest: Int, highest: Int) -> Int {
   claim succeeds == (lowest <= highest)

@@ -16,9 +16,12 @@ None.
 8. Reading highest first gives exactly the numbers that reading lowest first gives, in the opposite
    order.
 9. A visit in either direction, even one that stops early, loses none of my numbers and changes none.
+10. Whatever count and range I ask for, I get a plan or a failure that I can catch.
 
 ## Other rules
 - The count is a maximum. A sorter can be read with fewer numbers, or none.
+- The failure for a count below 0 or above 2^56 has a message that gives the count and those limits.
+  The demo turns such a count down as a mistake in its arguments, and exits with 2.
 - A number that's both out of range and past the count is refused as out of range.
 - A tight plan gives the same answers and refusals as an ordinary one, apart from its code, its sizes
   and its merges. Its gaps needn't have codes of their own, or take whole bits.

@@ -18,7 +18,7 @@ fn main() {
 
 | Call | What it does |
 |-|-|
-| `Plan.new(count, lowest, highest)` | Chooses the code. The range includes both ends, and may be any part of Int. It fails with `:empty_range` if `lowest > highest`. |
+| `Plan.new(count, lowest, highest)` | Chooses the code. The range includes both ends, and may be any part of Int. It fails with `:bad_count(count)` if the count is below 0 or above 2^56, and otherwise with `:empty_range` if `lowest > highest`. |
 | `Plan.tight(count, lowest, highest)` | The same, in less memory and more time. See below. |
 | `plan.bytes()` | The size of the buffer. |
 | `plan.least_bytes()` | The smallest budget that will do. |
@@ -111,6 +111,7 @@ Of a sorter:
 - In the default budget, any list takes at most 256 merges, if you only read it at the end.
 
 Of a plan:
+- **Any count and range give a plan or a failure that you can catch,** whatever integers they are. It's a plan exactly when the count is from 0 to 2^56 and the range isn't reversed.
 - **A tight plan's least budget is at most 1.01 times the floor, plus 256 bytes,** even past a billion numbers.
 - A tight plan's default and least budgets are never larger than the ordinary plan's.
 - For a count of 100 or more, the default budget is smaller than a plain array of that many numbers, even in the narrowest of 8, 16, 32 and 64 bits that holds the range.
@@ -118,7 +119,7 @@ Of a plan:
 - `with_bytes` accepts exactly the budgets from `least_bytes()` up, and never goes over the one that you give. A refusal tells you the least.
 - An ordinary plan chooses the Rice code whose bound on the list's size is smallest.
 
-The claims are on the functions in gapsort.stet and plan.stet. Those about several calls are in proved.stet: `sorts_every_list` adds a whole list and then reads it, `reads_both_ways` mixes the two directions, and `least_tight_bytes` compares a tight plan with the floor. rice.stet and arithmetic.stet define the codes, and floor.stet defines the floor, with a check that the compiler runs as it builds. Those three files, bits.stet, lists.stet and proofs/ are only for proofs, and `ProofOnly` values are never worked out.
+The claims are on the functions in gapsort.stet and plan.stet. Those about several calls are in proved.stet: `sorts_every_list` adds a whole list and then reads it, `reads_both_ways` mixes the two directions, `answers_every_request` asks for a plan with any integers, and `least_tight_bytes` compares a tight plan with the floor. rice.stet and arithmetic.stet define the codes, and floor.stet defines the floor, with a check that the compiler runs as it builds. Those three files, bits.stet, lists.stet and proofs/ are only for proofs, and `ProofOnly` values are never worked out.
 
 ### Where the proofs stop
 - **Memory.** They suppose that the machine has the buffer and the stack to give. `Sorter.new` stops the program if the system refuses the buffer. But Linux only supplies pages as they're used, so memory can still run out later, as you add or read numbers.

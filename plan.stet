@@ -22,16 +22,20 @@ const padding_words = 3
 // A plan can state more memory than this, but no sorter can be made from it.
 internal const max_words = 1 << 56
 
+// This is the greatest Size, which is what a sorter counts its numbers in.
+const max_count = 1 << 56
+
 // A plan from `Plan.new` has room to take in the longest list in this many batches or fewer.
 const default_batches = 256
 
-pub type PlanError = empty_range | too_few_bytes(least: Int)
+pub type PlanError = empty_range | too_few_bytes(least: Int) | bad_count(count: Int)
 
 PlanError is Shown {
   fn text(self) -> Text {
     match self {
       :empty_range => "the lowest number is above the highest"
       :too_few_bytes(least) => "that count and range need at least {least} bytes"
+      :bad_count(count) => "the count is {count}, but has to be from 0 to {max_count}"
     }
   }
 }
@@ -83,8 +87,15 @@ spec fn array_bytes(count: Int, greatest: Int) -> Int {
 }
 
 // Plans for up to `count` numbers, each from `lowest` to `highest` inclusive.
-pub fn Plan.new(count: Size, lowest: Int, highest: Int) -> Plan fails PlanError {
-  claim if lowest > highest { fails :empty_range } else { succeeds }
+pub fn Plan.new(count: Int, lowest: Int, highest: Int) -> Plan fails PlanError {
+  claim if count < 0 or count > max_count {
+    fails :bad_count(refused) and refused == count
+  } else if lowest > highest {
+    fails :empty_range
+  } else {
+    succeeds
+  }
+
   claim if succeeds {
     result.count == count and result.lowest == lowest and result.highest == highest
   }
@@ -111,6 +122,7 @@ pub fn Plan.new(count: Size, lowest: Int, highest: Int) -> Plan fails PlanError 
     }
   }
 
+  if count < 0 or count > max_count { fail :bad_count(count) }
   if lowest > highest { fail :empty_range }
   span = distance(lowest, highest)
   low_bits = best_low_bits(count, span)
@@ -126,8 +138,15 @@ pub fn Plan.new(count: Size, lowest: Int, highest: Int) -> Plan fails PlanError 
 
 // Plans for the same lists as `Plan.new`, in close to the least memory that any method could use.
 // Its merges take longer.
-pub fn Plan.tight(count: Size, lowest: Int, highest: Int) -> Plan fails PlanError {
-  claim if lowest > highest { fails :empty_range } else { succeeds }
+pub fn Plan.tight(count: Int, lowest: Int, highest: Int) -> Plan fails PlanError {
+  claim if count < 0 or count > max_count {
+    fails :bad_count(refused) and refused == count
+  } else if lowest > highest {
+    fails :empty_range
+  } else {
+    succeeds
+  }
+
   claim if succeeds {
     result.count == count and result.lowest == lowest and result.highest == highest
   }

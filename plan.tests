@@ -8,6 +8,11 @@ test "a million eight-digit numbers, worked by hand" {
   expect plan.least_bytes() == 1_070_344
 }
 
+test "an ordinary plan's sizes in a crowded range" {
+  plan = Plan.new(1_000_000, 0, 900_000)
+  expect plan.bytes() == 253_152 and plan.least_bytes() == 237_528
+}
+
 test "a million 32-bit numbers fit in 2 MB, and 64-bit ones in 6 MB" {
   expect Plan.new(1_000_000, 0, 0xffff_ffff).bytes() < 2_000_000
   expect Plan.new(1_000_000, Int.min_value(), Int.max_value()).bytes() < 6_000_000
@@ -24,12 +29,6 @@ test "a range has to hold a number" {
   expect Plan.new(5, 1, 1).low_bits == 0
 }
 
-// A program that reads its count has an Int, and wants to go on whatever that is.
-fn gets_plan(is_tight: Bool, count: Int, lowest: Int, highest: Int) -> Bool {
-  _ = plan_of_kind(is_tight, count, lowest, highest) catch _ { return false }
-  true
-}
-
 fn plan_of_kind(is_tight: Bool, count: Int, lowest: Int, highest: Int) -> Plan {
   if is_tight { Plan.tight(count, lowest, highest) } else { Plan.new(count, lowest, highest) }
 }
@@ -37,10 +36,19 @@ fn plan_of_kind(is_tight: Bool, count: Int, lowest: Int, highest: Int) -> Plan {
 test "a count below 0 or above 2^56 is refused, and the caller goes on" {
   is_tight = each(false, true)
   for count in [-1, Int.min_value(), 72_057_594_037_927_937] {
-    expect not gets_plan(is_tight, count, 0, 9)
+    expect plan_of_kind(is_tight, count, 0, 9) fails :bad_count(refused) and refused == count
   }
 
-  for count in [0, 72_057_594_037_927_936] { expect gets_plan(is_tight, count, 0, 9) }
+  for count in [0, 72_057_594_037_927_936] {
+    expect plan_of_kind(is_tight, count, 0, 9).count == count
+  }
+}
+
+test "a bad count is refused before a reversed range, and its message gives the limits" {
+  is_tight = each(false, true)
+  expect plan_of_kind(is_tight, -1, 9, 0) fails :bad_count(-1)
+  expect plan_of_kind(is_tight, 1, 9, 0) fails :empty_range
+  expect "{PlanError.bad_count(-1)}" == "the count is -1, but has to be from 0 to 72057594037927936"
 }
 
 test "a budget is kept to, or refused with what it would take" {

@@ -51,3 +51,12 @@ test "it prints no numbers if one is refused" with scenarios {
 
   expect_run(arguments, input, refusal(message))
 }
+
+test "a bad count is turned down as a mistake in the arguments" with scenarios {
+  message = "demo: COUNT must be at least 0, and not too large (see --help)\n"
+  count = each("-1", "72057594037927937")
+  expect_run("{each("", "--tight ")}{count} 0 9", "", CommandResult {
+    exit_code: 2,
+    stderr: message,
+  })
+}

@@ -2,6 +2,7 @@
 import cli
 import gapsort { Plan, Sorter }
 import io
+import system { Stdout }
 
 // Sorts the integers on standard input, one to a line.
 data Options {
@@ -37,14 +38,22 @@ fn main() -> u8 {
     sorter.add(number)
   })
 
-  if options.reverse {
+  print_sorted(edit sorter, options.reverse)
+  0
+}
+
+// Prints the numbers, and then the closing report.
+fn print_sorted(edit sorter: Sorter, is_reversed: Bool) {
+  // The report only follows once all that's printed is known to have been written.
+  claim before io.print_error(_) { last Stdout.flush() returned :done }
+  claim before Console.print(_) { Stdout.flush never called }
+
+  if is_reversed {
     sorter.each_highest_first(number => Console.print("{number}"))
   } else {
     sorter.each_sorted(number => Console.print("{number}"))
   }
 
-  io.print_error(
-    "sorted {sorter.size.with_noun("number", "numbers")} in {plan.bytes().with_commas()} bytes"
-  )
-  0
+  bytes = sorter.plan.bytes().with_commas()
+  io.print_error("sorted {sorter.size.with_noun("number", "numbers")} in {bytes} bytes")
 }

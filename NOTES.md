@@ -17,6 +17,7 @@ None.
    order.
 9. A visit in either direction, even one that stops early, loses none of my numbers and changes none.
 10. Whatever count and range I ask for, I get a plan or a failure that I can catch.
+11. The demo prints its closing report only when it has written every number.
 
 ## Other rules
 - The count is a maximum. A sorter can be read with fewer numbers, or none.
@@ -47,5 +48,6 @@ None.
   One that only supplies pages as they're used, as Linux does, may run out later instead.
 - The demo puts no limit on COUNT, `--bytes` or the length of a line. It holds a whole line in
   memory, and the bytes that it reports are just the sorter's buffer.
+- The demo's output is the list. If only its closing report can't be written, it still exits with 0.
 - A buffer has 24 to 32 bytes of padding, so a list of fewer than 100 numbers may be smaller as a
   plain array.

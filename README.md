@@ -82,7 +82,7 @@ A tight plan has these limits on its time, for any range and any values:
 The last two hold in either direction, and in both the default and the least budget. A read that follows an `add` merges the whole list, so it slows as the list grows. Even a short list may pass over much of the buffer, so a count above a billion has no time limit.
 
 ## The demo
-It sorts the lines of its input, given a count, a lowest and a highest. `--tight` uses a tight plan, `--bytes` sets the budget, and `--reverse` prints the highest first.
+It sorts the lines of its input, given a count, a lowest and a highest. `--tight` uses a tight plan, `--bytes` sets the budget, and `--reverse` prints the highest first. It only prints its closing report once every number has been written. If any output is lost, as on a full disk, it says so and exits with 101. A pipe that's closed early ends it quietly, with 141.
 
     stet build demo/main.stet -o tmp/demo
     printf '42\n-7\n42\n5\n' | tmp/demo 4 -10 100
@@ -133,6 +133,6 @@ The claims are on the functions in gapsort.stet and plan.stet. Those about sever
 - **The sizes and merges in the table.** Tests work out the eight-digit sizes by hand, and test/million.stet prints the rest.
 - **Time.** slow/tight_times.stet checks that a tight plan sorts a million numbers in under ten seconds in its default budget, and under a minute in its least, for 15 ranges and three kinds of list. It takes four minutes, so it's run by hand. slow/highest_first_times.stet, which takes a minute and is also run by hand, checks that reading a million numbers highest first takes at most two seconds longer than lowest first, for both plans, ten ranges and four kinds of list. Nothing else checks an ordinary plan's times. test/short_lists.stet checks both limits on a thousand numbers in a few ranges, and slow/short_list_times.stet, which takes a minute or two by hand, checks them in 11 or 12 ranges for each of three counts, with three kinds of list. A test with drawn counts, ranges and lists also checks that a merge or a read decodes at most 64 items for each number held, in each pass.
 - **Use from another project.** test/importer.sh adds the package to one, and releases examples/every_call.stet there.
-- **The demo** is only tested.
+- **The demo** is only tested, apart from a proof that its closing report comes after it has stopped printing numbers and its output has been flushed without loss. test/lost_output.sh runs it with a full disk, a closed output and a closed pipe.
 
 The tests also compare the sorter with a plain sort, in both directions, for every width of range, for lists built to need the most bits, in the least budget, and with a million numbers. They compare the Rice codes with a version that works a bit at a time, and a tight plan's sizes with a floor that's worked out in floats. The Rice writer still checks before each store that it's behind the reader's word, though that's proved never to fail.

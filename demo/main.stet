@@ -54,6 +54,10 @@ fn print_sorted(edit sorter: Sorter, is_reversed: Bool) {
     sorter.each_sorted(number => Console.print("{number}"))
   }
 
+  // If any was lost, Stet says so as the program ends, and exits with 101 in place of main's 0. For
+  // a closed pipe, it quietly exits with 141.
+  if Stdout.flush() is not :done { return }
+
   bytes = sorter.plan.bytes().with_commas()
   io.print_error("sorted {sorter.size.with_noun("number", "numbers")} in {bytes} bytes")
 }

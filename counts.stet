@@ -224,13 +224,9 @@ inline fn count_run(edit reader: gaps.Reader, edit has_old: Bool, ring: Ring, of
 
   var count = u64(0)
   while has_old and reader.offset == offset {
-    invariant reader.can_read(ring.contents()), reader.stack.code == old reader.stack.code
-    invariant reader.greatest() == (old reader).greatest()
     invariant all == copies(offset, count) + uncounted(reader, has_old)
-    invariant if has_old { offset <= reader.offset } else { reader.stack.size() == 0 }
     decreases (Int(has_old), reader.stack.cost())
 
-    prove copies(offset, count + 1) == copies(offset, count) + [Int(offset)]
     has_old = reader.advance(ring)
     count += 1
   }

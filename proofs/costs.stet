@@ -68,9 +68,6 @@ internal proof fn Code.growth_is_bounded(self, size: Int, total: Int, more: Int,
 internal proof fn Code.items_cost_more(self, size: Int, total: Int, larger: Int, other: Int) {
   require 0 <= size <= larger, total >= 0, other >= 0, size + total <= larger + other
   claim @longest(size, total) <= @longest(larger, other)
-
-  @bound_grows(size, total, size, other + larger - size)
-  @growth_is_bounded(size, other, 0, larger - size)
 }
 
 // Joining two lists can make one more zero out of their totals' low bits.

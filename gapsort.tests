@@ -358,3 +358,48 @@ test "any list comes back from a highest-first iterator" (numbers: List<Int>) {
   sorter = each_sorter_of(numbers, numbers.size, numbers.min() else 0, numbers.max() else 0)
   expect sorter.into_highest_first().list() == numbers.sorted().reversed()
 }
+
+test "a full sorter still refuses a number outside its range as out of range" {
+  var sorter = each_sorter_of([9, 1], 2, 1, 9)
+  expect sorter.add(10) fails :out_of_range(10)
+  expect sorter.add(5) fails :full(2)
+  expect sorter.into_sorted().list() == [1, 9]
+}
+
+test "a visit only merges if a number has been taken since the last merge" {
+  var sorter = each_sorter_of([], 1000, 0, 999)
+  expect numbers_so_far(edit sorter) == [] and sorter.merges == 0
+
+  for number in [5, 3] { sorter.add(number) }
+  expect numbers_so_far(edit sorter) == [3, 5]
+  expect highest_first(edit sorter) == [5, 3] and sorter.merges == 1
+
+  expect sorter.add(1000) fails :out_of_range(1000)
+  expect numbers_so_far(edit sorter) == [3, 5] and sorter.merges == 1
+
+  sorter.add(4)
+  expect numbers_so_far(edit sorter) == [3, 4, 5] and sorter.merges == 2
+}
+
+test "a visit after each add takes one merge, even as gaps become counts" {
+  plan = Plan.tight(1_000_000, 0, 100)
+  var sorter = Sorter.new(plan.with_bytes(plan.least_bytes())), visits = List<List<Int>>()
+  for number in [100, 0, 50, 50, 99, 1, 100] {
+    sorter.add(number)
+    visits.push(highest_first(edit sorter))
+    expect (sorter.held is :counts(_)) == (sorter.size >= 6)
+  }
+
+  expect visits[4] == [100, 99, 50, 50, 0] and visits[5] == [100, 99, 50, 50, 1, 0]
+  expect sorter.merges == 7
+  expect sorter.into_sorted().list() == [0, 1, 50, 50, 99, 100, 100]
+}
+
+test "a range may hold just the highest integer" {
+  highest = Int.max_value()
+  var sorter = each_sorter_of([], 1000, highest, highest)
+  expect sorter.add(highest - 1) fails :out_of_range(refused) and refused == highest - 1
+  for _ in 0..1000 { sorter.add(highest) }
+  expect numbers_so_far(edit sorter) == List.filled(1000, highest)
+  expect highest_first(edit sorter) == List.filled(1000, highest)
+}

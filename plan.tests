@@ -84,6 +84,13 @@ test "a tight plan is small in crowded ranges too" {
   expect Plan.tight(1_000_000, Int.min_value(), Int.max_value()).least_bytes() <= 5_746_034
 }
 
+test "a plan keeps its least budget when it's given another" {
+  plan = Plan.tight(1_000_000, 0, 100).with_bytes(1007)
+  expect plan.bytes() == 1000 and plan.least_bytes() == 216
+  expect plan.with_bytes(216).bytes() == 216
+  expect plan.with_bytes(215) fails :too_few_bytes(216)
+}
+
 test "a tight plan's range has to hold a number" { expect Plan.tight(5, 5, 4) fails :empty_range }
 
 test "a tight plan is never larger than an ordinary one" (count: Size, a: Int, b: Int) {

@@ -17,6 +17,15 @@ test "it sorts its input, and reports the memory" with scenarios {
   expect_run("4 -10 100", "42\n-7\n42\n5\n", sorted)
 }
 
+test "it sorts an empty input" with scenarios {
+  expect_run("5 0 10", "", CommandResult { stderr: "sorted 0 numbers in 32 bytes\n" })
+}
+
+test "a number may have spaces around it, and its line may end in CR LF" with scenarios {
+  sorted = CommandResult { stdout: "7\n", stderr: "sorted 1 number in 32 bytes\n" }
+  expect_run("5 0 10", " 7 \r\n", sorted)
+}
+
 test "with --reverse, it prints the highest first, and the same report" with scenarios {
   (options, bytes) =
     each(("", 32), ("--tight ", 32), ("--bytes 64 ", 64), ("--tight --bytes 64 ", 64))
@@ -41,6 +50,7 @@ test "with --tight, a million eight-digit numbers get under a mebibyte" with sce
 test "it prints no numbers if one is refused" with scenarios {
   (arguments, input, message) = each(
     ("2 0 9", "1\nten\n", "line 2 isn't an integer"),
+    ("5 0 10", "3\n\n4\n", "line 2 isn't an integer"),
     ("2 0 9", "1\n10\n", "10 is outside the declared range"),
     ("2 0 9", "1\n2\n3\n", "there are more numbers than the declared count of 2"),
     ("2 9 0", "", "the lowest number is above the highest"),

@@ -11,6 +11,10 @@ import ./merge { Coded, merge }
 import ./plan { Plan }
 import ./rice { codes_are_bounded, gap_between, zeros_are_high_bits }
 import ./ring { Ring }
+import ./room {
+  arithmetic_batch_fits, arithmetic_batch_room, longest_grows, rice_batch_fits, rice_batch_room,
+  smaller_rice_batch_fits,
+}
 import ./stack { Stack }
 
 internal type Held = rice(Coded) | gaps(Stack) | counts(Stack)
@@ -68,9 +72,9 @@ internal spec fn Held.can_merge(self, plan: Plan, batch: Int) -> Bool {
   opaque
 
   match self {
-    :rice(coded) => plan.can_merge(batch, coded.bits, coded.greatest)
-    :gaps(_) | :counts(_) =>
-      @offsets().size <= plan.count and plan.has_room(plan.set_aside(@offsets().size), batch)
+    :rice(coded) => rice_batch_fits(plan, batch, coded.bits, coded.greatest)
+    :gaps(_) | :counts(_) => @offsets().size <= plan.count
+      and arithmetic_batch_fits(plan, plan.set_aside(@offsets().size), batch)
   }
 }
 
@@ -90,9 +94,9 @@ internal fn Held.batch_room(self, plan: Plan, stored: Size, ring: Ring) -> Int {
   proved require stored == @offsets().size, stored <= plan.count
   claim result >= min(plan.count - stored, plan.least_batch()), @can_merge(plan, result)
 
-  :rice(coded) = self else return plan.tight_batch_room(plan.set_aside(stored))
+  :rice(coded) = self else return arithmetic_batch_room(plan, plan.set_aside(stored))
   proof codes_are_bounded(coded.offsets, 0, coded.low_bits)
-  plan.batch_room(stored, coded.bits, coded.greatest)
+  rice_batch_room(plan, stored, coded.bits, coded.greatest)
 }
 
 // Returns the list with the sorted arrivals in it, `size` in all. Their words are then free.
@@ -124,7 +128,7 @@ internal fn Held.merged(self, edit ring: Ring, arrivals: Arrivals, plan: Plan, s
       :gaps(gaps.merge(edit ring, stack, arrivals, proof_only(plan.span())))
     }
     :counts(stack) => {
-      proof plan.longest_grows(size, plan.set_aside(@offsets().size) + arrivals.size)
+      proof longest_grows(plan, size, plan.set_aside(@offsets().size) + arrivals.size)
       :counts(counts.merge(edit ring, stack, arrivals, proof_only(plan.span() + 1)))
     }
   }
@@ -145,11 +149,11 @@ internal proof fn Held.smaller_batch_can_merge(
 
   stored = @offsets().size
   taken = if stored <= plan.count { plan.set_aside(stored) } else { stored }
-  plan.longest_grows(stored, taken + batch)
-  plan.longest_grows(taken + batch, taken + room)
+  longest_grows(plan, stored, taken + batch)
+  longest_grows(plan, taken + batch, taken + room)
   prove batch * plan.arrival_bits() <= room * plan.arrival_bits()
   match self {
-    :rice(coded) => plan.smaller_batch_can_merge(batch, room, coded.bits, coded.greatest)
+    :rice(coded) => smaller_rice_batch_fits(plan, batch, room, coded.bits, coded.greatest)
     :gaps(stack) => {
       stack.is_bounded(words)
       stack.code.bound_grows(stored, stack.items.sum(), stored, plan.span())

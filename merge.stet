@@ -5,7 +5,7 @@
 //   after    | arrivals | new codes                     | free |
 //   turned   | free            | new codes                     |
 //
-// The writer gains on the reader with each arrival. `Plan.batch_room` keeps a batch small enough
+// The writer gains on the reader with each arrival. `rice_batch_room` keeps a batch small enough
 // that it never catches up.
 
 import ./arrivals { Arrivals }

@@ -17,7 +17,7 @@ pub type LowBits = Int where 0 <= it <= 63
 pub type ArrivalBits = Int where 1 <= it <= 64 and it.is_power_of_two()
 
 // The codes and the arrivals may each end in a part of a word, and the writer stores whole words.
-const padding_words = 3
+internal const padding_words = 3
 
 // A plan can state more memory than this, but no sorter can be made from it.
 internal const max_words = 1 << 56
@@ -66,7 +66,7 @@ internal spec fn Plan.longest(self, stored: Int) -> Int {
 
 spec fn longest_in(coding: Coding, low_bits: LowBits, count: Int, span: Int) -> Int {
   match coding {
-    :rice => longest_codes(count, span, low_bits)
+    :rice => longest_rice_codes(count, span, low_bits)
     :gaps(costs) => whole_bits(Code { low_bits, costs }.longest(count, span))
     :counts(costs) => whole_bits(Code { low_bits, costs }.longest(span + 1, count))
   }
@@ -75,7 +75,7 @@ spec fn longest_in(coding: Coding, low_bits: LowBits, count: Int, span: Int) -> 
 spec fn whole_bits(ticks: Int) -> Int { (ticks + ticks_per_bit - 1) / ticks_per_bit }
 
 // The most bits that the Rice codes of `count` offsets up to `greatest` can take.
-internal spec fn longest_codes(count: Int, greatest: Int, low_bits: LowBits) -> Int {
+internal spec fn longest_rice_codes(count: Int, greatest: Int, low_bits: LowBits) -> Int {
   count * (low_bits + 1) + (greatest >> low_bits)
 }
 
@@ -109,7 +109,7 @@ pub fn Plan.new(count: Int, lowest: Int, highest: Int) -> Plan fails PlanError {
   // It asks for no more than the longest codes, one batch, and 32 bytes.
   claim if succeeds {
     result.bytes() * 8
-      < longest_codes(count, highest - lowest, result.low_bits)
+      < longest_rice_codes(count, highest - lowest, result.low_bits)
         + (count + 255) / 256 * result.arrival_bits()
         + 32 * 8
   }
@@ -117,8 +117,8 @@ pub fn Plan.new(count: Int, lowest: Int, highest: Int) -> Plan fails PlanError {
   // No other Rice code has a shorter worst case.
   claim if succeeds {
     every other: LowBits {
-      longest_codes(count, highest - lowest, result.low_bits)
-        <= longest_codes(count, highest - lowest, other)
+      longest_rice_codes(count, highest - lowest, result.low_bits)
+        <= longest_rice_codes(count, highest - lowest, other)
     }
   }
 
@@ -128,9 +128,11 @@ pub fn Plan.new(count: Int, lowest: Int, highest: Int) -> Plan fails PlanError {
   low_bits = best_low_bits(count, span)
 
   // Some code takes 5 bits less for each number than the array does, and this one is no longer.
-  spec longest = longest_codes(count, span, low_bits)
-  prove longest <= longest_codes(count, span, 2), longest <= longest_codes(count, span, 10)
-  prove longest <= longest_codes(count, span, 26), longest <= longest_codes(count, span, 58)
+  spec longest = longest_rice_codes(count, span, low_bits)
+  prove longest <= longest_rice_codes(count, span, 2),
+    longest <= longest_rice_codes(count, span, 10)
+  prove longest <= longest_rice_codes(count, span, 26),
+    longest <= longest_rice_codes(count, span, 58)
   bits = most_bits(:rice, low_bits, count, span)
   words = words_needed(Int(bits), span, count.ceil_div(default_batches))
   Plan { count, lowest, highest, low_bits, words }
@@ -214,8 +216,7 @@ pub fn Plan.least_bytes(self) -> Int {
   claim result <= @bytes()
   claim result * 8 < @longest(@count) + @arrival_bits() + 32 * 8
 
-  bits = most_bits(@coding, @low_bits, @count, @span())
-  words_needed(Int(bits), @span(), min(@count, 1)) * 8
+  words_needed(Int(@most_bits(@count)), @span(), min(@count, 1)) * 8
 }
 
 // Returns the same plan with a buffer of `budget` bytes, rounded down to a multiple of 8. A larger
@@ -240,6 +241,13 @@ internal fn Plan.span(self) -> u64 {
 
 internal fn Plan.arrival_bits(self) -> ArrivalBits { arrival_bits(@span()) }
 
+// The same as `longest`, for the code that runs.
+internal fn Plan.most_bits(self, stored: Size) -> i128 {
+  claim result == @longest(stored), result >= 0
+
+  most_bits(@coding, @low_bits, stored, @span())
+}
+
 // How many arrivals a batch can always have. That's as many as fit beside the longest codes, but a
 // short list only leaves room for half of the count.
 pub spec fn Plan.least_batch(self) -> Int {
@@ -247,46 +255,6 @@ pub spec fn Plan.least_batch(self) -> Int {
 
   fitting = ((@words - padding_words) * 64 - @longest(@count)) / @arrival_bits()
   if @coding is :counts(_) { min(fitting, @count - @count / 2) } else { fitting }
-}
-
-// Returns how many arrivals can wait beside the Rice codes of `stored` offsets, which take
-// `code_bits` and end at `greatest`, and still leave the merge's writer far enough behind its
-// reader.
-internal fn Plan.batch_room(self, stored: Size, code_bits: Int, greatest: u64) -> Int {
-  require @coding is :rice, @words <= max_words, stored <= @count, greatest <= @span()
-  require 0 <= code_bits <= stored * (@low_bits + 1) + Int(greatest >> @low_bits)
-
-  claim never panics
-
-  // There's always room for one more, up to the declared count.
-  claim result >= min(@count - stored, 1)
-
-  claim result >= min(@count - stored, @least_batch())
-  claim @can_merge(result, code_bits, greatest)
-
-  proof zeros_add_up(greatest, @span(), @low_bits)
-  new_zeros = Int((@span() - greatest) >> @low_bits)
-
-  // One word is for the end of the arrivals, and one keeps the writer out of the reader's word.
-  free_bits = (@words - code_bits.ceil_div(64) - 2) * 64 - new_zeros
-  free_bits / (@arrival_bits() + @low_bits + 1)
-}
-
-// An arrival splits a gap in two, which adds a one and some low bits but never a zero. Only
-// arrivals above `greatest` add zeros, and those can't reach past the span.
-internal spec fn Plan.can_merge(self, batch: Int, code_bits: Int, greatest: u64) -> Bool {
-  @headroom(batch, code_bits) >= 64 + longest_codes(batch, @highest - @lowest - greatest, @low_bits)
-}
-
-internal proof fn Plan.smaller_batch_can_merge(
-  self,
-  batch: Int,
-  room: Int,
-  code_bits: Int,
-  greatest: u64,
-) {
-  require 0 <= batch <= room, @can_merge(room, code_bits, greatest)
-  claim @can_merge(batch, code_bits, greatest)
 }
 
 // Whether a plan that codes counts keeps this many numbers as gaps instead, since counts take a
@@ -315,69 +283,6 @@ internal proof fn Plan.short_list_fits(self, code: Code, stored: Size, batch: In
   code.items_cost_more(stored, @span(), @span() + 1 + stored, batch)
 }
 
-// Returns how many arrivals can wait beside the arithmetic code of `stored` numbers. That's as
-// many as would fit if they all added their most to it, or else as many as fit beside the longest.
-internal fn Plan.tight_batch_room(self, stored: Size) -> Int {
-  require @words <= max_words, stored <= @count
-  claim never panics
-  claim result >= min(@count - stored, @least_batch()), @has_room(stored, result)
-
-  proof @longest_grows(stored, @count)
-  usable = (@words - padding_words) * 64
-  free_now = usable - Int(most_bits(@coding, @low_bits, stored, @span()))
-  free_at_end = usable - Int(most_bits(@coding, @low_bits, @count, @span()))
-  room = max(free_now / (@arrival_bits() + @bits_per_number()), free_at_end / @arrival_bits())
-  batch = min(room, @count - stored)
-  proof @longest_grows(stored, stored + batch)
-  proof @longest_grows(stored + batch, @count)
-  batch
-}
-
-// The most bits that one more number can add to `longest`.
-fn Plan.bits_per_number(self) -> Int {
-  claim 1 <= result <= 72
-
-  match @coding {
-    :rice => @low_bits + 1
-    :gaps(costs) => @low_bits + Int(costs.one).ceil_div(ticks_per_bit)
-    :counts(_) => 1
-  }
-}
-
-// Whether a batch fits beside the longest code that merging it could make.
-internal spec fn Plan.has_room(self, stored: Int, batch: Int) -> Bool {
-  stored + batch <= @count
-    and @longest(stored + batch) + batch * @arrival_bits() <= (@words - 1) * 64
-}
-
-internal proof fn Plan.longest_grows(self, fewer: Int, more: Int) {
-  require 0 <= fewer <= more
-  claim 0 <= @longest(fewer) <= @longest(more)
-  claim @longest(more) <= @longest(fewer) + (more - fewer) * @bits_per_number()
-
-  span = @highest - @lowest
-  match @coding {
-    :rice => {}
-    :gaps(costs) => {
-      prove (more - fewer) * (costs.one + @low_bits * ticks_per_bit)
-        <= (more - fewer) * @bits_per_number() * ticks_per_bit
-    }
-    :counts(costs) => {
-      Code { low_bits: @low_bits, costs }.growth_is_bounded(span + 1, fewer, 0, more - fewer)
-    }
-  }
-}
-
-proof fn zeros_add_up(greatest: u64, span: u64, low_bits: LowBits) {
-  require greatest <= span
-  claim (greatest >> low_bits) + ((span - greatest) >> low_bits) <= span >> low_bits
-}
-
-// The bits between a batch of arrivals and the codes, each of which takes whole words.
-internal spec fn Plan.headroom(self, batch: Int, code_bits: Int) -> Int {
-  (@words - (batch * @arrival_bits() + 63) / 64 - (code_bits + 63) / 64) * 64
-}
-
 // The difference may be too large for an Int.
 fn distance(low: Int, high: Int) -> u64 {
   require low <= high
@@ -388,12 +293,12 @@ fn distance(low: Int, high: Int) -> u64 {
 // Each low bit costs a bit for each number, and saves half of the zeros.
 fn best_low_bits(count: Size, span: u64) -> LowBits {
   claim every other in 0..64 {
-    longest_codes(count, span, result) <= longest_codes(count, span, other)
+    longest_rice_codes(count, span, result) <= longest_rice_codes(count, span, other)
   }
 
   var best: LowBits = 0, fewest_bits = i128(span)
   for low_bits in 1..64 {
-    invariant fewest_bits + count == longest_codes(count, span, best)
+    invariant fewest_bits + count == longest_rice_codes(count, span, best)
 
     bits = i128(count) * low_bits + i128(span >> low_bits)
     if bits < fewest_bits { (best, fewest_bits) = (low_bits, bits) }

@@ -1,4 +1,5 @@
 import random
+import ./early_gaps
 
 fn both_plans(count: Size, lowest: Int, highest: Int) -> List<Plan> {
   [Plan.new(count, lowest, highest), Plan.tight(count, lowest, highest)]
@@ -206,7 +207,7 @@ test "a tight sorter can be read midway, and then given more" {
 fn items_in_code(sorter: Sorter) -> Int {
   var rest = match sorter.held {
     :rice(_) => return sorter.size
-    :gaps(stack) | :counts(stack) => copy stack
+    :gaps(stack) | :early_gaps(stack) | :counts(stack) => copy stack
   }
 
   var items = 0
@@ -241,15 +242,15 @@ test "the steps of a merge or a read depend on the numbers held, and not on the 
 }
 
 // The change needs the most room when all the old numbers are above all the new ones.
-test "a short list of gaps becomes counts, from any length and in any budget" {
+test "early gaps become counts, from any length and in any budget" {
   highest = each(40, 300, 900)
   plan = Plan.tight(1000, 0, highest)
   budget = each(plan.least_bytes(), plan.bytes(), plan.bytes() + 1000, plan.bytes() + 2000)
   var length = 1
-  while plan.is_short(length) {
+  while early_gaps.can_hold(plan, length) {
     var sorter = Sorter.new(plan.with_bytes(budget))
     for _ in 0..length { sorter.add(highest) }
-    expect numbers_so_far(edit sorter).size == length and sorter.held is :gaps(_)
+    expect numbers_so_far(edit sorter).size == length and sorter.held is :early_gaps(_)
     for _ in length..1000 { sorter.add(0) }
     expected = List.filled(1000 - length, 0) + List.filled(length, highest)
     expect numbers_so_far(edit sorter) == expected and sorter.held is :counts(_)

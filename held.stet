@@ -1,10 +1,10 @@
-// The offsets that have been merged so far, in whichever code the plan chose. If that's counts, a
-// list starts as gaps at the same costs, and becomes counts in the merge that ends its being short.
+// The offsets that have been merged so far, in whichever code they're in.
 
 import ./arrivals { Arrivals }
 import ./codes
 import ./costs { Code }
 import ./counts
+import ./early_gaps
 import ./gaps
 import ./lists { differ_only_in, is_ascending, widened, widening_keeps_items }
 import ./merge { Coded, merge }
@@ -12,19 +12,20 @@ import ./plan { Plan }
 import ./rice { codes_are_bounded, gap_between, zeros_are_high_bits }
 import ./ring { Ring }
 import ./room {
-  arithmetic_batch_fits, arithmetic_batch_room, longest_grows, rice_batch_fits, rice_batch_room,
-  smaller_rice_batch_fits,
+  arithmetic_batch_fits, arithmetic_batch_room, smaller_arithmetic_batch_fits, rice_batch_fits,
+  rice_batch_room, smaller_rice_batch_fits,
 }
 import ./stack { Stack }
 
-internal type Held = rice(Coded) | gaps(Stack) | counts(Stack)
+// A plan that codes counts has `early_gaps` and then `counts`. Any other keeps to one case.
+internal type Held = rice(Coded) | gaps(Stack) | early_gaps(Stack) | counts(Stack)
 
 internal spec fn Held.offsets(self) -> [Int] {
   opaque
 
   match self {
     :rice(coded) => coded.offsets
-    :gaps(stack) => gaps.offsets_of(stack.items, 0)
+    :gaps(stack) | :early_gaps(stack) => gaps.offsets_of(stack.items, 0)
     :counts(stack) => counts.offsets_of(stack.items, 0)
   }
 }
@@ -35,7 +36,7 @@ internal spec fn Held.is_in(self, words: [u64]) -> Bool {
 
   match self {
     :rice(coded) => coded.is_in(words)
-    :gaps(stack) | :counts(stack) => stack.is_in(words)
+    :gaps(stack) | :early_gaps(stack) | :counts(stack) => stack.is_in(words)
   }
 }
 
@@ -44,7 +45,7 @@ internal spec fn Held.first_word(self, words: [u64]) -> Int {
 
   match self {
     :rice(coded) => coded.first_word(words)
-    :gaps(stack) | :counts(stack) => words.size - stack.words()
+    :gaps(stack) | :early_gaps(stack) | :counts(stack) => words.size - stack.words()
   }
 }
 
@@ -55,12 +56,10 @@ internal spec fn Held.keeps_to(self, plan: Plan) -> Bool {
   match self {
     :rice(coded) =>
       plan.coding is :rice and coded.low_bits == plan.low_bits and coded.greatest <= plan.span()
-    :gaps(stack) => (plan.coding == :gaps(stack.code.costs)
-        or (plan.coding == :counts(stack.code.costs)
-          and stack.size() <= plan.count
-          and plan.is_short(stack.size())))
+    :gaps(stack) => plan.coding == :gaps(stack.code.costs)
       and stack.code.low_bits == plan.low_bits
       and stack.items.sum() <= plan.span()
+    :early_gaps(stack) => early_gaps.keep_to(stack, plan)
     :counts(stack) => plan.coding == :counts(stack.code.costs)
       and stack.code.low_bits == plan.low_bits
       and stack.size() <= plan.span() + 1
@@ -73,8 +72,8 @@ internal spec fn Held.can_merge(self, plan: Plan, batch: Int) -> Bool {
 
   match self {
     :rice(coded) => rice_batch_fits(plan, batch, coded.bits, coded.greatest)
-    :gaps(_) | :counts(_) => @offsets().size <= plan.count
-      and arithmetic_batch_fits(plan, plan.set_aside(@offsets().size), batch)
+    :gaps(_) | :counts(_) => arithmetic_batch_fits(plan, @offsets().size, batch)
+    :early_gaps(_) => arithmetic_batch_fits(plan, early_gaps.reserved(plan), batch)
   }
 }
 
@@ -84,7 +83,8 @@ internal fn Held.new(plan: Plan, ring: Ring) -> Held {
   low_bits = plan.low_bits
   match plan.coding {
     :rice => :rice(Coded { low_bits })
-    :gaps(costs) | :counts(costs) => :gaps(Stack.new(Code { low_bits, costs }))
+    :gaps(costs) => :gaps(Stack.new(Code { low_bits, costs }))
+    :counts(costs) => :early_gaps(Stack.new(Code { low_bits, costs }))
   }
 }
 
@@ -94,9 +94,14 @@ internal fn Held.batch_room(self, plan: Plan, stored: Size, ring: Ring) -> Int {
   proved require stored == @offsets().size, stored <= plan.count
   claim result >= min(plan.count - stored, plan.least_batch()), @can_merge(plan, result)
 
-  :rice(coded) = self else return arithmetic_batch_room(plan, plan.set_aside(stored))
-  proof codes_are_bounded(coded.offsets, 0, coded.low_bits)
-  rice_batch_room(plan, stored, coded.bits, coded.greatest)
+  match self {
+    :rice(coded) => {
+      proof codes_are_bounded(coded.offsets, 0, coded.low_bits)
+      rice_batch_room(plan, stored, coded.bits, coded.greatest)
+    }
+    :gaps(_) | :counts(_) => arithmetic_batch_room(plan, stored)
+    :early_gaps(_) => arithmetic_batch_room(plan, early_gaps.reserved(plan))
+  }
 }
 
 // Returns the list with the sorted arrivals in it, `size` in all. Their words are then free.
@@ -119,18 +124,9 @@ internal fn Held.merged(self, edit ring: Ring, arrivals: Arrivals, plan: Plan, s
       prove widened(coded.offsets + batch) == @offsets() + batch
       :rice(merged)
     }
-    :gaps(stack) if plan.coding is :counts(_) and not plan.is_short(size) => {
-      proof plan.short_list_fits(stack.code, stack.size(), arrivals.size)
-      :counts(counts.merge_from_gaps(edit ring, stack, arrivals, proof_only(plan.span() + 1)))
-    }
-    :gaps(stack) => {
-      proof if plan.is_short(size) { plan.short_list_fits(stack.code, size, arrivals.size) }
-      :gaps(gaps.merge(edit ring, stack, arrivals, proof_only(plan.span())))
-    }
-    :counts(stack) => {
-      proof longest_grows(plan, size, plan.set_aside(@offsets().size) + arrivals.size)
-      :counts(counts.merge(edit ring, stack, arrivals, proof_only(plan.span() + 1)))
-    }
+    :gaps(stack) => :gaps(gaps.merge(edit ring, stack, arrivals, proof_only(plan.span())))
+    :early_gaps(stack) => early_gaps.merge(edit ring, stack, arrivals, plan, size)
+    :counts(stack) => :counts(counts.merge(edit ring, stack, arrivals, proof_only(plan.span() + 1)))
   }
 }
 
@@ -148,19 +144,21 @@ internal proof fn Held.smaller_batch_can_merge(
   claim @first_word(words) <= words.size
 
   stored = @offsets().size
-  taken = if stored <= plan.count { plan.set_aside(stored) } else { stored }
-  longest_grows(plan, stored, taken + batch)
-  longest_grows(plan, taken + batch, taken + room)
-  prove batch * plan.arrival_bits() <= room * plan.arrival_bits()
   match self {
     :rice(coded) => smaller_rice_batch_fits(plan, batch, room, coded.bits, coded.greatest)
     :gaps(stack) => {
+      smaller_arithmetic_batch_fits(plan, stored, batch, room)
       stack.is_bounded(words)
-      stack.code.bound_grows(stored, stack.items.sum(), stored, plan.span())
-      if plan.is_short(stored) { plan.short_list_fits(stack.code, stored, batch) }
+      stack.code.bound_grows(stored, stack.items.sum(), stored + batch, plan.span())
+    }
+    :early_gaps(stack) => {
+      smaller_arithmetic_batch_fits(plan, early_gaps.reserved(plan), batch, room)
+      early_gaps.stay_in_reserve(stack, plan, batch, words)
     }
     :counts(stack) => {
-      stack.code.bound_grows(stack.size(), stored, plan.span() + 1, stored)
+      smaller_arithmetic_batch_fits(plan, stored, batch, room)
+      stack.is_bounded(words)
+      stack.code.bound_grows(stack.size(), stored, plan.span() + 1, stored + batch)
     }
   }
 }
@@ -177,7 +175,8 @@ internal proof fn Held.is_undisturbed(self, after: [u64], before: [u64], words: 
 
   match self {
     :rice(_) => {}
-    :gaps(stack) | :counts(stack) => stack.is_undisturbed(after, before, 0, words)
+    :gaps(stack) | :early_gaps(stack) | :counts(stack) =>
+      stack.is_undisturbed(after, before, 0, words)
   }
 }
 
@@ -211,7 +210,7 @@ internal fn Held.cursor(self, ring: Ring, plan: ProofOnly<Plan>) -> Cursor {
 
   match self {
     :rice(coded) => :rice(coded.reader(ring))
-    :gaps(stack) => :gaps(gaps.Reader { stack })
+    :gaps(stack) | :early_gaps(stack) => :gaps(gaps.Reader { stack })
     :counts(stack) => :counts(counts.Reader { stack })
   }
 }

@@ -7,9 +7,10 @@
 //
 // A tight plan uses an arithmetic code (costs.stet), whose size is bounded in the same way. If the
 // range has no more values than the count, it codes how many there are of each value instead,
-// except while the list is short.
+// once it has enough numbers (early_gaps.stet).
 
 import ./costs { Code, Costs, all_costs, best_code, is_no_worse, ticks_per_bit }
+import ./early_gaps
 
 pub type LowBits = Int where 0 <= it <= 63
 
@@ -248,39 +249,13 @@ internal fn Plan.most_bits(self, stored: Size) -> i128 {
   most_bits(@coding, @low_bits, stored, @span())
 }
 
-// How many arrivals a batch can always have. That's as many as fit beside the longest codes, but a
-// short list only leaves room for half of the count.
+// How many arrivals a batch can always have. That's as many as fit beside the longest codes, and no
+// more than early gaps leave of the count.
 pub spec fn Plan.least_batch(self) -> Int {
   claim result >= min(@count, 1)
 
   fitting = ((@words - padding_words) * 64 - @longest(@count)) / @arrival_bits()
-  if @coding is :counts(_) { min(fitting, @count - @count / 2) } else { fitting }
-}
-
-// Whether a plan that codes counts keeps this many numbers as gaps instead, since counts take a
-// step for every value, even one that no number has. That's for as long as the gaps' ends cost no
-// more than half of the count would add to the counts.
-internal fn Plan.is_short(self, stored: Size) -> Bool {
-  :counts(costs) = @coding else return false
-  code = Code { low_bits: @low_bits, costs }
-  code.most_ticks(stored, 0) <= code.most_ticks(0, u64(@count / 2))
-}
-
-// How many numbers to set room aside for. A short list gets enough to be turned into counts.
-internal fn Plan.set_aside(self, stored: Size) -> Size {
-  claim result >= stored
-
-  if @is_short(stored) { @count / 2 } else { stored }
-}
-
-// That room holds a short list's gaps, an item for every value, and a batch.
-internal proof fn Plan.short_list_fits(self, code: Code, stored: Size, batch: Int) {
-  require @coding == :counts(code.costs), @low_bits == code.low_bits, @is_short(stored), batch >= 0
-  claim code.longest(@span() + 1 + stored, batch) <= @longest(@count / 2 + batch) * ticks_per_bit
-  claim code.longest(stored, @span()) <= @longest(@count / 2 + batch) * ticks_per_bit
-
-  code.bounds_add_up(@span() + 1, batch, 0, @count / 2)
-  code.items_cost_more(stored, @span(), @span() + 1 + stored, batch)
+  if @coding is :counts(_) { min(fitting, @count - early_gaps.reserved(self)) } else { fitting }
 }
 
 // The difference may be too large for an Int.

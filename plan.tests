@@ -99,17 +99,6 @@ test "a tight plan is never larger than an ordinary one" (count: Size, a: Int, b
   expect tight.bytes() <= usual.bytes() and tight.least_bytes() <= usual.least_bytes()
 }
 
-test "in a plan for up to a billion, counts wait for a number to every 64 values" (
-  size: u32,
-  width: u32,
-  shift: u8,
-) {
-  count = Int(size) % 1_000_000_001
-  highest = (Int(width) >> (shift % 32)) % (count + 1)
-  plan = Plan.tight(count, 0, highest)
-  if plan.coding is :counts(_) { expect plan.is_short(highest / 64) }
-}
-
 test arrival_bits {
   0                     => 1
   1                     => 1

@@ -81,6 +81,14 @@ internal spec fn arithmetic_batch_fits(plan: Plan, stored: Int, batch: Int) -> B
     and plan.longest(stored + batch) + batch * plan.arrival_bits() <= (plan.words - 1) * 64
 }
 
+internal proof fn smaller_arithmetic_batch_fits(plan: Plan, stored: Int, batch: Int, room: Int) {
+  require stored >= 0, 0 <= batch <= room, arithmetic_batch_fits(plan, stored, room)
+  claim arithmetic_batch_fits(plan, stored, batch)
+
+  longest_grows(plan, stored + batch, stored + room)
+  prove batch * plan.arrival_bits() <= room * plan.arrival_bits()
+}
+
 // The most bits that one more number can add to `Plan.longest`.
 fn bits_per_number(plan: Plan) -> Int {
   claim 1 <= result <= 72
@@ -92,7 +100,7 @@ fn bits_per_number(plan: Plan) -> Int {
   }
 }
 
-internal proof fn longest_grows(plan: Plan, fewer: Int, more: Int) {
+proof fn longest_grows(plan: Plan, fewer: Int, more: Int) {
   require 0 <= fewer <= more
   claim 0 <= plan.longest(fewer) <= plan.longest(more)
   claim plan.longest(more) <= plan.longest(fewer) + (more - fewer) * bits_per_number(plan)

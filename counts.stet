@@ -7,6 +7,7 @@ import ./arrivals { Arrivals }
 import ./costs { ticks_per_word }
 import ./gaps
 import ./lists { differ_only_in, is_ascending }
+import ./lookahead { Lookahead }
 import ./ring { Ring }
 import ./stack { Stack, Writer }
 
@@ -161,40 +162,46 @@ internal simd fn merge_from_gaps(
   claim result.size() <= values, result.code == stack.code, ring.size() == (old ring).size()
 
   proof stack.code.bound_grows(0, 0, values + held.size, batch.size)
-  var reader = gaps.Reader { stack }, writer = Writer.new(stack.code, arrivals.words(), ring)
-  var has_old = reader.advance(ring), index = 0, offset = u64(0)
-  while has_old or index < arrivals.size {
-    invariant reader.can_read(ring.contents()), writer.has_written(ring.contents())
-    invariant reader.stack.code == stack.code, writer.code == stack.code
+  var source = Lookahead.new(gaps.Reader { stack }, ring)
+  var writer = Writer.new(stack.code, arrivals.words(), ring)
+  var index = 0, offset = u64(0)
+  while source.has_offset or index < arrivals.size {
+    invariant source.reader.can_read(ring.contents()), writer.has_written(ring.contents())
+    invariant source.reader.stack.code == stack.code, writer.code == stack.code
     invariant writer.start == arrivals.words(), 0 <= index <= arrivals.size
     invariant differ_only_in(ring.contents(), before, arrivals.words(), before.size)
 
     // What's written and what's left of the old list are all the offsets so far.
     invariant is_permutation(
-      offsets_of(writer.written, 0) + uncounted(reader, has_old),
+      offsets_of(writer.written, 0) + gaps.unwritten(source),
       held + batch[..index],
     )
-    invariant writer.written.sum() + uncounted(reader, has_old).size == held.size + index
-    invariant uncounted(reader, has_old).size <= held.size
-    invariant offset == writer.written.size, offset <= values, reader.greatest() < values
-    invariant if has_old { offset <= reader.offset } else { reader.stack.size() == 0 }
+    invariant writer.written.sum() + gaps.unwritten(source).size == held.size + index
+    invariant gaps.unwritten(source).size <= held.size
+    invariant offset == writer.written.size, offset <= values, source.reader.greatest() < values
+    invariant if source.has_offset {
+      offset <= source.reader.offset
+    } else {
+      source.reader.stack.size() == 0
+    }
+
     invariant index == batch.size or offset <= batch[index]
     decreases u64.max_value() - offset
 
     proof arrivals.are_undisturbed(ring.contents(), before)
-    old_count = count_run(edit reader, edit has_old, ring, offset)
+    old_count = count_run(edit source, ring, offset)
     end = run_end(arrivals, ring, index, offset)
     count = old_count + u64(end - index)
     prove copies(offset, count) == copies(offset, old_count) + batch[index..end]
     prove batch[..end] == batch[..index] + batch[index..end]
     proof one_more_count(writer.written, count, 0)
     proof stack.code.items_cost_more(
-      offset + 1 + reader.stack.size(),
-      writer.written.sum() + count + reader.stack.items.sum(),
+      offset + 1 + source.reader.stack.size(),
+      writer.written.sum() + count + source.reader.stack.items.sum(),
       values + held.size,
       batch.size,
     )
-    writer.push(edit ring, count, proof_only(reader.stack))
+    writer.push(edit ring, count, proof_only(source.reader.stack))
     index = end
     offset += 1
   }
@@ -205,29 +212,34 @@ internal simd fn merge_from_gaps(
   writer.finish(edit ring).turned_over(edit ring)
 }
 
-// While `has_old` is true, the reader holds an offset that hasn't been counted yet.
-spec fn uncounted(reader: gaps.Reader, has_old: Bool) -> [Int] {
-  if has_old { [Int(reader.offset)] + reader.ahead() } else { [] }
-}
-
 // Moves the reader past the old offsets that are equal to `offset`, and returns how many there
 // were.
-inline fn count_run(edit reader: gaps.Reader, edit has_old: Bool, ring: Ring, offset: u64) -> u64 {
-  spec all = uncounted(old reader, old has_old)
+inline fn count_run(edit source: Lookahead<gaps.Reader>, ring: Ring, offset: u64) -> u64 {
+  spec all = gaps.unwritten(old source)
 
-  proved require reader.can_read(ring.contents()), all.size <= 1 << 56
-  proved require if has_old { offset <= reader.offset } else { reader.stack.size() == 0 }
-  claim reader.can_read(ring.contents()), reader.stack.code == old reader.stack.code
-  claim reader.greatest() == (old reader).greatest()
-  claim all == copies(offset, result) + uncounted(reader, has_old)
-  claim if has_old { offset < reader.offset } else { reader.stack.size() == 0 }
+  proved require source.reader.can_read(ring.contents()), all.size <= 1 << 56
+  proved require if source.has_offset {
+    offset <= source.reader.offset
+  } else {
+    source.reader.stack.size() == 0
+  }
+
+  claim source.reader.can_read(ring.contents()),
+    source.reader.stack.code == old source.reader.stack.code
+  claim source.reader.greatest() == (old source.reader).greatest()
+  claim all == copies(offset, result) + gaps.unwritten(source)
+  claim if source.has_offset {
+    offset < source.reader.offset
+  } else {
+    source.reader.stack.size() == 0
+  }
 
   var count = u64(0)
-  while has_old and reader.offset == offset {
-    invariant all == copies(offset, count) + uncounted(reader, has_old)
-    decreases (Int(has_old), reader.stack.cost())
+  while source.has_offset and source.reader.offset == offset {
+    invariant all == copies(offset, count) + gaps.unwritten(source)
+    decreases (Int(source.has_offset), source.reader.stack.cost())
 
-    has_old = reader.advance(ring)
+    source.advance(ring)
     count += 1
   }
 

@@ -10,6 +10,7 @@
 import ./arrivals { Arrivals }
 import ./costs { ticks_per_word }
 import ./lists { differ_only_in, is_ascending }
+import ./lookahead { GapReader, Lookahead }
 import ./ring { Ring }
 import ./stack { Stack, Writer }
 
@@ -39,22 +40,31 @@ internal spec fn Reader.ahead(self) -> [Int] { offsets_of(@stack.items, @offset)
 
 internal spec fn Reader.greatest(self) -> Int { @offset + @stack.items.sum() }
 
-internal spec fn Reader.can_read(self, words: [u64]) -> Bool {
-  @stack.is_in(words) and @greatest() <= u64.max_value()
+pub Reader is GapReader {
+  spec fn can_read(self, words: [u64]) -> Bool {
+    @stack.is_in(words) and @greatest() <= u64.max_value()
+  }
+
+  inline fn advance(edit self, ring: Ring) -> Bool {
+    claim @can_read(ring.contents()), @stack.code == old @stack.code
+    claim @greatest() == (old self).greatest(), @offset >= old @offset
+    claim result == ((old self).ahead().size > 0)
+    claim if result { @stack.cost() < old @stack.cost() }
+    claim if result {
+      (old self).ahead() == [@offset] + @ahead()
+    } else {
+      identical(self, old self)
+    }
+
+    if @stack.is_empty(ring) { return false }
+    @offset += @stack.pop(ring)
+    true
+  }
 }
 
-// Moves `offset` on to the next in the list, or returns false if there are no more.
-internal inline fn Reader.advance(edit self, ring: Ring) -> Bool {
-  proved require @can_read(ring.contents())
-  claim @can_read(ring.contents()), @stack.code == old @stack.code
-  claim @greatest() == (old self).greatest(), @offset >= old @offset
-  claim result == ((old self).ahead().size > 0)
-  claim if result { @stack.cost() < old @stack.cost() }
-  claim if result { (old self).ahead() == [@offset] + @ahead() } else { identical(self, old self) }
-
-  if @stack.is_empty(ring) { return false }
-  @offset += @stack.pop(ring)
-  true
+// The old offsets that a merge has yet to write.
+internal spec fn unwritten(source: Lookahead<Reader>) -> [Int] {
+  if source.has_offset { [Int(source.reader.offset)] + source.reader.ahead() } else { [] }
 }
 
 // Returns the new list. The arrivals' words are then free. No offset may be above `span`.
@@ -79,38 +89,46 @@ internal simd fn merge(
   claim result.items.sum() <= span, result.code == stack.code, ring.size() == (old ring).size()
 
   proof stack.code.bound_grows(0, 0, held.size + batch.size, span)
-  var reader = Reader { stack }, writer = Writer.new(stack.code, arrivals.words(), ring)
-  var has_old = reader.advance(ring), index = 0, previous = u64(0)
-  while has_old or index < arrivals.size {
-    spec unwritten = if has_old { [Int(reader.offset)] + reader.ahead() } else { [] }
-
-    invariant reader.can_read(ring.contents()), writer.has_written(ring.contents())
-    invariant reader.stack.code == stack.code, writer.code == stack.code
+  var source = Lookahead.new(Reader { stack }, ring)
+  var writer = Writer.new(stack.code, arrivals.words(), ring)
+  var index = 0, previous = u64(0)
+  while source.has_offset or index < arrivals.size {
+    invariant source.reader.can_read(ring.contents()), writer.has_written(ring.contents())
+    invariant source.reader.stack.code == stack.code, writer.code == stack.code
     invariant writer.start == arrivals.words(), 0 <= index <= arrivals.size
     invariant differ_only_in(ring.contents(), before, arrivals.words(), before.size)
 
     // What's written and what's left of the old list are all the offsets so far.
-    invariant is_permutation(offsets_of(writer.written, 0) + unwritten, held + batch[..index])
-    invariant previous == writer.written.sum(), previous <= span, reader.greatest() <= span
-    invariant if has_old { previous <= reader.offset } else { reader.stack.size() == 0 }
+    invariant is_permutation(
+      offsets_of(writer.written, 0) + unwritten(source),
+      held + batch[..index],
+    )
+    invariant previous == writer.written.sum(), previous <= span, source.reader.greatest() <= span
+    invariant if source.has_offset {
+      previous <= source.reader.offset
+    } else {
+      source.reader.stack.size() == 0
+    }
+
     invariant index == batch.size or previous <= batch[index]
-    decreases (arrivals.size - index, Int(has_old), reader.stack.cost())
+    decreases (arrivals.size - index, Int(source.has_offset), source.reader.stack.cost())
 
     proof arrivals.are_undisturbed(ring.contents(), before)
-    is_old = has_old and (index == arrivals.size or reader.offset <= arrivals.get(ring, index))
-    offset = if is_old { reader.offset } else { arrivals.get(ring, index) }
+    is_old = source.has_offset
+      and (index == arrivals.size or source.reader.offset <= arrivals.get(ring, index))
+    offset = if is_old { source.reader.offset } else { arrivals.get(ring, index) }
     proof one_more_gap(writer.written, offset - previous, 0)
-    prove writer.written.size + unwritten.size == held.size + index
+    prove writer.written.size + unwritten(source).size == held.size + index
     proof stack.code.bound_grows(
-      writer.written.size + 1 + reader.stack.size(),
-      offset + reader.stack.items.sum(),
+      writer.written.size + 1 + source.reader.stack.size(),
+      offset + source.reader.stack.items.sum(),
       held.size + batch.size,
       span,
     )
-    writer.push(edit ring, offset - previous, proof_only(reader.stack))
+    writer.push(edit ring, offset - previous, proof_only(source.reader.stack))
     previous = offset
     if is_old {
-      has_old = reader.advance(ring)
+      source.advance(ring)
     } else {
       prove batch[..index + 1] == batch[..index] + [offset]
       index += 1

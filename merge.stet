@@ -12,6 +12,7 @@ import ./arrivals { Arrivals }
 import ./bits { bits_move_to_end }
 import ./codes { Reader, Writer }
 import ./lists { differ_only_in, is_ascending, last_or }
+import ./lookahead { Lookahead }
 import ./plan { LowBits }
 import ./rice { code_size, gap_between, holds_codes, splitting_adds_no_zeros, zeros_in }
 import ./ring { Ring }
@@ -85,43 +86,42 @@ internal simd fn merge(
 }
 
 // A writer that follows a reader of the old list around the ring.
-type Chase {
-  reader: Reader,
-  writer: Writer,
-  has_old: Bool,  // While this is true, the reader holds an offset that hasn't been written yet.
-  span: ProofOnly<u64>,
-}
+type Chase { source: Lookahead<Reader>, writer: Writer, span: ProofOnly<u64> }
 
 // Every offset that's in the new list, or still has to move there from the old.
 spec fn Chase.offsets(self) -> [u64] {
-  if @has_old { @writer.written + [@reader.offset] + @reader.ahead } else { @writer.written }
+  if @source.has_offset {
+    @writer.written + [@source.reader.offset] + @source.reader.ahead
+  } else {
+    @writer.written
+  }
 }
 
 // Whether the ring holds both the new codes so far and the old ones that are still to be read.
 spec fn Chase.is_sound(self, words: [u64], coded: Coded) -> Bool {
   @writer.has_written(words)
-    and @reader.can_read(words)
+    and @source.reader.can_read(words)
     and @writer.low_bits == coded.low_bits
-    and @reader.low_bits == coded.low_bits
+    and @source.reader.low_bits == coded.low_bits
     and @writer.offset <= @span
     and coded.greatest <= @span
-    and if @has_old {
-      @writer.offset <= @reader.offset <= coded.greatest
-        and last_or(@reader.ahead, @reader.offset) == coded.greatest
+    and if @source.has_offset {
+      @writer.offset <= @source.reader.offset <= coded.greatest
+        and last_or(@source.reader.ahead, @source.reader.offset) == coded.greatest
     }
 }
 
 // How far the writer is behind the reader, beyond a word, the code that the reader holds, and the
 // zeros that arrivals could yet add. Only those above the old list add any.
 spec fn Chase.spare_bits(self, coded: Coded) -> Int {
-  owed = if @has_old {
-    code_size(gap_between(@writer.offset, @reader.offset), coded.low_bits)
+  owed = if @source.has_offset {
+    code_size(gap_between(@writer.offset, @source.reader.offset), coded.low_bits)
       + zeros_in(gap_between(coded.greatest, @span), coded.low_bits)
   } else {
     zeros_in(gap_between(@writer.offset, @span), coded.low_bits)
   }
 
-  @reader.position - @writer.position - 64 - owed
+  @source.reader.position - @writer.position - 64 - owed
 }
 
 inline fn Chase.new(ring: Ring, coded: Coded, first_word: Size, span: ProofOnly<u64>) -> Chase {
@@ -135,9 +135,8 @@ inline fn Chase.new(ring: Ring, coded: Coded, first_word: Size, span: ProofOnly<
       - 64
       - zeros_in(gap_between(coded.greatest, span), coded.low_bits)
 
-  var reader = coded.reader(ring)
-  has_old = reader.advance(ring)
-  Chase { reader, writer: Writer.new(coded.low_bits, first_word), has_old, span }
+  source = Lookahead.new(coded.reader(ring), ring)
+  Chase { source, writer: Writer.new(coded.low_bits, first_word), span }
 }
 
 // Moves the old offsets up to `limit` into the new list. The writer gains nothing on the reader.
@@ -147,12 +146,13 @@ inline fn Chase.move_old_up_to(edit self, edit ring: Ring, limit: u64, coded: Pr
   proved require @is_sound(before, coded), @spare_bits(coded) >= 0
   claim @is_sound(ring.contents(), coded), @offsets() == (old self).offsets()
   claim @spare_bits(coded) == (old self).spare_bits(coded)
-  claim @writer.offset <= max(limit, old @writer.offset), not @has_old or limit < @reader.offset
+  claim @writer.offset <= max(limit, old @writer.offset),
+    not @source.has_offset or limit < @source.reader.offset
   claim @writer.start == old @writer.start, @span == old @span
   claim differ_only_in(ring.contents(), before, @writer.start / 64, before.size)
 
-  while @has_old and @reader.offset <= limit {
-    decreases @reader.end - @reader.position + Int(@has_old)
+  while @source.has_offset and @source.reader.offset <= limit {
+    decreases @source.reader.end - @source.reader.position + Int(@source.has_offset)
 
     @move_run(edit ring, limit, coded)
   }
@@ -165,18 +165,19 @@ inline fn Chase.move_run(edit self, edit ring: Ring, limit: u64, coded: ProofOnl
 
   proved require @is_sound(before, coded),
     @spare_bits(coded) >= 0,
-    @has_old,
-    @reader.offset <= limit
+    @source.has_offset,
+    @source.reader.offset <= limit
   claim @is_sound(ring.contents(), coded), @offsets() == (old self).offsets()
   claim @spare_bits(coded) == (old self).spare_bits(coded)
   claim @writer.offset <= limit, @writer.start == old @writer.start, @span == old @span
   claim differ_only_in(ring.contents(), before, @writer.start / 64, before.size)
-  claim @reader.end == old @reader.end, @reader.position >= old @reader.position + Int(@has_old)
+  claim @source.reader.end == old @source.reader.end,
+    @source.reader.position >= old @source.reader.position + Int(@source.has_offset)
 
-  @writer.write(edit ring, @reader.offset, @reader)
-  proof @reader.is_undisturbed(ring.contents(), before, @writer.start / 64)
-  @writer.copy_up_to(edit ring, edit @reader, limit)
-  @has_old = @reader.advance(ring)
+  @writer.write(edit ring, @source.reader.offset, @source.reader)
+  proof @source.reader.is_undisturbed(ring.contents(), before, @writer.start / 64)
+  @writer.copy_up_to(edit ring, edit @source.reader, limit)
+  @source.advance(ring)
 }
 
 // An arrival splits a gap in two, which adds a one and some low bits but never a zero.
@@ -184,34 +185,35 @@ inline fn Chase.insert(edit self, edit ring: Ring, arrival: u64, coded: ProofOnl
   spec before = (old ring).contents()
 
   proved require @is_sound(before, coded), @spare_bits(coded) >= coded.low_bits + 1
-  proved require @writer.offset <= arrival <= @span, not @has_old or arrival < @reader.offset
+  proved require @writer.offset <= arrival <= @span,
+    not @source.has_offset or arrival < @source.reader.offset
   claim @is_sound(ring.contents(), coded),
     is_permutation(@offsets(), (old self).offsets() + [arrival])
   claim @spare_bits(coded) >= (old self).spare_bits(coded) - (coded.low_bits + 1)
   claim @writer.offset == arrival, @writer.start == old @writer.start, @span == old @span
   claim differ_only_in(ring.contents(), before, @writer.start / 64, before.size)
 
-  spec next: u64 = if @has_old { @reader.offset } else { @span }
+  spec next: u64 = if @source.has_offset { @source.reader.offset } else { @span }
   proof splitting_adds_no_zeros(
     gap_between(@writer.offset, arrival),
     gap_between(arrival, next),
     gap_between(@writer.offset, next),
     coded.low_bits,
   )
-  @writer.write(edit ring, arrival, @reader)
-  proof @reader.is_undisturbed(ring.contents(), before, @writer.start / 64)
+  @writer.write(edit ring, arrival, @source.reader)
+  proof @source.reader.is_undisturbed(ring.contents(), before, @writer.start / 64)
 }
 
 // Stores the last bits, and turns the ring so that the new list is at its end.
 inline fn Chase.finish(edit self, edit ring: Ring, coded: Coded, first_word: Size) -> Coded {
-  proved require @is_sound(ring.contents(), coded), @spare_bits(coded) >= 0, not @has_old
+  proved require @is_sound(ring.contents(), coded), @spare_bits(coded) >= 0, not @source.has_offset
   proved require @writer.start == first_word * 64
   claim result.is_in(ring.contents()), result.offsets == (old self).offsets()
   claim result.greatest <= old @span,
     result.low_bits == coded.low_bits,
     ring.size() == (old ring).size()
 
-  @writer.finish(edit ring, @reader)
+  @writer.finish(edit ring, @source.reader)
   end_word = @writer.position.ceil_div(64)
   proof bits_move_to_end(ring.contents(), end_word, @writer.start, @writer.position)
   ring.turn(end_word)

@@ -74,6 +74,74 @@ internal inline fn Reader.next(edit self, ring: Ring) -> u64? {
   @popped - 1
 }
 
+// What's left of the old list, which a merge takes one value at a time.
+type Source = counts(Stack) | gaps(Lookahead<gaps.Reader>)
+
+inline fn Source.stack(self) -> Stack {
+  match self {
+    :counts(stack) => stack
+    :gaps(source) => source.reader.stack
+  }
+}
+
+// The old offsets that are left, once those below `offset` have been taken.
+spec fn Source.unwritten(self, offset: Int) -> [Int] {
+  opaque
+
+  match self {
+    :counts(stack) => offsets_of(stack.items, offset)
+    :gaps(source) => gaps.unwritten(source)
+  }
+}
+
+// Whether all that's left is from `offset` up, and below `values`.
+spec fn Source.lies_between(self, offset: Int, values: Int) -> Bool {
+  match self {
+    :counts(stack) => offset + stack.size() <= values
+    :gaps(source) => offset <= values
+      and source.reader.greatest() < values
+      and if source.has_offset { offset <= source.reader.offset } else { @stack().size() == 0 }
+  }
+}
+
+// How many items it may have beyond one for each value, since each old number has a gap of its own.
+spec fn Source.extra_items(self) -> Int {
+  match self {
+    :counts(_) => 0
+    :gaps(source) => gaps.unwritten(source).size
+  }
+}
+
+inline fn Source.is_empty(self, ring: Ring, offset: ProofOnly<u64>) -> Bool {
+  proved require @stack().is_in(ring.contents())
+  claim if result { @unwritten(offset).size == 0 }
+
+  match self {
+    :counts(stack) => stack.is_empty(ring)
+    :gaps(source) => not source.has_offset
+  }
+}
+
+// Takes the old offsets that are equal to `offset`, and returns how many there were.
+inline fn Source.next_count(edit self, ring: Ring, offset: u64, values: ProofOnly<Size>) -> u64 {
+  spec all = (old self).unwritten(offset)
+
+  proved require @stack().is_in(ring.contents()), @lies_between(offset, values), offset < values
+  proved require all.size <= 1 << 56
+  claim @stack().is_in(ring.contents()), @stack().code == (old self).stack().code
+  claim @lies_between(offset + 1, values), @extra_items() <= (old self).extra_items()
+  claim all == copies(offset, result) + @unwritten(offset + 1)
+
+  // These bound the code of what's left.
+  claim offset + @stack().size() < values + @extra_items()
+  claim offset + @stack().size() + @stack().items.sum() < values + @unwritten(offset + 1).size
+
+  match edit self {
+    :counts(stack) => if stack.is_empty(ring) { 0 } else { stack.pop(ring) }
+    :gaps(source) => count_run(edit source, ring, offset)
+  }
+}
+
 // Returns the new list. The arrivals' words are then free. Every offset has to be below `values`.
 internal simd fn merge(
   edit ring: Ring,
@@ -95,49 +163,7 @@ internal simd fn merge(
   claim result.is_in(ring.contents()), is_permutation(offsets_of(result.items, 0), held + batch)
   claim result.size() <= values, result.code == stack.code, ring.size() == (old ring).size()
 
-  proof stack.code.bound_grows(0, 0, values, held.size + batch.size)
-  var rest = stack, writer = Writer.new(stack.code, arrivals.words(), ring)
-  var index = 0, offset = u64(0)
-  while not rest.is_empty(ring) or index < arrivals.size {
-    invariant rest.is_in(ring.contents()), writer.has_written(ring.contents())
-    invariant rest.code == stack.code, writer.code == stack.code
-    invariant writer.start == arrivals.words(), 0 <= index <= arrivals.size
-    invariant differ_only_in(ring.contents(), before, arrivals.words(), before.size)
-
-    // What's written and what's left of the old list are all the offsets so far.
-    invariant is_permutation(
-      offsets_of(writer.written, 0) + offsets_of(rest.items, offset),
-      held + batch[..index],
-    )
-    invariant writer.written.sum() + rest.items.sum() == held.size + index
-    invariant offset == writer.written.size, offset + rest.size() <= values
-    invariant index == batch.size or offset <= batch[index]
-    decreases u64.max_value() - offset
-
-    proof arrivals.are_undisturbed(ring.contents(), before)
-    spec unread = offsets_of(rest.items, offset)
-    old_count = if rest.is_empty(ring) { 0 } else { rest.pop(ring) }
-    prove unread == copies(offset, old_count) + offsets_of(rest.items, offset + 1)
-    end = run_end(arrivals, ring, index, offset)
-    count = old_count + u64(end - index)
-    prove copies(offset, count) == copies(offset, old_count) + batch[index..end]
-    prove batch[..end] == batch[..index] + batch[index..end]
-    proof one_more_count(writer.written, count, 0)
-    proof stack.code.bound_grows(
-      offset + 1 + rest.size(),
-      held.size + end,
-      values,
-      held.size + batch.size,
-    )
-    writer.push(edit ring, count, proof_only(rest))
-    index = end
-    offset += 1
-  }
-
-  proof stack.code.bound_grows(offset, held.size + batch.size, values, held.size + batch.size)
-  prove writer.written.reversed().sum() == writer.written.sum(),
-    writer.written.reversed().reversed() == writer.written
-  writer.finish(edit ring).turned_over(edit ring)
+  merge_from(edit ring, :counts(stack), arrivals, values)
 }
 
 // The same, but the old list is held as gaps. The new one is held as counts, in the same code.
@@ -161,55 +187,74 @@ internal simd fn merge_from_gaps(
   claim result.is_in(ring.contents()), is_permutation(offsets_of(result.items, 0), held + batch)
   claim result.size() <= values, result.code == stack.code, ring.size() == (old ring).size()
 
-  proof stack.code.bound_grows(0, 0, values + held.size, batch.size)
-  var source = Lookahead.new(gaps.Reader { stack }, ring)
-  var writer = Writer.new(stack.code, arrivals.words(), ring)
+  source = Lookahead.new(gaps.Reader { stack }, ring)
+  merge_from(edit ring, :gaps(source), arrivals, values)
+}
+
+// It's inline so that each caller gets a loop for its own kind of source, with no choice to make at
+// each step.
+inline fn merge_from(
+  edit ring: Ring,
+  start: Source,
+  arrivals: Arrivals,
+  values: ProofOnly<Size>,
+) -> Stack {
+  spec before = (old ring).contents()
+  spec batch = arrivals.offsets(before)
+  spec held = start.unwritten(0)
+  spec code = start.stack().code
+  spec most_items = values + start.extra_items()
+  spec most_total = held.size + batch.size - start.extra_items()
+
+  proved require start.stack().is_in(before)
+  proved require start.lies_between(0, values), held.size <= 1 << 56
+  proved require is_ascending(batch), every offset in batch { offset < values }
+  proved require code.longest(most_items, most_total)
+    <= (before.size - arrivals.words()) * ticks_per_word
+  claim result.is_in(ring.contents()), is_permutation(offsets_of(result.items, 0), held + batch)
+  claim result.size() <= values, result.code == code, ring.size() == (old ring).size()
+
+  proof code.bound_grows(0, 0, most_items, most_total)
+  var source = start, writer = Writer.new(start.stack().code, arrivals.words(), ring)
   var index = 0, offset = u64(0)
-  while source.has_offset or index < arrivals.size {
-    invariant source.reader.can_read(ring.contents()), writer.has_written(ring.contents())
-    invariant source.reader.stack.code == stack.code, writer.code == stack.code
+  while index < arrivals.size or not source.is_empty(ring, proof_only(offset)) {
+    invariant source.stack().is_in(ring.contents()), writer.has_written(ring.contents())
+    invariant source.stack().code == code, writer.code == code
     invariant writer.start == arrivals.words(), 0 <= index <= arrivals.size
     invariant differ_only_in(ring.contents(), before, arrivals.words(), before.size)
 
     // What's written and what's left of the old list are all the offsets so far.
     invariant is_permutation(
-      offsets_of(writer.written, 0) + gaps.unwritten(source),
+      offsets_of(writer.written, 0) + source.unwritten(offset),
       held + batch[..index],
     )
-    invariant writer.written.sum() + gaps.unwritten(source).size == held.size + index
-    invariant gaps.unwritten(source).size <= held.size
-    invariant offset == writer.written.size, offset <= values, source.reader.greatest() < values
-    invariant if source.has_offset {
-      offset <= source.reader.offset
-    } else {
-      source.reader.stack.size() == 0
-    }
-
+    invariant writer.written.sum() + source.unwritten(offset).size == held.size + index
+    invariant source.unwritten(offset).size <= held.size
+    invariant source.extra_items() <= start.extra_items()
+    invariant offset == writer.written.size, source.lies_between(offset, values)
     invariant index == batch.size or offset <= batch[index]
     decreases u64.max_value() - offset
 
     proof arrivals.are_undisturbed(ring.contents(), before)
-    old_count = count_run(edit source, ring, offset)
     end = run_end(arrivals, ring, index, offset)
+    old_count = source.next_count(ring, offset, values)
     count = old_count + u64(end - index)
     prove copies(offset, count) == copies(offset, old_count) + batch[index..end]
     prove batch[..end] == batch[..index] + batch[index..end]
     proof one_more_count(writer.written, count, 0)
-    proof stack.code.items_cost_more(
-      offset + 1 + source.reader.stack.size(),
-      writer.written.sum() + count + source.reader.stack.items.sum(),
-      values + held.size,
-      batch.size,
+    proof code.items_cost_more(
+      offset + 1 + source.stack().size(),
+      writer.written.sum() + count + source.stack().items.sum(),
+      most_items,
+      most_total,
     )
-    writer.push(edit ring, count, proof_only(source.reader.stack))
+    writer.push(edit ring, count, proof_only(source.stack()))
     index = end
     offset += 1
   }
 
-  proof stack.code.items_cost_more(offset, held.size + batch.size, values + held.size, batch.size)
-  prove writer.written.reversed().sum() == writer.written.sum(),
-    writer.written.reversed().reversed() == writer.written
-  writer.finish(edit ring).turned_over(edit ring)
+  proof code.items_cost_more(offset, held.size + batch.size, most_items, most_total)
+  writer.finish_in_order(edit ring)
 }
 
 // Moves the reader past the old offsets that are equal to `offset`, and returns how many there

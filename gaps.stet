@@ -137,7 +137,5 @@ internal simd fn merge(
 
   prove writer.written.size == held.size + batch.size
   proof stack.code.bound_grows(writer.written.size, previous, held.size + batch.size, span)
-  prove writer.written.reversed().sum() == previous,
-    writer.written.reversed().reversed() == writer.written
-  writer.finish(edit ring).turned_over(edit ring)
+  writer.finish_in_order(edit ring)
 }

@@ -412,6 +412,18 @@ internal fn Writer.finish(self, edit ring: Ring) -> Stack {
   Stack { code: @code, head: @head, items: proof_only(@written.reversed()) }
 }
 
+// The same, but the first item that was written is the first one out. That takes a second pass, for
+// which all the words but the writer's have to be free.
+internal inline fn Writer.finish_in_order(self, edit ring: Ring) -> Stack {
+  proved require @has_written(ring.contents())
+  proved require @code.longest(@written.size, @written.sum()) <= ring.size() * ticks_per_word
+  claim result.is_in(ring.contents()), result.items == @written, result.code == @code
+  claim ring.size() == (old ring).size()
+
+  prove @written.reversed().sum() == @written.sum(), @written.reversed().reversed() == @written
+  @finish(edit ring).turned_over(edit ring)
+}
+
 // Returns the same items in the opposite order. All the words before the stack have to be free.
 internal simd fn Stack.turned_over(self, edit ring: Ring) -> Stack {
   proved require @is_in(ring.contents())

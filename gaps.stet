@@ -91,10 +91,12 @@ internal simd fn merge(
   proof stack.code.bound_grows(0, 0, held.size + batch.size, span)
   var source = Lookahead.new(Reader { stack }, ring)
   var writer = Writer.new(stack.code, arrivals.words(), ring)
-  var index = 0, previous = u64(0)
+  var index = 0, arrival = arrival_at(arrivals, ring, 0), previous = u64(0)
   while source.has_offset or index < arrivals.size {
-    invariant source.reader.can_read(ring.contents()), writer.has_written(ring.contents())
-    invariant source.reader.stack.code == stack.code, writer.code == stack.code
+    spec reader = source.reader
+
+    invariant reader.can_read(ring.contents()), writer.has_written(ring.contents())
+    invariant reader.stack.code == stack.code, writer.code == stack.code
     invariant writer.start == arrivals.words(), 0 <= index <= arrivals.size
     invariant differ_only_in(ring.contents(), before, arrivals.words(), before.size)
 
@@ -103,25 +105,18 @@ internal simd fn merge(
       offsets_of(writer.written, 0) + unwritten(source),
       held + batch[..index],
     )
-    invariant previous == writer.written.sum(), previous <= span, source.reader.greatest() <= span
-    invariant if source.has_offset {
-      previous <= source.reader.offset
-    } else {
-      source.reader.stack.size() == 0
-    }
+    invariant previous == writer.written.sum(), previous <= span, reader.greatest() <= span
+    invariant if source.has_offset { previous <= reader.offset } else { reader.stack.size() == 0 }
+    invariant arrival == (batch.get(index) else u64.max_value()), previous <= arrival
+    decreases (arrivals.size - index, Int(source.has_offset), reader.stack.cost())
 
-    invariant index == batch.size or previous <= batch[index]
-    decreases (arrivals.size - index, Int(source.has_offset), source.reader.stack.cost())
-
-    proof arrivals.are_undisturbed(ring.contents(), before)
-    is_old = source.has_offset
-      and (index == arrivals.size or source.reader.offset <= arrivals.get(ring, index))
-    offset = if is_old { source.reader.offset } else { arrivals.get(ring, index) }
+    is_old = source.has_offset and source.reader.offset <= arrival
+    offset = if is_old { source.reader.offset } else { arrival }
     proof one_more_gap(writer.written, offset - previous, 0)
     prove writer.written.size + unwritten(source).size == held.size + index
     proof stack.code.bound_grows(
-      writer.written.size + 1 + source.reader.stack.size(),
-      offset + source.reader.stack.items.sum(),
+      writer.written.size + 1 + reader.stack.size(),
+      offset + reader.stack.items.sum(),
       held.size + batch.size,
       span,
     )
@@ -132,10 +127,20 @@ internal simd fn merge(
     } else {
       prove batch[..index + 1] == batch[..index] + [offset]
       index += 1
+      proof arrivals.are_undisturbed(ring.contents(), before)
+      arrival = arrival_at(arrivals, ring, index)
     }
   }
 
   prove writer.written.size == held.size + batch.size
   proof stack.code.bound_grows(writer.written.size, previous, held.size + batch.size, span)
   writer.finish_in_order(edit ring)
+}
+
+// Past the last arrival it returns the greatest offset, so that all the old ones come first.
+inline fn arrival_at(arrivals: Arrivals, ring: Ring, index: Int) -> u64 {
+  proved require index >= 0, arrivals.words() <= ring.size()
+  claim result == (arrivals.offsets(ring.contents()).get(index) else u64.max_value())
+
+  if index < arrivals.size { arrivals.get(ring, index) } else { u64.max_value() }
 }

@@ -217,7 +217,7 @@ inline fn merge_from(
   proof code.bound_grows(0, 0, most_items, most_total)
   var source = start, writer = Writer.new(start.stack().code, arrivals.words(), ring)
   var index = 0, offset = u64(0)
-  while index < arrivals.size or not source.is_empty(ring, proof_only(offset)) {
+  while not source.is_empty(ring, proof_only(offset)) or index < arrivals.size {
     invariant source.stack().is_in(ring.contents()), writer.has_written(ring.contents())
     invariant source.stack().code == code, writer.code == code
     invariant writer.start == arrivals.words(), 0 <= index <= arrivals.size

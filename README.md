@@ -119,7 +119,7 @@ Of a plan:
 - `with_bytes` accepts exactly the budgets from `least_bytes()` up, and never goes over the one that you give. A refusal tells you the least.
 - An ordinary plan chooses the Rice code whose bound on the list's size is smallest.
 
-The claims are on the functions in gapsort.stet and plan.stet. Those about several calls are in proved.stet: `sorts_every_list` adds a whole list and then reads it, `reads_both_ways` mixes the two directions, `answers_every_request` asks for a plan with any integers, and `least_tight_bytes` compares a tight plan with the floor. rice.stet and arithmetic.stet define the codes, and floor.stet defines the floor, with a check that the compiler runs as it builds. Those three files, bits.stet, lists.stet and proofs/ are only for proofs, and `ProofOnly` values are never worked out.
+The claims are on the functions in gapsort.stet and plan.stet. Those about several calls are in proved.stet: `sorts_every_list` adds a whole list and then reads it, `reads_both_ways` mixes the two directions, `answers_every_request` asks for a plan with any integers, and `least_tight_bytes` compares a tight plan with the floor. proofs/rice_format.stet and proofs/arithmetic_format.stet define the codes, and proofs/floor.stet defines the floor, with a check that the compiler runs as it builds. All of proofs/ is only for proofs, and `ProofOnly` values are never worked out.
 
 ### Where the proofs stop
 - **Memory.** They suppose that the machine has the buffer and the stack to give. `Sorter.new` stops the program if the system refuses the buffer. But Linux only supplies pages as they're used, so memory can still run out later, as you add or read numbers.

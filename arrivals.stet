@@ -4,11 +4,11 @@
 part proofs/arrivals, proofs/radix
 
 import sorted
-import ./bits { same_bits_are_equal }
-import ./lists {
+import ./plan { ArrivalBits }
+import ./proofs/bits { same_bits_are_equal }
+import ./proofs/lists {
   differ_only_in, is_ascending, is_rearranged, part_is_permuted, part_keeps_its_items,
 }
-import ./plan { ArrivalBits }
 import ./ring { Ring, low_mask }
 
 const digit_bits = 8

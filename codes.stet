@@ -1,11 +1,11 @@
 // Writes and reads a sorted list of offsets in a ring, as Rice codes for the gaps between them.
-// rice.stet defines the format. The first gap is measured from 0.
+// proofs/rice_format.stet defines the format. The first gap is measured from 0.
 
-import ./bits { bits_are_appended, bits_between, first_bits, fits_in, is_window }
-import ./lists { differ_only_in, is_ascending, last_or }
 import ./lookahead { GapReader }
 import ./plan { LowBits }
-import ./rice {
+import ./proofs/bits { bits_are_appended, bits_between, first_bits, fits_in, is_window }
+import ./proofs/lists { differ_only_in, is_ascending, last_or }
+import ./proofs/rice_format {
   code_in_window, code_of, code_size, dense_run, encoded, end_of_code, finds_the_gap, finds_the_one,
   first_code, gap_between, holds_codes, more_codes, one_more_code, run_is_codes, zeros_in,
 }

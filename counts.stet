@@ -6,8 +6,8 @@
 import ./arrivals { Arrivals }
 import ./costs { ticks_per_word }
 import ./gaps
-import ./lists { differ_only_in, is_ascending }
 import ./lookahead { Lookahead }
+import ./proofs/lists { differ_only_in, is_ascending }
 import ./ring { Ring }
 import ./stack { Stack, Writer }
 

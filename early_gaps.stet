@@ -15,8 +15,8 @@ import ./costs { Code, ticks_per_bit }
 import ./counts
 import ./gaps
 import ./held { Held }
-import ./lists { is_ascending }
 import ./plan { Plan }
+import ./proofs/lists { is_ascending }
 import ./ring { Ring }
 import ./room { arithmetic_batch_fits }
 import ./stack { Stack }

@@ -9,8 +9,8 @@
 
 import ./arrivals { Arrivals }
 import ./costs { ticks_per_word }
-import ./lists { differ_only_in, is_ascending }
 import ./lookahead { GapReader, Lookahead }
+import ./proofs/lists { differ_only_in, is_ascending }
 import ./ring { Ring }
 import ./stack { Stack, Writer }
 

@@ -20,8 +20,8 @@ import ./backward { BackwardCursor }
 import ./codes { Reader }
 import ./costs
 import ./held { Cursor, Held }
-import ./lists { has_one_order, in_order, is_ascending, widening_keeps_items }
 import ./plan
+import ./proofs/lists { has_one_order, in_order, is_ascending, widening_keeps_items }
 import ./ring { Ring }
 
 pub type Plan = plan.Plan

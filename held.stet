@@ -6,10 +6,10 @@ import ./costs { Code }
 import ./counts
 import ./early_gaps
 import ./gaps
-import ./lists { differ_only_in, is_ascending, widened, widening_keeps_items }
 import ./merge { Coded, merge }
 import ./plan { Plan }
-import ./rice { codes_are_bounded, gap_between, zeros_are_high_bits }
+import ./proofs/lists { differ_only_in, is_ascending, widened, widening_keeps_items }
+import ./proofs/rice_format { codes_are_bounded, gap_between, zeros_are_high_bits }
 import ./ring { Ring }
 import ./room {
   arithmetic_batch_fits, arithmetic_batch_room, smaller_arithmetic_batch_fits, rice_batch_fits,

@@ -9,12 +9,14 @@
 // that it never catches up.
 
 import ./arrivals { Arrivals }
-import ./bits { bits_move_to_end }
 import ./codes { Reader, Writer }
-import ./lists { differ_only_in, is_ascending, last_or }
 import ./lookahead { Lookahead }
 import ./plan { LowBits }
-import ./rice { code_size, gap_between, holds_codes, splitting_adds_no_zeros, zeros_in }
+import ./proofs/bits { bits_move_to_end }
+import ./proofs/lists { differ_only_in, is_ascending, last_or }
+import ./proofs/rice_format {
+  code_size, gap_between, holds_codes, splitting_adds_no_zeros, zeros_in,
+}
 import ./ring { Ring }
 
 // The coded list. It starts at the beginning of a word, and ends in the ring's last word.

@@ -111,7 +111,7 @@ test arrival_bits {
 }
 
 // The base-2 logarithm of C(count + span, count), over 8. It's a slow sum, and shares nothing with
-// the proof in floor.stet.
+// the proof in proofs/floor.stet.
 fn floor_bytes(count: Int, span: u64) -> F64 {
   (fewer, more) = if span < count { (Int(span), F64(count)) } else { (count, F64(span)) }
   var bits = 0.0

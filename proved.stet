@@ -1,8 +1,8 @@
 // Laws about the package, which are only here to be proved.
 
-import ./floor { is_near_floor, plan_is_near }
 import ./gapsort { Plan, Sorter }
-import ./lists { in_order }
+import ./proofs/floor { is_near_floor, plan_is_near }
+import ./proofs/lists { in_order }
 
 spec fn is_declared(count: Size, lowest: Int, highest: Int, numbers: [Int]) -> Bool {
   numbers.size <= count and every number in numbers { lowest <= number <= highest }

@@ -3,7 +3,7 @@
 // Words and bits are numbered from the ring's origin, so other modules see a straight line, and
 // only this one knows where the memory wraps. A word's lowest bit comes first.
 
-import ./bits { is_window }
+import ./proofs/bits { is_window }
 
 internal type Ring { words: List<u64>, origin: Size } where origin < words.size
 

@@ -1,18 +1,18 @@
-// Keeps a list of items in an arithmetic code, at the end of a ring. arithmetic.stet defines the
-// format.
+// Keeps a list of items in an arithmetic code, at the end of a ring.
+// proofs/arithmetic_format.stet defines the format.
 //
 // The code is one long number. Its top is held in a record, and the rest in the ring's words. A
 // zero leaves the number alone, a one adds a weight to it, and each lets it grow by what it cost.
 // So no carry ever reaches a word that has been stored, but the last item in is the first one out.
 
-import ./arithmetic {
-  State, a_one_fits, bits_are_valid, bits_come_back, codes_are_valid, encoded, guess_is_safe,
-  pushing_is_valid, settled, spending_adds_up, zeros_are_valid,
-}
 import ./costs {
   Code, Costs, ticks_above, ticks_per_bit, ticks_per_word, weight, weight_is_bounded,
 }
-import ./lists { differ_only_in }
+import ./proofs/arithmetic_format {
+  State, a_one_fits, bits_are_valid, bits_come_back, codes_are_valid, encoded, guess_is_safe,
+  pushing_is_valid, settled, spending_adds_up, zeros_are_valid,
+}
+import ./proofs/lists { differ_only_in }
 import ./ring { Ring, low_mask }
 
 type Ticks = Int where it >= 0

@@ -1,4 +1,4 @@
-// The format of the codes, as claims speak of it. None of it is built.
+// The format of the Rice codes, as claims speak of it. None of it is built.
 //
 // The code for a gap is `gap >> low_bits` zeros, a one, and then the gap's low bits, lowest first.
 
@@ -7,8 +7,8 @@ import ./bits {
   width_is_enough,
 }
 import ./lists { is_ascending, last_or, rises_from }
-import ./plan { LowBits }
-import ./ring { low_mask }
+import ../plan { LowBits }
+import ../ring { low_mask }
 
 pub spec fn zeros_in(gap: u64, low_bits: LowBits) -> Int {
   opaque

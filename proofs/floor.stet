@@ -5,8 +5,8 @@
 // list's floor is at least the sum of theirs, and its cost is at most the sum of theirs. So it's
 // enough to check one block for each narrow band of means, which the build does.
 
-import ./costs { Code, Costs, all_costs, is_no_worse, ticks_per_bit }
-import ./plan { Plan }
+import ../costs { Code, Costs, all_costs, is_no_worse, ticks_per_bit }
+import ../plan { Plan }
 
 // How many sorted lists of `count` offsets up to `span` there are, which is C(count + span, count).
 // A list either ends in `span` or doesn't reach it.

@@ -1,10 +1,10 @@
 // The format of the arithmetic code, as claims speak of it. None of it is built.
 
-import ./costs {
+import ../costs {
   Code, Costs, bits_double_the_weight, ticks_per_bit, ticks_per_word, weight_at, weight_is_bounded,
   weights_rise,
 }
-import ./ring { low_mask }
+import ../ring { low_mask }
 
 const word_values = 1 << 64
 

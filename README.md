@@ -91,7 +91,7 @@ It sorts the lines of its input, given a count, a lowest and a highest. `--tight
     shuf -r -i 0-99999999 -n 1000000 | tmp/demo --tight 1000000 0 99999999 | tail -3
 
 ## How it works
-The sorted numbers are kept as Rice codes for the gaps between them (codes.stet), in one circular buffer (ring.stet). New numbers collect in the free space. When that's used up they're sorted where they lie (arrivals.stet), and a writer follows a reader around the ring, merging them in (merge.stet). The batches shrink as the ring fills, so that the writer never catches up (plan.stet).
+The sorted numbers are kept as Rice codes for the gaps between them (rice_codes.stet), in one circular buffer (ring.stet). New numbers collect in the free space. When that's used up they're sorted where they lie (arrivals.stet), and a writer follows a reader around the ring, merging them in (rice_list.stet). The batches shrink as the ring fills, so that the writer never catches up (plan.stet).
 
 A tight plan uses an arithmetic code instead, in which a gap takes a fixed part of a bit for each step of its length, and a fixed amount for its end (costs.stet). So its worst case is known in advance, as a Rice code's is. That code is read in the opposite order from how it's written (stack.stet), so each merge goes around the ring twice (gaps.stet). Where the range has no more values than the count, it codes how many there are of each value (counts.stet). That takes a step for every value, so such a list is kept as gaps while it's short, and one merge then turns it into counts (held.stet). And where neither would save anything, it keeps the Rice code.
 

@@ -109,16 +109,16 @@ fn cheapest_costs() -> List<Costs> {
   found
 }
 
-internal data Code { low_bits: LowBits, costs: Costs }
+internal data ArithmeticCode { low_bits: LowBits, costs: Costs }
 
 // The most ticks that `size` items can cost, if they add up to `total`.
-internal spec fn Code.longest(self, size: Int, total: Int) -> Int {
+internal spec fn ArithmeticCode.longest(self, size: Int, total: Int) -> Int {
   opaque
 
   size * (@costs.one + @low_bits * ticks_per_bit) + (total >> @low_bits) * @costs.zero
 }
 
-internal fn Code.most_ticks(self, size: Size, total: u64) -> i128 {
+internal fn ArithmeticCode.most_ticks(self, size: Size, total: u64) -> i128 {
   claim result == @longest(size, total), 0 <= result < 1 << 73
 
   i128(size) * (@costs.one + @low_bits * ticks_per_bit) + i128(total >> @low_bits) * @costs.zero
@@ -127,12 +127,14 @@ internal fn Code.most_ticks(self, size: Size, total: u64) -> i128 {
 // Whether no code with any of these costs has a worst case of fewer ticks.
 internal spec fn is_no_worse(ticks: Int, choices: [Costs], size: Int, total: Int) -> Bool {
   every costs in choices {
-    every low_bits in 0..64 { ticks <= Code { low_bits, costs }.longest(size, total) }
+    every low_bits in 0..64 {
+      ticks <= ArithmeticCode { low_bits, costs }.longest(size, total)
+    }
   }
 }
 
 // The code with the shortest worst case for such a list.
-internal fn best_code(size: Size, total: u64, choices: [Costs]) -> Code {
+internal fn best_code(size: Size, total: u64, choices: [Costs]) -> ArithmeticCode {
   require choices.size > 0
   claim is_no_worse(result.longest(size, total), choices, size, total)
 
@@ -145,14 +147,14 @@ internal fn best_code(size: Size, total: u64, choices: [Costs]) -> Code {
   best
 }
 
-fn with_best_low_bits(costs: Costs, size: Size, total: u64) -> Code {
+fn with_best_low_bits(costs: Costs, size: Size, total: u64) -> ArithmeticCode {
   claim every low_bits in 0..64 {
-    result.longest(size, total) <= Code { low_bits, costs }.longest(size, total)
+    result.longest(size, total) <= ArithmeticCode { low_bits, costs }.longest(size, total)
   }
 
-  var best = Code { low_bits: 0, costs }
+  var best = ArithmeticCode { low_bits: 0, costs }
   for low_bits in 1..64 {
-    code = Code { low_bits, costs }
+    code = ArithmeticCode { low_bits, costs }
     if code.most_ticks(size, total) < best.most_ticks(size, total) { best = code }
   }
 

@@ -24,13 +24,13 @@ test "each cost of a zero has a one within two ticks of the ideal" {
 
 test "items that average 1 are best in a Rice code" {
   expect best_code(1000, 1000, all_costs)
-    == Code { low_bits: 0, costs: Costs { zero: 256, one: 256 } }
+    == ArithmeticCode { low_bits: 0, costs: Costs { zero: 256, one: 256 } }
 }
 
 test "a million eight-digit numbers' gaps, worked by hand" {
   // A zero has a chance of 2^(-8 / 256), so a one has 0.021428, which is worth 1419.4 ticks.
   code = best_code(1_000_000, 99_999_999, all_costs)
-  expect code == Code { low_bits: 1, costs: Costs { zero: 8, one: 1420 } }
+  expect code == ArithmeticCode { low_bits: 1, costs: Costs { zero: 8, one: 1420 } }
   expect code.most_ticks(1_000_000, 99_999_999) == 1_000_000 * (1420 + 256) + 49_999_999 * 8
 }
 

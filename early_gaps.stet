@@ -11,7 +11,7 @@
 // from 0 to 900,000.
 
 import ./arrivals { Arrivals }
-import ./costs { Code, ticks_per_bit }
+import ./costs { ArithmeticCode, ticks_per_bit }
 import ./counts
 import ./gaps
 import ./held { Held }
@@ -32,7 +32,7 @@ internal fn can_hold(plan: Plan, size: Size) -> Bool {
   claim if result { size <= reserved(plan) }
 
   :counts(costs) = plan.coding else return false
-  code = Code { low_bits: plan.low_bits, costs }
+  code = ArithmeticCode { low_bits: plan.low_bits, costs }
   code.most_ticks(size, 0) <= code.most_ticks(0, u64(reserved(plan)))
 }
 
@@ -75,7 +75,7 @@ internal inline fn merge(
 
 // The room for the reserved numbers and a batch holds the gaps, an item for every value, and that
 // batch.
-proof fn reserve_is_enough(plan: Plan, code: Code, size: Size, batch: Int) {
+proof fn reserve_is_enough(plan: Plan, code: ArithmeticCode, size: Size, batch: Int) {
   spec ticks = plan.longest(reserved(plan) + batch) * ticks_per_bit
 
   require plan.coding == :counts(code.costs), plan.low_bits == code.low_bits

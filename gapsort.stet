@@ -17,11 +17,11 @@ part proofs/sorter
 
 import ./arrivals { Arrivals }
 import ./backward { BackwardCursor }
-import ./codes { Reader }
 import ./costs
 import ./held { Cursor, Held }
 import ./plan
 import ./proofs/lists { has_one_order, in_order, is_ascending, widening_keeps_items }
+import ./rice_codes
 import ./ring { Ring }
 
 pub type Plan = plan.Plan
@@ -197,7 +197,7 @@ fn read_number(edit reader: Cursor, ring: Ring, lowest: Int) -> Int {
   number_at(lowest, reader.next(ring) else never)
 }
 
-fn read_rice_number(edit reader: Reader, ring: Ring, lowest: Int) -> Int {
+fn read_rice_number(edit reader: rice_codes.Reader, ring: Ring, lowest: Int) -> Int {
   proved require reader.can_read(ring.contents()), reader.ahead.size > 0
   proved require lowest + reader.ahead[0] <= Int.max_value()
   claim reader.can_read(ring.contents()), reader.ahead == (old reader.ahead)[1..]

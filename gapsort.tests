@@ -161,9 +161,9 @@ test "the list with the longest codes fills the least budget, but for its paddin
   var sorter = Sorter.new(plan.with_bytes(plan.least_bytes()))
   for number in numbers_in(:longest_codes, :as_made, plan, 1) { sorter.add(number) }
   expect numbers_so_far(edit sorter).size == 5000
-  :rice(coded) = sorter.held else panic("an ordinary plan has Rice codes")
-  expect coded.bits == 5000 * 7 + 499_999 / 64
-  expect plan.least_bytes() - coded.bits / 8 <= 40
+  :rice(list) = sorter.held else panic("an ordinary plan has Rice codes")
+  expect list.bits == 5000 * 7 + 499_999 / 64
+  expect plan.least_bytes() - list.bits / 8 <= 40
 }
 
 test "the default budget takes at most 256 merges, even for the longest codes" {

@@ -1,30 +1,30 @@
 // The offsets that have been merged so far, in whichever code they're in.
 
 import ./arrivals { Arrivals }
-import ./codes
-import ./costs { Code }
+import ./costs { ArithmeticCode }
 import ./counts
 import ./early_gaps
 import ./gaps
-import ./merge { Coded, merge }
 import ./plan { Plan }
 import ./proofs/lists { differ_only_in, is_ascending, widened, widening_keeps_items }
 import ./proofs/rice_format { codes_are_bounded, gap_between, zeros_are_high_bits }
+import ./rice_codes
+import ./rice_list { RiceList }
 import ./ring { Ring }
 import ./room {
-  arithmetic_batch_fits, arithmetic_batch_room, smaller_arithmetic_batch_fits, rice_batch_fits,
-  rice_batch_room, smaller_rice_batch_fits,
+  arithmetic_batch_fits, arithmetic_batch_room, rice_batch_fits, rice_batch_room,
+  smaller_arithmetic_batch_fits, smaller_rice_batch_fits,
 }
 import ./stack { Stack }
 
 // A plan that codes counts has `early_gaps` and then `counts`. Any other keeps to one case.
-internal type Held = rice(Coded) | gaps(Stack) | early_gaps(Stack) | counts(Stack)
+internal type Held = rice(RiceList) | gaps(Stack) | early_gaps(Stack) | counts(Stack)
 
 internal spec fn Held.offsets(self) -> [Int] {
   opaque
 
   match self {
-    :rice(coded) => coded.offsets
+    :rice(list) => list.offsets
     :gaps(stack) | :early_gaps(stack) => gaps.offsets_of(stack.items, 0)
     :counts(stack) => counts.offsets_of(stack.items, 0)
   }
@@ -35,7 +35,7 @@ internal spec fn Held.is_in(self, words: [u64]) -> Bool {
   opaque
 
   match self {
-    :rice(coded) => coded.is_in(words)
+    :rice(list) => list.is_in(words)
     :gaps(stack) | :early_gaps(stack) | :counts(stack) => stack.is_in(words)
   }
 }
@@ -44,7 +44,7 @@ internal spec fn Held.first_word(self, words: [u64]) -> Int {
   opaque
 
   match self {
-    :rice(coded) => coded.first_word(words)
+    :rice(list) => list.first_word(words)
     :gaps(stack) | :early_gaps(stack) | :counts(stack) => words.size - stack.words()
   }
 }
@@ -54,8 +54,8 @@ internal spec fn Held.keeps_to(self, plan: Plan) -> Bool {
   opaque
 
   match self {
-    :rice(coded) =>
-      plan.coding is :rice and coded.low_bits == plan.low_bits and coded.greatest <= plan.span()
+    :rice(list) =>
+      plan.coding is :rice and list.low_bits == plan.low_bits and list.greatest <= plan.span()
     :gaps(stack) => plan.coding == :gaps(stack.code.costs)
       and stack.code.low_bits == plan.low_bits
       and stack.items.sum() <= plan.span()
@@ -71,7 +71,7 @@ internal spec fn Held.can_merge(self, plan: Plan, batch: Int) -> Bool {
   opaque
 
   match self {
-    :rice(coded) => rice_batch_fits(plan, batch, coded.bits, coded.greatest)
+    :rice(list) => rice_batch_fits(plan, batch, list.bits, list.greatest)
     :gaps(_) | :counts(_) => arithmetic_batch_fits(plan, @offsets().size, batch)
     :early_gaps(_) => arithmetic_batch_fits(plan, early_gaps.reserved(plan), batch)
   }
@@ -82,9 +82,9 @@ internal fn Held.new(plan: Plan, ring: Ring) -> Held {
 
   low_bits = plan.low_bits
   match plan.coding {
-    :rice => :rice(Coded { low_bits })
-    :gaps(costs) => :gaps(Stack.new(Code { low_bits, costs }))
-    :counts(costs) => :early_gaps(Stack.new(Code { low_bits, costs }))
+    :rice => :rice(RiceList { low_bits })
+    :gaps(costs) => :gaps(Stack.new(ArithmeticCode { low_bits, costs }))
+    :counts(costs) => :early_gaps(Stack.new(ArithmeticCode { low_bits, costs }))
   }
 }
 
@@ -95,9 +95,9 @@ internal fn Held.batch_room(self, plan: Plan, stored: Size, ring: Ring) -> Int {
   claim result >= min(plan.count - stored, plan.least_batch()), @can_merge(plan, result)
 
   match self {
-    :rice(coded) => {
-      proof codes_are_bounded(coded.offsets, 0, coded.low_bits)
-      rice_batch_room(plan, stored, coded.bits, coded.greatest)
+    :rice(list) => {
+      proof codes_are_bounded(list.offsets, 0, list.low_bits)
+      rice_batch_room(plan, stored, list.bits, list.greatest)
     }
     :gaps(_) | :counts(_) => arithmetic_batch_room(plan, stored)
     :early_gaps(_) => arithmetic_batch_room(plan, early_gaps.reserved(plan))
@@ -117,11 +117,11 @@ internal fn Held.merged(self, edit ring: Ring, arrivals: Arrivals, plan: Plan, s
   claim is_permutation(result.offsets(), @offsets() + batch)
 
   match self {
-    :rice(coded) => {
-      proof zeros_are_high_bits(gap_between(coded.greatest, plan.span()), coded.low_bits)
-      merged = merge(edit ring, coded, arrivals, proof_only(plan.span()))
-      proof widening_keeps_items(merged.offsets, coded.offsets + batch)
-      prove widened(coded.offsets + batch) == @offsets() + batch
+    :rice(list) => {
+      proof zeros_are_high_bits(gap_between(list.greatest, plan.span()), list.low_bits)
+      merged = rice_list.merge(edit ring, list, arrivals, proof_only(plan.span()))
+      proof widening_keeps_items(merged.offsets, list.offsets + batch)
+      prove widened(list.offsets + batch) == @offsets() + batch
       :rice(merged)
     }
     :gaps(stack) => :gaps(gaps.merge(edit ring, stack, arrivals, proof_only(plan.span())))
@@ -145,7 +145,7 @@ internal proof fn Held.smaller_batch_can_merge(
 
   stored = @offsets().size
   match self {
-    :rice(coded) => smaller_rice_batch_fits(plan, batch, room, coded.bits, coded.greatest)
+    :rice(list) => smaller_rice_batch_fits(plan, batch, room, list.bits, list.greatest)
     :gaps(stack) => {
       smaller_arithmetic_batch_fits(plan, stored, batch, room)
       stack.is_bounded(words)
@@ -181,7 +181,7 @@ internal proof fn Held.is_undisturbed(self, after: [u64], before: [u64], words: 
 }
 
 // Reads the list, lowest first, and leaves it as it is.
-internal type Cursor = rice(codes.Reader) | gaps(gaps.Reader) | counts(counts.Reader)
+internal type Cursor = rice(rice_codes.Reader) | gaps(gaps.Reader) | counts(counts.Reader)
 
 // The offsets that haven't been read.
 internal spec fn Cursor.ahead(self) -> [Int] {
@@ -209,7 +209,7 @@ internal fn Held.cursor(self, ring: Ring, plan: ProofOnly<Plan>) -> Cursor {
   claim result.can_read(ring.contents()), result.ahead() == @offsets()
 
   match self {
-    :rice(coded) => :rice(coded.reader(ring))
+    :rice(list) => :rice(list.reader(ring))
     :gaps(stack) | :early_gaps(stack) => :gaps(gaps.Reader { stack })
     :counts(stack) => :counts(counts.Reader { stack })
   }

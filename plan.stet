@@ -9,7 +9,7 @@
 // range has no more values than the count, it codes how many there are of each value instead,
 // once it has enough numbers (early_gaps.stet).
 
-import ./costs { Code, Costs, all_costs, best_code, is_no_worse, ticks_per_bit }
+import ./costs { ArithmeticCode, Costs, all_costs, best_code, is_no_worse, ticks_per_bit }
 import ./early_gaps
 
 pub type LowBits = Int where 0 <= it <= 63
@@ -68,8 +68,8 @@ internal spec fn Plan.longest(self, stored: Int) -> Int {
 spec fn longest_in(coding: Coding, low_bits: LowBits, count: Int, span: Int) -> Int {
   match coding {
     :rice => longest_rice_codes(count, span, low_bits)
-    :gaps(costs) => whole_bits(Code { low_bits, costs }.longest(count, span))
-    :counts(costs) => whole_bits(Code { low_bits, costs }.longest(span + 1, count))
+    :gaps(costs) => whole_bits(ArithmeticCode { low_bits, costs }.longest(count, span))
+    :counts(costs) => whole_bits(ArithmeticCode { low_bits, costs }.longest(span + 1, count))
   }
 }
 
@@ -297,8 +297,8 @@ fn most_bits(coding: Coding, low_bits: LowBits, count: Size, span: u64) -> i128 
 
   ticks = match coding {
     :rice => return i128(count) * (low_bits + 1) + (span >> low_bits)
-    :gaps(costs) => Code { low_bits, costs }.most_ticks(count, span)
-    :counts(costs) => Code { low_bits, costs }.most_ticks(Int(span) + 1, u64(count))
+    :gaps(costs) => ArithmeticCode { low_bits, costs }.most_ticks(count, span)
+    :counts(costs) => ArithmeticCode { low_bits, costs }.most_ticks(Int(span) + 1, u64(count))
   }
 
   (ticks + ticks_per_bit - 1) / ticks_per_bit

@@ -1,7 +1,7 @@
 // Works out how large the next batch may be. It has to fit beside the list while it waits, and its
 // merge mustn't let the writer catch up with the reader. So the batches shrink as the ring fills.
 
-import ./costs { Code, ticks_per_bit }
+import ./costs { ArithmeticCode, ticks_per_bit }
 import ./plan { LowBits, Plan, longest_rice_codes, max_words, padding_words }
 
 // ---- Rice codes ----
@@ -113,7 +113,12 @@ proof fn longest_grows(plan: Plan, fewer: Int, more: Int) {
         <= (more - fewer) * bits_per_number(plan) * ticks_per_bit
     }
     :counts(costs) => {
-      Code { low_bits: plan.low_bits, costs }.growth_is_bounded(span + 1, fewer, 0, more - fewer)
+      ArithmeticCode { low_bits: plan.low_bits, costs }.growth_is_bounded(
+        span + 1,
+        fewer,
+        0,
+        more - fewer,
+      )
     }
   }
 }

@@ -6,7 +6,7 @@
 // So no carry ever reaches a word that has been stored, but the last item in is the first one out.
 
 import ./costs {
-  Code, Costs, ticks_above, ticks_per_bit, ticks_per_word, weight, weight_is_bounded,
+  ArithmeticCode, Costs, ticks_above, ticks_per_bit, ticks_per_word, weight, weight_is_bounded,
 }
 import ./proofs/arithmetic_format {
   State, a_one_fits, bits_are_valid, bits_come_back, codes_are_valid, encoded, guess_is_safe,
@@ -28,7 +28,7 @@ inline fn Head.ticks(self) -> Int { @cost % ticks_per_word }
 
 // Popping never changes the ring, so a copy of a stack reads the list and leaves it there.
 internal type Stack {
-  pub readonly code: Code,
+  pub readonly code: ArithmeticCode,
   head: Head = Head {},
   pub readonly items: ProofOnly<List<u64>> = proof_only([]),  // The first is the next one out.
 }
@@ -66,7 +66,7 @@ internal proof fn Stack.is_bounded(self, words: [u64]) {
   codes_are_valid(@items, @code)
 }
 
-internal fn Stack.new(code: Code) -> Stack {
+internal fn Stack.new(code: ArithmeticCode) -> Stack {
   claim result.code == code, result.items.size == 0, result.words() == 0
   claim every words: List<u64> { result.is_in(words) }
 
@@ -223,7 +223,7 @@ inline fn Head.refund(edit self, ring: Ring, ticks: Int, before: ProofOnly<State
 
 // Builds a new stack in the free words, from `start` on.
 internal type Writer {
-  pub readonly code: Code,
+  pub readonly code: ArithmeticCode,
   pub readonly start: Size,
   head: Head = Head {},
   pub readonly written: ProofOnly<List<u64>> = proof_only([]),
@@ -250,7 +250,7 @@ internal spec fn Writer.has_written(self, words: [u64]) -> Bool {
   @head.wrote(encoded(@written.reversed(), @code), words, @start)
 }
 
-internal fn Writer.new(code: Code, start: Size, ring: Ring) -> Writer {
+internal fn Writer.new(code: ArithmeticCode, start: Size, ring: Ring) -> Writer {
   proved require start <= ring.size()
   claim result.code == code, result.start == start, result.written.size == 0
   claim result.has_written(ring.contents())
@@ -304,7 +304,7 @@ inline fn Head.push(
   edit self,
   edit ring: Ring,
   start: Size,
-  code: Code,
+  code: ArithmeticCode,
   item: u64,
   state: ProofOnly<State>,
   end: ProofOnly<Int>,

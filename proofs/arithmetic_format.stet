@@ -1,8 +1,8 @@
 // The format of the arithmetic code, as claims speak of it. None of it is built.
 
 import ../costs {
-  Code, Costs, bits_double_the_weight, ticks_per_bit, ticks_per_word, weight_at, weight_is_bounded,
-  weights_rise,
+  ArithmeticCode, Costs, bits_double_the_weight, ticks_per_bit, ticks_per_word, weight_at,
+  weight_is_bounded, weights_rise,
 }
 import ../ring { low_mask }
 
@@ -36,7 +36,7 @@ pub spec fn State.with_bits(self, number: u64, count: Int) -> State {
   State { ..self, top: @top * (1 << count) + number % (1 << count) }.spent(count * ticks_per_bit)
 }
 
-pub spec fn State.with_low_bits(self, item: u64, code: Code) -> State {
+pub spec fn State.with_low_bits(self, item: u64, code: ArithmeticCode) -> State {
   half = code.low_bits / 2
   @with_bits(item, half).with_bits(item >> half, code.low_bits - half)
 }
@@ -47,13 +47,13 @@ pub spec fn State.marked(self, costs: Costs) -> State {
   State { ..paid, top: paid.top + weight_at(paid.ticks) }
 }
 
-pub spec fn State.pushed(self, item: u64, code: Code) -> State {
+pub spec fn State.pushed(self, item: u64, code: ArithmeticCode) -> State {
   zeros = item >> code.low_bits
   @with_low_bits(item, code).marked(code.costs).spent((zeros + 1) * code.costs.zero)
 }
 
 // The code of some items, where the first is the one that was pushed last.
-pub spec fn encoded(items: [u64], code: Code) -> State {
+pub spec fn encoded(items: [u64], code: ArithmeticCode) -> State {
   opaque
 
   if items.size == 0 { return State { top: 0, ticks: 0, words: [] } }
@@ -150,7 +150,7 @@ pub proof fn guess_is_safe(marked: State, costs: Costs, ticks: Int, guess: Int) 
   if now.ticks - guess >= ticks { weights_rise(guess, marked.ticks) }
 }
 
-pub proof fn pushing_is_valid(state: State, item: u64, code: Code) {
+pub proof fn pushing_is_valid(state: State, item: u64, code: ArithmeticCode) {
   require state.is_valid()
   claim state.pushed(item, code).is_valid(), state.with_low_bits(item, code).is_valid()
   claim state.pushed(item, code).cost() == state.cost() + code.longest(1, item)
@@ -167,7 +167,7 @@ pub proof fn pushing_is_valid(state: State, item: u64, code: Code) {
 }
 
 // No list costs more than a plan allows for.
-pub proof fn codes_are_valid(items: [u64], code: Code) {
+pub proof fn codes_are_valid(items: [u64], code: ArithmeticCode) {
   claim encoded(items, code).is_valid()
   claim items.size <= encoded(items, code).cost() <= code.longest(items.size, items.sum())
   claim if items.size == 0 { encoded(items, code).cost() == 0 }

@@ -42,7 +42,13 @@ internal proof fn Costs.always_leave_room(self, ticks: Int) {
   bits_double_the_weight(part + @one, bits)
 }
 
-internal proof fn Code.bounds_add_up(self, size: Int, total: Int, more: Int, more_total: Int) {
+internal proof fn ArithmeticCode.bounds_add_up(
+  self,
+  size: Int,
+  total: Int,
+  more: Int,
+  more_total: Int,
+) {
   require total >= 0, more_total >= 0
   claim @longest(size, total) + @longest(more, more_total)
     <= @longest(size + more, total + more_total)
@@ -50,13 +56,25 @@ internal proof fn Code.bounds_add_up(self, size: Int, total: Int, more: Int, mor
   prove (total >> @low_bits) + (more_total >> @low_bits) <= (total + more_total) >> @low_bits
 }
 
-internal proof fn Code.bound_grows(self, size: Int, total: Int, larger: Int, greater: Int) {
+internal proof fn ArithmeticCode.bound_grows(
+  self,
+  size: Int,
+  total: Int,
+  larger: Int,
+  greater: Int,
+) {
   require 0 <= size <= larger, 0 <= total <= greater
   claim size <= @longest(size, total) <= @longest(larger, greater)
 }
 
 // Each new item adds a one and some low bits, and no zero costs more than a bit.
-internal proof fn Code.growth_is_bounded(self, size: Int, total: Int, more: Int, more_total: Int) {
+internal proof fn ArithmeticCode.growth_is_bounded(
+  self,
+  size: Int,
+  total: Int,
+  more: Int,
+  more_total: Int,
+) {
   require total >= 0, more_total >= 0
   claim @longest(size + more, total + more_total)
     <= @longest(size, total)
@@ -65,13 +83,19 @@ internal proof fn Code.growth_is_bounded(self, size: Int, total: Int, more: Int,
 }
 
 // An item costs no less than adding 1 to the total does.
-internal proof fn Code.items_cost_more(self, size: Int, total: Int, larger: Int, other: Int) {
+internal proof fn ArithmeticCode.items_cost_more(
+  self,
+  size: Int,
+  total: Int,
+  larger: Int,
+  other: Int,
+) {
   require 0 <= size <= larger, total >= 0, other >= 0, size + total <= larger + other
   claim @longest(size, total) <= @longest(larger, other)
 }
 
 // Joining two lists can make one more zero out of their totals' low bits.
-internal proof fn Code.bounds_nearly_add_up(
+internal proof fn ArithmeticCode.bounds_nearly_add_up(
   self,
   size: Int,
   total: Int,

@@ -5,7 +5,7 @@
 // list's floor is at least the sum of theirs, and its cost is at most the sum of theirs. So it's
 // enough to check one block for each narrow band of means, which the build does.
 
-import ../costs { Code, Costs, all_costs, is_no_worse, ticks_per_bit }
+import ../costs { ArithmeticCode, Costs, all_costs, is_no_worse, ticks_per_bit }
 import ../plan { Plan }
 
 // How many sorted lists of `count` offsets up to `span` there are, which is C(count + span, count).
@@ -151,11 +151,11 @@ spec fn has_near_code(choices: [Costs], size: Int, total: Int) -> Bool {
   opaque
 
   any costs in choices {
-    any low_bits in 0..64 { is_near(Code { low_bits, costs }, size, total) }
+    any low_bits in 0..64 { is_near(ArithmeticCode { low_bits, costs }, size, total) }
   }
 }
 
-spec fn is_near(code: Code, size: Int, total: Int) -> Bool {
+spec fn is_near(code: ArithmeticCode, size: Int, total: Int) -> Bool {
   opaque
 
   is_near_floor(code.longest(size + 1, total) / ticks_per_bit, spare_bits, size, total)
@@ -163,7 +163,7 @@ spec fn is_near(code: Code, size: Int, total: Int) -> Bool {
 
 // A block of `size` items, whose total is from `least` to `most`, and whose floor is `bits` or
 // more.
-spec fn is_good_block(code: Code, size: Int, least: Int, most: Int, bits: Int) -> Bool {
+spec fn is_good_block(code: ArithmeticCode, size: Int, least: Int, most: Int, bits: Int) -> Bool {
   ticks = code.longest(size, most) + code.costs.zero
   size >= 1
     and 0 <= least <= most
@@ -173,7 +173,7 @@ spec fn is_good_block(code: Code, size: Int, least: Int, most: Int, bits: Int) -
     and ticks * 100 <= bits * ticks_per_bit * 101
 }
 
-proof fn costs_add_up(code: Code, size: Int, total: Int, blocks: Int) {
+proof fn costs_add_up(code: ArithmeticCode, size: Int, total: Int, blocks: Int) {
   require total >= 0, blocks >= 0
   claim code.longest(blocks * size, blocks * total)
     <= blocks * (code.longest(size, total) + code.costs.zero)
@@ -187,7 +187,7 @@ proof fn costs_add_up(code: Code, size: Int, total: Int, blocks: Int) {
 }
 
 proof fn blocks_are_near(
-  code: Code,
+  code: ArithmeticCode,
   block: Int,
   least: Int,
   most: Int,
@@ -235,7 +235,7 @@ fn check_band(choices: [Costs], low: i128, high: i128) -> Bool {
     ticks =
       i128(block) * (costs.one + low_bits * ticks_per_bit) + ((most >> low_bits) + 1) * costs.zero
     if ticks <= spare_bits * ticks_per_bit and ticks * 100 <= bits * ticks_per_bit * 101 {
-      spec code = Code { low_bits, costs }
+      spec code = ArithmeticCode { low_bits, costs }
       prove is_good_block(code, block, least, most, bits)
       proof band_is_covered(choices, code, block, least, most, bits, low, high)
       return true
@@ -247,7 +247,7 @@ fn check_band(choices: [Costs], low: i128, high: i128) -> Bool {
 
 proof fn band_is_covered(
   choices: [Costs],
-  code: Code,
+  code: ArithmeticCode,
   block: Int,
   least: Int,
   most: Int,

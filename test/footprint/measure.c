@@ -49,12 +49,12 @@ static void *sort_clusters(void *sorter) {
   stack_in_use = alloca((unsigned char *)__builtin_frame_address(0) - stack_end - stack_limit);
   for (int added = 0; added < count; added++) {
     uint64_t offset = next_random() >> (64 - range_bits) >> next_random() % range_bits;
-    probe_Held_add(sorter, number_at(offset));
+    probe_Handle_add(sorter, number_at(offset));
   }
 
-  int64_t found = reading == lowest_first ? probe_Held_count_sorted(sorter)
-    : reading == highest_first ? probe_Held_count_highest_first(sorter)
-    : probe_Held_count_by_iterator((probe_HeldTaken){sorter});
+  int64_t found = reading == lowest_first ? probe_Handle_count_sorted(sorter)
+    : reading == highest_first ? probe_Handle_count_highest_first(sorter)
+    : probe_Handle_count_by_iterator((probe_HandleTaken){sorter});
   if (found != count) abort();
   return NULL;
 }
@@ -78,11 +78,11 @@ static int fits(const char *name, bool is_tight, int width, size_t limit) {
   range_bits = width;
   blocks = heap_bytes = 0;
 
-  probe_Held sorter;
-  probe_Held_new(count, INT64_MIN, number_at(UINT64_MAX >> (64 - width)), is_tight, &sorter);
-  size_t promised = probe_Held_bytes(&sorter);
+  probe_Handle sorter;
+  probe_Handle_new(count, INT64_MIN, number_at(UINT64_MAX >> (64 - width)), is_tight, &sorter);
+  size_t promised = probe_Handle_bytes(&sorter);
   size_t stack_bytes = stack_bytes_of(sort_clusters, &sorter);
-  if (reading != highest_first_iterator) probe_drop_Held(&sorter);
+  if (reading != highest_first_iterator) probe_drop_Handle(&sorter);
 
   printf("%s, %s\n", name, reading_names[reading]);
   printf("  record: %zu bytes, which has to be under %d\n", sizeof sorter, record_limit);

@@ -98,9 +98,8 @@ spec fn Source.unwritten(self, offset: Int) -> [Int] {
 spec fn Source.lies_between(self, offset: Int, values: Int) -> Bool {
   match self {
     :counts(stack) => offset + stack.size() <= values
-    :gaps(source) => offset <= values
-      and source.reader.greatest() < values
-      and if source.has_offset { offset <= source.reader.offset } else { @stack().size() == 0 }
+    :gaps(source) =>
+      offset <= values and source.reader.greatest() < values and gaps.has_none_below(source, offset)
   }
 }
 
@@ -263,21 +262,12 @@ inline fn count_run(edit source: Lookahead<gaps.Reader>, ring: Ring, offset: u64
   spec all = gaps.unwritten(old source)
 
   proved require source.reader.can_read(ring.contents()), all.size <= 1 << 56
-  proved require if source.has_offset {
-    offset <= source.reader.offset
-  } else {
-    source.reader.stack.size() == 0
-  }
-
+  proved require gaps.has_none_below(source, offset)
   claim source.reader.can_read(ring.contents()),
     source.reader.stack.code == old source.reader.stack.code
   claim source.reader.greatest() == (old source.reader).greatest()
   claim all == copies(offset, result) + gaps.unwritten(source)
-  claim if source.has_offset {
-    offset < source.reader.offset
-  } else {
-    source.reader.stack.size() == 0
-  }
+  claim gaps.has_none_below(source, offset + 1)
 
   var count = u64(0)
   while source.has_offset and source.reader.offset == offset {

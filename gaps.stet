@@ -67,6 +67,11 @@ internal spec fn unwritten(source: Lookahead<Reader>) -> [Int] {
   if source.has_offset { [Int(source.reader.offset)] + source.reader.ahead() } else { [] }
 }
 
+// Whether none of those is below `offset`. If it holds no offset, then it has read them all.
+internal spec fn has_none_below(source: Lookahead<Reader>, offset: Int) -> Bool {
+  if source.has_offset { offset <= source.reader.offset } else { source.reader.stack.size() == 0 }
+}
+
 // Returns the new list. The arrivals' words are then free. No offset may be above `span`.
 internal simd fn merge(
   edit ring: Ring,
@@ -106,7 +111,7 @@ internal simd fn merge(
       held + batch[..index],
     )
     invariant previous == writer.written.sum(), previous <= span, reader.greatest() <= span
-    invariant if source.has_offset { previous <= reader.offset } else { reader.stack.size() == 0 }
+    invariant has_none_below(source, previous)
     invariant arrival == (batch.get(index) else u64.max_value()), previous <= arrival
     decreases (arrivals.size - index, Int(source.has_offset), reader.stack.cost())
 

@@ -1,14 +1,12 @@
 import random
 import ./early_gaps
-
-fn both_plans(count: Size, lowest: Int, highest: Int) -> List<Plan> {
-  [Plan.new(count, lowest, highest), Plan.tight(count, lowest, highest)]
-}
+import ./helpers { PlanKind, items_in }
 
 // The plain version is a List and its `sorted`. The least budget leaves no bit to spare.
 fn expect_sorts(numbers: [Int], lowest: Int, highest: Int) {
   expected = numbers.sorted()
-  for plan in both_plans(numbers.size, lowest, highest) {
+  for kind in PlanKind.all {
+    plan = kind.plan(numbers.size, lowest, highest)
     for budget in [plan.least_bytes(), plan.bytes(), 3 * plan.bytes()] {
       var sorter = Sorter.new(plan.with_bytes(budget))
       for number in numbers { sorter.add(number) }
@@ -79,7 +77,7 @@ test "a sorter agrees with a plain list, step by step" (
   steps: List<Step>,
 ) {
   (lowest, highest) = (min(a, b), max(a, b))
-  plan = both_plans(count, lowest, highest)[each(0, 1)]
+  plan = each(PlanKind.all).plan(count, lowest, highest)
   var sorter = Sorter.new(plan.with_bytes(plan.least_bytes())), model = List<Int>()
   for step in steps {
     match step {
@@ -169,7 +167,8 @@ test "the list with the longest codes fills the least budget, but for its paddin
 test "the default budget takes at most 256 merges, even for the longest codes" {
   highest = each(1, 999, 0xffff_ffff, Int.max_value())
   for count in [1, 255, 257, 3000] {
-    for plan in both_plans(count, 0, highest) {
+    for kind in PlanKind.all {
+      plan = kind.plan(count, 0, highest)
       var sorter = Sorter.new(plan)
       for number in numbers_in(:longest_codes, :as_made, plan, 1) { sorter.add(number) }
       expect numbers_so_far(edit sorter).size == count and sorter.merges <= 256
@@ -205,18 +204,10 @@ test "a tight sorter can be read midway, and then given more" {
 
 // A merge or a read takes a step for each of these, besides one for each word.
 fn items_in_code(sorter: Sorter) -> Int {
-  var rest = match sorter.held {
-    :rice(_) => return sorter.size
-    :gaps(stack) | :early_gaps(stack) | :counts(stack) => copy stack
+  match sorter.held {
+    :rice(_) => sorter.size
+    :gaps(stack) | :early_gaps(stack) | :counts(stack) => items_in(stack, sorter.ring).size
   }
-
-  var items = 0
-  while not rest.is_empty(sorter.ring) {
-    _ = rest.pop(sorter.ring)
-    items += 1
-  }
-
-  items
 }
 
 // The spare count is room that's declared and never used, and the shift makes some ranges narrow.
@@ -296,7 +287,7 @@ test "a tight plan for no numbers takes none, and gives none" {
 
 // The test that calls this runs with an ordinary plan and a tight one, in two budgets each.
 fn each_sorter_of(numbers: [Int], count: Size, lowest: Int, highest: Int) -> Sorter {
-  plan = both_plans(count, lowest, highest)[each(0, 1)]
+  plan = each(PlanKind.all).plan(count, lowest, highest)
   var sorter = Sorter.new(plan.with_bytes(each(plan.bytes(), plan.least_bytes())))
   for number in numbers { sorter.add(number) }
   sorter

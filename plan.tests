@@ -1,3 +1,5 @@
+import ./helpers { PlanKind }
+
 test "a million eight-digit numbers, worked by hand" {
   plan = Plan.new(1_000_000, 0, 99_999_999)
   expect plan.low_bits == 6
@@ -29,25 +31,19 @@ test "a range has to hold a number" {
   expect Plan.new(5, 1, 1).low_bits == 0
 }
 
-fn plan_of_kind(is_tight: Bool, count: Int, lowest: Int, highest: Int) -> Plan {
-  if is_tight { Plan.tight(count, lowest, highest) } else { Plan.new(count, lowest, highest) }
-}
-
 test "a count below 0 or above 2^56 is refused, and the caller goes on" {
-  is_tight = each(false, true)
+  kind = each(PlanKind.all)
   for count in [-1, Int.min_value(), 72_057_594_037_927_937] {
-    expect plan_of_kind(is_tight, count, 0, 9) fails :bad_count(refused) and refused == count
+    expect kind.plan(count, 0, 9) fails :bad_count(refused) and refused == count
   }
 
-  for count in [0, 72_057_594_037_927_936] {
-    expect plan_of_kind(is_tight, count, 0, 9).count == count
-  }
+  for count in [0, 72_057_594_037_927_936] { expect kind.plan(count, 0, 9).count == count }
 }
 
 test "a bad count is refused before a reversed range, and its message gives the limits" {
-  is_tight = each(false, true)
-  expect plan_of_kind(is_tight, -1, 9, 0) fails :bad_count(-1)
-  expect plan_of_kind(is_tight, 1, 9, 0) fails :empty_range
+  kind = each(PlanKind.all)
+  expect kind.plan(-1, 9, 0) fails :bad_count(-1)
+  expect kind.plan(1, 9, 0) fails :empty_range
   expect "{PlanError.bad_count(-1)}" == "the count is -1, but has to be from 0 to 72057594037927936"
 }
 

@@ -1,11 +1,6 @@
 import ./costs { all_costs, best_code }
+import ./helpers { items_in }
 import ./plan { LowBits }
-
-fn items_in(stack: Stack, ring: Ring) -> List<u64> {
-  var rest = stack, items = List<u64>()
-  while not rest.is_empty(ring) { items.push(rest.pop(ring)) }
-  items
-}
 
 // The ring has one spare word, starts full of ones, and wraps in the middle of the code.
 fn expect_round_trip(items: [u64], code: ArithmeticCode) {

@@ -4,12 +4,10 @@
 //   stet build slow/highest_first_times.stet -o tmp/highest_first_times && tmp/highest_first_times
 import gapsort { Plan, Sorter }
 import random
+import ../test/support/timing { Mismatch, TooSlow }
 
 const count = 1_000_000
 const spans = [0, 100, 65_536, 600_000, 900_000, 1_100_000, 4_000_000, 99_999_999, 1 << 32, 1 << 62]
-
-data Mismatch { name: Text }
-data TooSlow { name: Text }
 
 // The codes are the same in any budget, so this takes one that needs few merges.
 fn check(name: Str, numbers: [Int], plan: Plan) {

@@ -5,7 +5,7 @@
 //   stet build slow/short_list_times.stet -o tmp/short_list_times && tmp/short_list_times
 import gapsort { Plan }
 import random
-import ../test/short_lists { Direction, check_one_read, check_scoreboard }
+import ../test/support/timing { Direction, check_one_read, check_scoreboard }
 
 // These are for a count of a million, and grow with the count.
 const spans = [0, 100, 3000, 10_000, 30_000, 200_000, 900_000, 999_999, 1_100_000, 45_000_000]

@@ -2,8 +2,9 @@
 // under a minute in its least, across the ranges. It takes about four minutes.
 //
 //   stet build slow/tight_times.stet -o tmp/tight_times && tmp/tight_times
-import gapsort { Plan, Sorter }
+import gapsort { Plan }
 import random
+import ../test/support/timing { check_sort }
 
 const count = 1_000_000
 
@@ -26,22 +27,6 @@ const spans = [
   1 << 62,
 ]
 
-data Mismatch { name: Text }
-data TooSlow { name: Text }
-
-fn check(name: Str, numbers: [Int], plan: Plan, limit: Duration) {
-  var found = List<Int>()
-  start = Clock.monotonic()
-  var sorter = Sorter.new(plan)
-  for number in numbers { sorter.add(number) }
-  sorter.each_sorted(number => found.push(number))
-  elapsed = Clock.monotonic() - start
-
-  Console.print("{name}: {plan.bytes()} bytes, {sorter.merges} merges, {elapsed.ms()} ms")
-  if found != numbers.sorted() { fail Mismatch { name } }
-  if elapsed >= limit { fail TooSlow { name } }
-}
-
 fn main() {
   var rng = random.new(1)
   for span in spans {
@@ -54,8 +39,8 @@ fn main() {
 
     plan = Plan.tight(count, 0, span)
     for (shape, numbers) in shapes {
-      check("{shape}, 0 to {span}", numbers, plan, 10s)
-      check("{shape}, 0 to {span}", numbers, plan.with_bytes(plan.least_bytes()), 1m)
+      check_sort("{shape}, 0 to {span}", numbers, plan, 10s)
+      check_sort("{shape}, 0 to {span}", numbers, plan.with_bytes(plan.least_bytes()), 1m)
     }
   }
 }

@@ -1,41 +1,18 @@
 // Sorts a million numbers of several kinds, checks each against a plain sort, and prints the times.
-import gapsort { Plan, Sorter }
+import gapsort { Plan }
 import random
+import ./support/timing { both_budgets, check_sort }
 
 const count = 1_000_000
 
-data Mismatch { name: Text }
-
 // Tries a plan's default budget, and then its least.
 fn measure(name: Str, numbers: [Int], usual: Plan) {
-  for plan in [usual, usual.with_bytes(usual.least_bytes())] { measure_budget(name, numbers, plan) }
+  for plan in both_budgets(usual) { check_sort(name, numbers, plan) }
 }
 
 fn measure_both(name: Str, numbers: [Int], lowest: Int, highest: Int) {
   measure(name, numbers, Plan.new(count, lowest, highest))
   measure("{name}, tight", numbers, Plan.tight(count, lowest, highest))
-}
-
-fn measure_budget(name: Str, numbers: [Int], plan: Plan) {
-  var found = List.filled(numbers.size, 0)
-  found.clear()
-
-  start = Clock.monotonic()
-  var sorter = Sorter.new(plan)
-  for number in numbers { sorter.add(number) }
-  sorter.each_sorted(number => found.push(number))
-  elapsed = Clock.monotonic() - start
-
-  if found != numbers.sorted() { fail Mismatch { name } }
-
-  var descending = List<Int>()
-  turn = Clock.monotonic()
-  sorter.each_highest_first(number => descending.push(number))
-  backward = Clock.monotonic() - turn
-
-  if descending != found.reversed() { fail Mismatch { name: "{name}, highest first" } }
-  Console.print("{name}: {plan.bytes()} bytes, {sorter.merges} merges, {elapsed.ms()} ms")
-  Console.print("  then highest first: {backward.ms()} ms")
 }
 
 fn main() {
@@ -65,13 +42,9 @@ fn main() {
   tight = Plan.tight(count, 0, 99_999_999)
   least = tight.with_bytes(tight.least_bytes())
   outlier = List.filled(count - 1, 0) + [99_999_999]
-  measure_budget("late outlier, tight", outlier, least)
+  check_sort("late outlier, tight", outlier, least)
   multiples =
     List.filled_by(count, at => if at == 0 { 99_999_999 } else { eight_digits[at] / 64 * 64 })
-  measure_budget("multiples of 64, tight", multiples, least)
-  measure_budget(
-    "even steps down, tight",
-    List.filled_by(count, at => 99_999_900 - 100 * at),
-    least,
-  )
+  check_sort("multiples of 64, tight", multiples, least)
+  check_sort("even steps down, tight", List.filled_by(count, at => 99_999_900 - 100 * at), least)
 }

@@ -430,13 +430,11 @@ inline fn Arrivals.sweep(
     places_left(next, ends, buckets) >= 0
   claim if result == 0 { next == old next }
 
-  proof bucket_is_in_part(digit, @offsets(before), start, end, next, ends, bucket)
   first = next[bucket]
   for index in first..ends[bucket] {
     // No swap unsettles an offset, and the one at `index` isn't settled yet.
     invariant is_settling(digit, @offsets(ring.contents()), start, end, next, ends),
       next[bucket] <= index
-    invariant is_rearranged(@offsets(ring.contents()), @offsets(before), start, end)
 
     spec offsets = @offsets(ring.contents())
     proof swap_settles_one(digit, offsets, start, end, next, ends, bucket, index)

@@ -213,22 +213,14 @@ inline fn merge_from(
   claim result.is_in(ring.contents()), is_permutation(offsets_of(result.items, 0), held + batch)
   claim result.size() <= values, result.code == code, ring.size() == (old ring).size()
 
-  proof code.bound_grows(0, 0, most_items, most_total)
   var source = start, writer = Writer.new(start.stack().code, arrivals.words(), ring)
   var index = 0, offset = u64(0)
   while not source.is_empty(ring, proof_only(offset)) or index < arrivals.size {
-    invariant source.stack().is_in(ring.contents()), writer.has_written(ring.contents())
-    invariant source.stack().code == code, writer.code == code
-    invariant writer.start == arrivals.words(), 0 <= index <= arrivals.size
-    invariant differ_only_in(ring.contents(), before, arrivals.words(), before.size)
-
     // What's written and what's left of the old list are all the offsets so far.
     invariant is_permutation(
       offsets_of(writer.written, 0) + source.unwritten(offset),
       held + batch[..index],
     )
-    invariant writer.written.sum() + source.unwritten(offset).size == held.size + index
-    invariant source.unwritten(offset).size <= held.size
     invariant source.extra_items() <= start.extra_items()
     invariant offset == writer.written.size, source.lies_between(offset, values)
     invariant index == batch.size or offset <= batch[index]

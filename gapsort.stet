@@ -157,8 +157,6 @@ pub fn Sorter.each_sorted<E>(edit self, visit: fn(Int) fails E) fails E {
   }
 
   for done in 0..@size {
-    invariant visit_number.calls.size == done
-
     // The reader holds the numbers that haven't been visited.
     invariant numbers_at(@plan.lowest, reader.ahead()) == in_order(@added)[done..]
 

@@ -157,7 +157,6 @@ internal proof fn Held.smaller_batch_can_merge(
     }
     :counts(stack) => {
       smaller_arithmetic_batch_fits(plan, stored, batch, room)
-      stack.is_bounded(words)
       stack.code.bound_grows(stack.size(), stored, plan.span() + 1, stored + batch)
     }
   }

@@ -288,10 +288,8 @@ internal inline fn Writer.copy_up_to(edit self, edit ring: Ring, edit reader: Re
 
   loop {
     invariant @written + reader.ahead == old @written + old reader.ahead
-    invariant @offset == reader.offset, @offset <= limit
     invariant reader.position - @position == old reader.position - old @position,
       @position >= old @position
-    invariant differ_only_in(ring.contents(), before, @start / 64, reader.position / 64)
     decreases reader.end - reader.position
 
     spec words = ring.contents()

@@ -86,7 +86,6 @@ internal proof fn smaller_arithmetic_batch_fits(plan: Plan, stored: Int, batch: 
   claim arithmetic_batch_fits(plan, stored, batch)
 
   longest_grows(plan, stored + batch, stored + room)
-  prove batch * plan.arrival_bits() <= room * plan.arrival_bits()
 }
 
 // The most bits that one more number can add to `Plan.longest`.

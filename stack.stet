@@ -420,7 +420,6 @@ internal inline fn Writer.finish_in_order(self, edit ring: Ring) -> Stack {
   claim result.is_in(ring.contents()), result.items == @written, result.code == @code
   claim ring.size() == (old ring).size()
 
-  prove @written.reversed().sum() == @written.sum(), @written.reversed().reversed() == @written
   @finish(edit ring).turned_over(edit ring)
 }
 

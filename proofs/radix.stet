@@ -79,10 +79,6 @@ proof fn counts_give_ends(digit: Digit, offsets: [u64], start: Int, end: Int, en
   require every b in 0..buckets { ends[b] == start + digit.count_below(part, b + 1) }
 
   claim are_bucket_ends(digit, offsets, start, end, ends)
-
-  prove every b in 0..buckets {
-    ends[b] - bucket_start(start, ends, b) == digit.count_in(part, b)
-  }
 }
 
 // ---- Swapping offsets into their buckets ----
@@ -189,8 +185,6 @@ proof fn stray_is_counted(digit: Digit, part: [u64], from: Int, to: Int, stray: 
   require digit.bucket(part[stray]) == bucket,
     every i in from..to { digit.bucket(part[i]) == bucket }
   claim digit.count_in(part, bucket) > to - from
-
-  prove digit.count_in(part[from..to], bucket) == to - from
 }
 
 proof fn swap_keeps_ends(
@@ -210,8 +204,6 @@ proof fn swap_keeps_ends(
 
   claim are_bucket_ends(digit, swapped, start, end, ends)
   claim is_rearranged(swapped, offsets, start, end)
-
-  part_is_permuted(swapped, offsets, start, end)
 }
 
 // An unsettled offset's own bucket still has a place for it, and swapping it there unsettles no

@@ -9,8 +9,9 @@
 
 pub module
 
-// This line would allow a recursion of a proved depth, which needs far more stack than it uses. The
-// `claim never panics` on each call rules that out too.
+// This line isn't enough to keep within the 10 KB of stack that README.md promises. It allows a
+// recursion whose depth is proved, and Stet then wants about 100 KB of stack to be free. So the
+// sorter's calls also `claim never panics`, which allows no recursion at all.
 must not panic
 
 part proofs/sorter
@@ -177,7 +178,9 @@ pub fn Sorter.each_highest_first<E>(edit self, visit: fn(Int) fails E) fails E {
 
   var reader = @read_all_backward()
   for done in 0..@size {
-    // The reader holds the numbers that haven't been visited.
+    // The reader holds the numbers that haven't been visited. If you add a script that never calls
+    // this function, `stet prove` says that this line is "not proved" in that script. That's
+    // harmless, since it's still proved in the programs that do call it.
     invariant numbers_at(@plan.lowest, reader.ahead()) == in_order(@added).reversed()[done..]
 
     visit_number(read_number_backward(edit reader, @ring, @plan.lowest), visit)

@@ -186,7 +186,7 @@ internal simd fn merge_from_gaps(
   claim result.is_in(ring.contents()), is_permutation(offsets_of(result.items, 0), held + batch)
   claim result.size() <= values, result.code == stack.code, ring.size() == (old ring).size()
 
-  source = Lookahead.new(gaps.Reader { stack }, ring)
+  source = gaps.look_ahead(stack, ring)
   merge_from(edit ring, :gaps(source), arrivals, values)
 }
 
@@ -216,6 +216,9 @@ inline fn merge_from(
   var source = start, writer = Writer.new(start.stack().code, arrivals.words(), ring)
   var index = 0, offset = u64(0)
   while not source.is_empty(ring, proof_only(offset)) or index < arrivals.size {
+    // Both lists are in one code. The proof can do without this, but the loop is quicker with it.
+    invariant source.stack().code == code, writer.code == code
+
     // What's written and what's left of the old list are all the offsets so far.
     invariant is_permutation(
       offsets_of(writer.written, 0) + source.unwritten(offset),
@@ -266,7 +269,7 @@ inline fn count_run(edit source: Lookahead<gaps.Reader>, ring: Ring, offset: u64
     invariant all == copies(offset, count) + gaps.unwritten(source)
     decreases (Int(source.has_offset), source.reader.stack.cost())
 
-    source.advance(ring)
+    source.has_offset = source.reader.advance(ring)
     count += 1
   }
 

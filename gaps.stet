@@ -9,7 +9,7 @@
 
 import ./arrivals { Arrivals }
 import ./costs { ticks_per_word }
-import ./lookahead { GapReader, Lookahead }
+import ./lookahead { Lookahead }
 import ./proofs/lists { differ_only_in, is_ascending }
 import ./ring { Ring }
 import ./stack { Stack, Writer }
@@ -40,26 +40,31 @@ internal spec fn Reader.ahead(self) -> [Int] { offsets_of(@stack.items, @offset)
 
 internal spec fn Reader.greatest(self) -> Int { @offset + @stack.items.sum() }
 
-pub Reader is GapReader {
-  spec fn can_read(self, words: [u64]) -> Bool {
-    @stack.is_in(words) and @greatest() <= u64.max_value()
-  }
+internal spec fn Reader.can_read(self, words: [u64]) -> Bool {
+  @stack.is_in(words) and @greatest() <= u64.max_value()
+}
 
-  inline fn advance(edit self, ring: Ring) -> Bool {
-    claim @can_read(ring.contents()), @stack.code == old @stack.code
-    claim @greatest() == (old self).greatest(), @offset >= old @offset
-    claim result == ((old self).ahead().size > 0)
-    claim if result { @stack.cost() < old @stack.cost() }
-    claim if result {
-      (old self).ahead() == [@offset] + @ahead()
-    } else {
-      identical(self, old self)
-    }
+// Moves `offset` on to the next in the list, or returns false if there are no more.
+internal inline fn Reader.advance(edit self, ring: Ring) -> Bool {
+  proved require @can_read(ring.contents())
+  claim @can_read(ring.contents()), @stack.code == old @stack.code
+  claim @greatest() == (old self).greatest(), @offset >= old @offset
+  claim result == ((old self).ahead().size > 0)
+  claim if result { @stack.cost() < old @stack.cost() }
+  claim if result { (old self).ahead() == [@offset] + @ahead() } else { identical(self, old self) }
 
-    if @stack.is_empty(ring) { return false }
-    @offset += @stack.pop(ring)
-    true
-  }
+  if @stack.is_empty(ring) { return false }
+  @offset += @stack.pop(ring)
+  true
+}
+
+// Starts to read a list for a merge, holding its first offset.
+internal inline fn look_ahead(stack: Stack, ring: Ring) -> Lookahead<Reader> {
+  proved require Reader { stack }.can_read(ring.contents())
+
+  var reader = Reader { stack }
+  has_offset = reader.advance(ring)
+  Lookahead { reader, has_offset }
 }
 
 // The old offsets that a merge has yet to write.
@@ -94,9 +99,10 @@ internal simd fn merge(
   claim result.items.sum() <= span, result.code == stack.code, ring.size() == (old ring).size()
 
   proof stack.code.bound_grows(0, 0, held.size + batch.size, span)
-  var source = Lookahead.new(Reader { stack }, ring)
+  var source = look_ahead(stack, ring)
   var writer = Writer.new(stack.code, arrivals.words(), ring)
-  var index = 0, arrival = arrival_at(arrivals, ring, 0), previous = u64(0)
+  var index = 0, previous = u64(0)
+  var arrival = if arrivals.size > 0 { arrivals.get(ring, 0) } else { 0 }
   while source.has_offset or index < arrivals.size {
     spec reader = source.reader
 
@@ -112,10 +118,10 @@ internal simd fn merge(
     )
     invariant previous == writer.written.sum(), previous <= span, reader.greatest() <= span
     invariant has_none_below(source, previous)
-    invariant arrival == (batch.get(index) else u64.max_value()), previous <= arrival
-    decreases (arrivals.size - index, Int(source.has_offset), reader.stack.cost())
+    invariant index == batch.size or (arrival == batch[index] and previous <= arrival)
+    decreases (arrivals.size - index, Int(source.has_offset), source.reader.stack.cost())
 
-    is_old = source.has_offset and source.reader.offset <= arrival
+    is_old = index >= arrivals.size or (source.has_offset and source.reader.offset <= arrival)
     offset = if is_old { source.reader.offset } else { arrival }
     proof one_more_gap(writer.written, offset - previous, 0)
     prove writer.written.size + unwritten(source).size == held.size + index
@@ -128,24 +134,16 @@ internal simd fn merge(
     writer.push(edit ring, offset - previous, proof_only(source.reader.stack))
     previous = offset
     if is_old {
-      source.advance(ring)
+      source.has_offset = source.reader.advance(ring)
     } else {
       prove batch[..index + 1] == batch[..index] + [offset]
       index += 1
       proof arrivals.are_undisturbed(ring.contents(), before)
-      arrival = arrival_at(arrivals, ring, index)
+      if index < arrivals.size { arrival = arrivals.get(ring, index) }
     }
   }
 
   prove writer.written.size == held.size + batch.size
   proof stack.code.bound_grows(writer.written.size, previous, held.size + batch.size, span)
   writer.finish_in_order(edit ring)
-}
-
-// Past the last arrival it returns the greatest offset, so that all the old ones come first.
-inline fn arrival_at(arrivals: Arrivals, ring: Ring, index: Int) -> u64 {
-  proved require index >= 0, arrivals.words() <= ring.size()
-  claim result == (arrivals.offsets(ring.contents()).get(index) else u64.max_value())
-
-  if index < arrivals.size { arrivals.get(ring, index) } else { u64.max_value() }
 }

@@ -1,7 +1,6 @@
 // Writes and reads a sorted list of offsets in a ring, as Rice codes for the gaps between them.
 // proofs/rice_format.stet defines the format. The first gap is measured from 0.
 
-import ./lookahead { GapReader }
 import ./plan { LowBits }
 import ./proofs/bits { bits_are_appended, bits_between, first_bits, fits_in, is_window }
 import ./proofs/lists { differ_only_in, is_ascending, last_or }
@@ -19,6 +18,11 @@ internal type Reader {
   pub readonly ahead: ProofOnly<List<u64>>,  // These are the offsets that haven't been read.
 }
 
+// Whether a ring with these words still holds all that the reader has yet to read.
+internal spec fn Reader.can_read(self, words: [u64]) -> Bool {
+  holds_codes(words, @position, @end, @ahead, @offset, @low_bits)
+}
+
 internal proof fn Reader.is_undisturbed(self, after: [u64], before: [u64], first_word: Int) {
   require @can_read(before), differ_only_in(after, before, first_word, @position / 64)
   claim @can_read(after)
@@ -34,71 +38,59 @@ internal fn Reader.new(
   Reader { low_bits, end, position: start, ahead: offsets }
 }
 
-pub Reader is GapReader {
-  spec fn can_read(self, words: [u64]) -> Bool {
-    holds_codes(words, @position, @end, @ahead, @offset, @low_bits)
+// Moves `offset` on to the next in the list, or returns false if there are no more.
+internal inline fn Reader.advance(edit self, ring: Ring) -> Bool {
+  spec words = ring.contents()
+
+  proved require @can_read(words)
+  claim @can_read(words), @low_bits == old @low_bits, @end == old @end
+  claim result == ((old @ahead).size > 0)
+  claim if result {
+    old @ahead == [@offset] + @ahead
+      and old @offset <= @offset
+      and @position == old @position + code_size(gap_between(old @offset, @offset), @low_bits)
+  } else {
+    identical(self, old self)
   }
 
-  inline fn advance(edit self, ring: Ring) -> Bool {
-    spec words = ring.contents()
+  if @position >= @end { return false }
 
-    claim @can_read(words), @low_bits == old @low_bits, @end == old @end
-    claim result == ((old @ahead).size > 0)
-    claim if result {
-      old @ahead == [@offset] + @ahead
-        and old @offset <= @offset
-        and @position == old @position + code_size(gap_between(old @offset, @offset), @low_bits)
-    } else {
-      identical(self, old self)
-    }
+  spec gap = gap_between(@offset, @ahead[0])
+  proof first_code(words, @position, @end, @ahead, @offset, @low_bits)
+  start = @position
+  var window = ring.bits_at(@position)
+  proof finds_the_one(window, words, start, min(64, words.size * 64 - start), start, gap, @low_bits)
+  while window == 0 {
+    invariant is_window(window, words, @position, min(64, words.size * 64 - @position))
+    invariant window.trailing_zeros() == min(64, start + zeros_in(gap, @low_bits) - @position)
+    decreases @end - @position
 
-    if @position >= @end { return false }
-
-    spec gap = gap_between(@offset, @ahead[0])
-    proof first_code(words, @position, @end, @ahead, @offset, @low_bits)
-    start = @position
-    var window = ring.bits_at(@position)
+    @position += 64
+    window = ring.bits_at(@position)
     proof finds_the_one(
       window,
       words,
-      start,
-      min(64, words.size * 64 - start),
+      @position,
+      min(64, words.size * 64 - @position),
       start,
       gap,
       @low_bits,
     )
-    while window == 0 {
-      invariant is_window(window, words, @position, min(64, words.size * 64 - @position))
-      invariant window.trailing_zeros() == min(64, start + zeros_in(gap, @low_bits) - @position)
-      decreases @end - @position
-
-      @position += 64
-      window = ring.bits_at(@position)
-      proof finds_the_one(
-        window,
-        words,
-        @position,
-        min(64, words.size * 64 - @position),
-        start,
-        gap,
-        @low_bits,
-      )
-    }
-
-    skip = window.trailing_zeros()
-    @position += skip + 1
-    zeros = @position - 1 - start
-
-    // The low bits are nearly always in the same window as the one before them.
-    rest = if skip + @low_bits < 64 { window >> skip >> 1 } else { ring.bits_at(@position) }
-    proof finds_the_gap(rest, words, @low_bits, start, gap, @low_bits)
-    prove zeros == zeros_in(gap, @low_bits), u64(zeros) << @low_bits == u64(zeros) <<% @low_bits
-    @position += @low_bits
-    @offset += (u64(zeros) << @low_bits) | (rest & low_mask(@low_bits))
-    prove @offset == @ahead[0]
-    @ahead = proof_only(@ahead[1..])
-    true
   }
+
+  skip = window.trailing_zeros()
+  @position += skip + 1
+  zeros = @position - 1 - start
+
+  // The low bits are nearly always in the same window as the one before them.
+  rest = if skip + @low_bits < 64 { window >> skip >> 1 } else { ring.bits_at(@position) }
+  proof finds_the_gap(rest, words, @low_bits, start, gap, @low_bits)
+  prove zeros == zeros_in(gap, @low_bits), u64(zeros) << @low_bits == u64(zeros) <<% @low_bits
+  @position += @low_bits
+  @offset += (u64(zeros) << @low_bits) | (rest & low_mask(@low_bits))
+  prove @offset == @ahead[0]
+  @ahead = proof_only(@ahead[1..])
+  true
 }
 
 // Some whole codes as they lie in the ring, and whether more may follow before a limit.

@@ -137,7 +137,9 @@ inline fn Chase.new(ring: Ring, list: RiceList, first_word: Size, span: ProofOnl
       - 64
       - zeros_in(gap_between(list.greatest, span), list.low_bits)
 
-  source = Lookahead.new(list.reader(ring), ring)
+  var reader = list.reader(ring)
+  has_offset = reader.advance(ring)
+  source = Lookahead { reader, has_offset }
   Chase { source, writer: Writer.new(list.low_bits, first_word), span }
 }
 
@@ -179,7 +181,7 @@ inline fn Chase.move_run(edit self, edit ring: Ring, limit: u64, list: ProofOnly
   @writer.write(edit ring, @source.reader.offset, @source.reader)
   proof @source.reader.is_undisturbed(ring.contents(), before, @writer.start / 64)
   @writer.copy_up_to(edit ring, edit @source.reader, limit)
-  @source.advance(ring)
+  @source.has_offset = @source.reader.advance(ring)
 }
 
 // An arrival splits a gap in two, which adds a one and some low bits but never a zero.

@@ -19,6 +19,13 @@ stet new . tool empty
 stet add "$package" club/gapsort >added.txt 2>&1 || { cat added.txt; exit 1; }
 if grep -E 'guard|loop' added.txt; then exit 1; fi
 
+# README.md's example has to print just what README.md shows.
+readme_block() { sed -n '/^```'"$1"'$/,/^```$/p' "$package/README.md" | grep -v '^```'; }
+readme_block stet >src/main.stet
+readme_block output >shown.txt
+stet run src/main.stet >printed.txt
+diff shown.txt printed.txt
+
 sed 's,^import gapsort,import club/gapsort,' "$program" >src/main.stet
 stet release
 out/main >printed.txt
